@@ -1,0 +1,38 @@
+// A box, and the things that it holds.
+import json { Json }
+
+// A box's kind only chooses its picture and its color.
+pub table Kind | label: Str      | emoji: Str {
+  other        | "Odds and ends" | "📦"
+  fabric       | "Fabric"        | "🎀"
+  flowers      | "Flowers"       | "🌸"
+  greenery     | "Greenery"      | "🌿"
+  lights       | "Lights"        | "💡"
+  candles      | "Candles"       | "🕯️"
+  glass        | "Glass"         | "🥂"
+  tableware    | "Tableware"     | "🍰"
+  signs        | "Signs"         | "💌"
+  party        | "Party"         | "🎈"
+  hardware     | "Hardware"      | "🔨"
+}
+
+pub data Thing { name: Text, is_starred: Bool = false }
+
+pub data Box {
+  key id: Int,
+  name: Text,
+  kind: Kind = :other,
+  is_heavy: Bool = false,
+  is_fragile: Bool = false,
+  is_starred: Bool = false,
+  things: List<Thing> = [],
+}
+
+pub Box is Json
+
+// The next job needs a box if it has a star, or if anything in it has.
+pub fn Box.is_wanted(self) -> Bool {
+  claim result == (@is_starred or any thing in @things { thing.is_starred })
+
+  @is_starred or @things.any(thing => thing.is_starred)
+}
