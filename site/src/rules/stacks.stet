@@ -49,3 +49,10 @@ pub fn Stack.new(take boxes: List<Box>) -> Stack {
 pub fn Stack.top(self) -> read Box { @boxes[0] }
 
 pub fn Stack.bottom(self) -> read Box { @boxes[@boxes.size - 1] }
+
+// Taking a box out can't put a heavy one above a fragile one, so this is never refused.
+pub fn Stack.remove(edit self, level: Size) {
+  require @boxes.size > 1
+
+  @boxes.remove(level)
+}

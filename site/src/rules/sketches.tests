@@ -1,0 +1,45 @@
+// Tests write a unit as a sketch such as "a b*, c | d#". Bars part the rows, commas the stacks,
+// and spaces the boxes. A * marks a starred box, a # a heavy one, and a ! a fragile one.
+import ./boxes { Box }
+import ./stacks { Stack }
+import ./units { Bay, Row, Spot, Unit }
+
+pub fn spot(row: Size, depth: Size, level: Size) -> Spot { Spot { row, depth, level } }
+
+pub fn bay(row: Size, depth: Size) -> Bay { Bay { row, depth } }
+
+// A box's id is its letter.
+pub fn box_of(word: Str) -> Box {
+  Box {
+    id: Int(word[0]),
+    name: word.first_bytes(1),
+    is_starred: word.has('*'),
+    is_heavy: word.has('#'),
+    is_fragile: word.has('!'),
+  }
+}
+
+pub fn unit_of(sketch: Str) -> Unit {
+  var rows = List<Row>()
+  for row in sketch.split('|') {
+    piles = row.split(',').list().filter(pile => not pile.is_blank())
+    stacks = piles.map(pile => Stack(pile.words().list().map(box_of)))
+    rows.push(Row { id: rows.size, name: "Row {rows.size + 1}", stacks })
+  }
+
+  Unit { rows }
+}
+
+fn word_of(box: Box) -> Text {
+  var word = box.name
+  if box.is_heavy { word += "#" }
+  if box.is_fragile { word += "!" }
+  if box.is_wanted() { word += "*" }
+  word
+}
+
+pub fn sketch_of(unit: Unit) -> Text {
+  rows =
+    unit.rows.map(row => row.stacks.map(stack => stack.boxes.map(word_of).join(" ")).join(", "))
+  rows.join(" | ").trim()
+}

@@ -1,0 +1,39 @@
+// The storage unit: rows hold stacks, and stacks hold boxes.
+import json { Json }
+import ./boxes { Box }
+import ./stacks { Stack }
+
+// The stacks go in order from the door.
+pub data Row { key id: Int, name: Text, stacks: List<Stack> = [] }
+pub data Unit { rows: List<Row> }
+
+// Where a stack stands. Depth 0 is by the door.
+pub data Bay { row: Size, depth: Size }
+
+// Where a box is. Level 0 is the top of its stack.
+pub data Spot { row: Size, depth: Size, level: Size }
+
+pub Unit is Json
+
+pub fn Spot.bay(self) -> Bay { Bay { row: @row, depth: @depth } }
+
+pub fn Bay.spot(self, level: Size) -> Spot { Spot { row: @row, depth: @depth, level } }
+
+pub fn Unit.has_stack(self, bay: Bay) -> Bool {
+  bay.row < @rows.size and bay.depth < @rows[bay.row].stacks.size
+}
+
+pub fn Unit.has_box(self, spot: Spot) -> Bool {
+  @has_stack(spot.bay()) and spot.level < @height(spot.bay())
+}
+
+pub fn Unit.stack(self, bay: Bay) -> read Stack { @rows[bay.row].stacks[bay.depth] }
+
+pub fn Unit.height(self, bay: Bay) -> Size { @stack(bay).boxes.size }
+
+pub fn Unit.box(self, spot: Spot) -> read Box { @stack(spot.bay()).boxes[spot.level] }
+
+// How many times the unit holds this very box, with this label and these contents.
+pub spec fn copies(unit: Unit, box: Box) -> Int {
+  unit.rows.sum(row => row.stacks.sum(stack => stack.boxes.count_of(box)))
+}
