@@ -37,3 +37,32 @@ pub fn Unit.box(self, spot: Spot) -> read Box { @stack(spot.bay()).boxes[spot.le
 pub spec fn copies(unit: Unit, box: Box) -> Int {
   unit.rows.sum(row => row.stacks.sum(stack => stack.boxes.count_of(box)))
 }
+
+// Where each box is, in the outline's order: row by row, from the door back, and from the top down.
+pub fn Unit.spots(self) -> List<Spot> {
+  claim every spot: Spot { result.count_of(spot) == Int(@has_box(spot)) }
+
+  var spots = List<Spot>()
+  for row in 0..@rows.size {
+    invariant lists_up_to(self, spots, row, 0, 0)
+
+    for depth in 0..@rows[row].stacks.size {
+      invariant lists_up_to(self, spots, row, depth, 0)
+
+      for level in 0..@height(Bay { row, depth }) {
+        invariant lists_up_to(self, spots, row, depth, level)
+
+        spots.push(Spot { row, depth, level })
+      }
+    }
+  }
+
+  spots
+}
+
+spec fn lists_up_to(unit: Unit, spots: [Spot], row: Int, depth: Int, level: Int) -> Bool {
+  every spot: Spot {
+    is_earlier = (spot.row, spot.depth, spot.level) < (row, depth, level)
+    spots.count_of(spot) == Int(unit.has_box(spot) and is_earlier)
+  }
+}

@@ -1,0 +1,45 @@
+// Which boxes have to come out to reach the starred ones.
+import ./units { Spot, Unit }
+
+// Whether `near` is in front of `far` or above it. Each row is reached from the door by itself.
+pub fn blocks(near: Spot, far: Spot) -> Bool {
+  is_in_front = near.depth < far.depth
+  is_above = near.depth == far.depth and near.level < far.level
+  near.row == far.row and (is_in_front or is_above)
+}
+
+pub fn wanted(unit: Unit) -> List<Spot> {
+  claim every spot: Spot { result.count_of(spot) == Int(is_wanted_at(unit, spot)) }
+
+  unit.spots().filter(spot => unit.box(spot).is_wanted())
+}
+
+// The boxes to haul into the corridor. A wanted box isn't one, since it's going to the job.
+pub fn in_the_way(unit: Unit) -> List<Spot> {
+  claim every spot: Spot {
+    result.has(spot)
+      == (unit.has_box(spot)
+        and not is_wanted_at(unit, spot)
+        and any goal: Spot { is_wanted_at(unit, goal) and blocks(spot, goal) })
+  }
+
+  // A box counts once, however many wanted boxes it blocks.
+  claim every spot: Spot { result.count_of(spot) <= 1 }
+
+  goals = wanted(unit)
+  unit.spots().filter(spot => not goals.has(spot) and goals.any(goal => blocks(spot, goal)))
+}
+
+spec fn is_wanted_at(unit: Unit, spot: Spot) -> Bool {
+  unit.has_box(spot) and unit.box(spot).is_wanted()
+}
+
+// She never has to lift a box that she wasn't told about. If a box comes out, then so does the one
+// that rests on it, and every box of the stack that stands before it.
+pub proof fn no_surprises(unit: Unit, lifted: Spot, neighbor: Spot) {
+  require unit.has_box(neighbor) and neighbor.row == lifted.row
+  require neighbor.depth + 1 == lifted.depth
+    or (neighbor.depth == lifted.depth and neighbor.level + 1 == lifted.level)
+  require in_the_way(unit).has(lifted) or wanted(unit).has(lifted)
+  claim in_the_way(unit).has(neighbor) or wanted(unit).has(neighbor)
+}

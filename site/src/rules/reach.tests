@@ -1,0 +1,36 @@
+import ./sketches { unit_of }
+import ./stacks { Stack }
+import ./boxes { Box }
+import ./units { Row }
+
+fn hauled(sketch: Str) -> Text {
+  unit = unit_of(sketch)
+  in_the_way(unit).map(spot => unit.box(spot).name).join(" ")
+}
+
+test "nothing is in the way until something is starred" {
+  expect hauled("a b, c") == ""
+  expect hauled("|") == ""
+}
+
+test "what's above or in front is in the way, but not what's below, behind or in another row" {
+  expect hauled("a b c, d e* f, g | h i") == "a b c d"
+}
+
+test "a box that blocks two wanted boxes counts once" { expect hauled("a, b c*, d e*") == "a b d" }
+
+test "a wanted box isn't in the way of another, though the box under it may be" {
+  expect hauled("a* b*") == ""
+  expect hauled("a* b, c*") == "b"
+}
+
+test "the count matches unloading a row box by box" (stars: List<(Bool, List<Bool>)>) {
+  piles = stars.map(((top, rest)) => [top].list() + rest)
+  stacks = piles.map(pile => Stack(pile.map(is_starred => Box { id: 0, name: "", is_starred })))
+  var left = piles.flatten(), corridor = 0
+  while left.has(true) {
+    if not left.remove(0) { corridor += 1 }
+  }
+
+  expect in_the_way(Unit { rows: [Row { id: 0, name: "", stacks }] }).size == corridor
+}
