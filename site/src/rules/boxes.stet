@@ -1,7 +1,7 @@
 // A box, and the things that it holds.
 import json { Json }
 
-// A box's kind only chooses its picture and its color.
+// A box's kind only chooses its picture.
 pub table Kind | label: Str      | emoji: Str {
   other        | "Odds and ends" | "📦"
   fabric       | "Fabric"        | "🎀"

@@ -43,3 +43,17 @@ pub proof fn no_surprises(unit: Unit, lifted: Spot, neighbor: Spot) {
   require in_the_way(unit).has(lifted) or wanted(unit).has(lifted)
   claim in_the_way(unit).has(neighbor) or wanted(unit).has(neighbor)
 }
+
+pub table Status | label: Str {
+  clear          | "Stays put"
+  in_the_way     | "In the way"
+  wanted         | "For the job"
+}
+
+// Each box's status, by its id.
+pub fn statuses(unit: Unit) -> Map<Int, Status> {
+  var found = Map.of(unit.spots(), spot => (unit.box(spot).id, Status.clear))
+  for spot in in_the_way(unit) { found[unit.box(spot).id] = :in_the_way }
+  for spot in wanted(unit) { found[unit.box(spot).id] = :wanted }
+  found
+}

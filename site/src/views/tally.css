@@ -1,0 +1,51 @@
+.tally {
+  display: grid;
+  gap: 0.6rem;
+  padding: 1rem;
+  border: 2px solid var(--orange);
+  border-radius: 18px;
+  background: var(--paper);
+}
+
+.headline { display: flex; align-items: center; gap: 0.75rem; font: 700 1.1rem/1.2 var(--font-heading) }
+strong { min-width: 2ch; color: #dd5405; font-size: 4rem; font-weight: 800; line-height: 1; text-align: center; flex: none }
+.is-clear { border-color: var(--green) }
+.is-clear strong { color: var(--green-ink) }
+#summary { min-height: 2lh; color: var(--soft-ink) }
+
+.corridor {
+  display: flex;
+  flex-wrap: wrap-reverse;
+  align-content: flex-start;
+  justify-content: center;
+  gap: 2px;
+  min-height: 4.1rem;
+  max-height: 9rem;
+  overflow: hidden;
+  border-bottom: 4px solid var(--ink);
+}
+
+.corridor span {
+  display: grid;
+  place-items: center;
+  width: 1.95rem;
+  height: 1.75rem;
+  border: 1.5px solid #d9661b;
+  border-radius: 5px;
+  background: var(--orange);
+}
+
+.corridor em { padding-bottom: 0.9rem; color: var(--green-ink); font-style: normal; font-weight: 600 }
+
+@media (prefers-reduced-motion: no-preference) {
+  .corridor span { animation: set-down 300ms ease-out }
+}
+
+@keyframes set-down { from { translate: 0 -1rem; opacity: 0 } }
+
+@media (width < 46rem) {
+  .tally { position: sticky; top: 0.25rem; z-index: 5; gap: 0; padding: 0.5rem 0.75rem; box-shadow: var(--lifted) }
+  strong { font-size: 2.2rem }
+  .corridor { display: none }
+  #summary { min-height: 0; font-size: 0.8rem }
+}

@@ -1,0 +1,38 @@
+// The count of boxes in the way, and the heap that they'd make in the corridor.
+import ../rules/reach
+import ../state
+
+pub view Tally() {
+  live hauled = reach.in_the_way(state.unit).map(spot => state.unit.box(spot))
+  live wanted_count = reach.wanted(state.unit).size
+
+  <section class="tally" class.is-clear={@hauled.is_empty()}>
+    <p class="headline" role="status">
+      <strong id="count">"{@hauled.size}"</strong>
+      <span>
+        if @hauled.size == 1 { " box" } else { " boxes" } " to haul into the corridor"
+      </span>
+    </p>
+    <div class="corridor" aria-hidden="true">
+      for box in @hauled { <span title={box.name}>{box.kind.emoji}</span> }
+      if @hauled.is_empty() { <em>"The corridor stays empty ☀️"</em> }
+    </div>
+    <p id="summary">{summary(@wanted_count, @hauled.size, @hauled.count(box => box.is_heavy))}</p>
+  </section>
+}
+
+fn summary(wanted: Int, hauled: Int, heavy: Int) -> Text {
+  if wanted == 0 {
+    return "Star a box, or a thing inside one, to see what's in its way."
+  }
+
+  for_the_job = "{wanted.with_noun("box", "boxes")} for the job"
+  if hauled == 0 { return "Nothing blocks the {for_the_job}." }
+  weight = match heavy {
+    0 => "Nothing heavy."
+    1 => "1 is heavy."
+    else => "{heavy} are heavy."
+  }
+
+  "{weight} With the {for_the_job}, that's {wanted + hauled} to lift."
+}
