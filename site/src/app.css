@@ -5,6 +5,8 @@
   max-width: 100rem;
   margin-inline: auto;
   padding: 1rem 1.25rem 3rem;
+  background: none;
+  color: var(--ink);
 }
 
 header { grid-area: top; display: flex; flex-wrap: wrap; align-items: center; gap: 0.75rem }

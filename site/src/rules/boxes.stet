@@ -36,3 +36,23 @@ pub fn Box.is_wanted(self) -> Bool {
 
   @is_starred or @things.any(thing => thing.is_starred)
 }
+
+// Taking a box's star away takes those of its things too, or it would still be wanted.
+pub fn Box.unstarred(self) -> Box {
+  claim not result.is_wanted()
+
+  things = @things.map(thing => Thing { ..thing, is_starred: false })
+  Box { ..self, is_starred: false, things }
+}
+
+pub fn Box.with_star_toggled(self) -> Box {
+  claim result.is_wanted() != @is_wanted()
+
+  if @is_wanted() { @unstarred() } else { Box { ..self, is_starred: true } }
+}
+
+pub fn Box.with_thing_toggled(self, index: Size) -> Box {
+  var box = self
+  box.things[index].is_starred = not @things[index].is_starred
+  box
+}

@@ -33,6 +33,12 @@ pub fn Unit.height(self, bay: Bay) -> Size { @stack(bay).boxes.size }
 
 pub fn Unit.box(self, spot: Spot) -> read Box { @stack(spot.bay()).boxes[spot.level] }
 
+pub fn Row.boxes(self) -> List<Box> { @stacks.flat_map(stack => stack.boxes) }
+
+pub fn Unit.boxes(self) -> List<Box> { @rows.flat_map(row => row.boxes()) }
+
+pub fn Unit.find(self, id: Int) -> Spot? { @spots().first_where(spot => @box(spot).id == id) }
+
 // How many times the unit holds this very box, with this label and these contents.
 pub spec fn copies(unit: Unit, box: Box) -> Int {
   unit.rows.sum(row => row.stacks.sum(stack => stack.boxes.count_of(box)))

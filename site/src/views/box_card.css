@@ -1,4 +1,6 @@
 .box {
+  display: grid;
+  grid-template-columns: minmax(0, 1fr) auto;
   flex: 1;
   min-width: 0;
   border: 1.5px solid var(--edge);
@@ -8,7 +10,7 @@
   transition: background-color 200ms, border-color 200ms;
 }
 
-.lid { display: grid; grid-template-columns: auto minmax(0, 1fr); align-items: center; gap: 0 0.5rem; padding: 0.3rem 0; text-align: start }
+.lid { display: grid; grid-template-columns: auto minmax(0, 1fr); align-items: center; gap: 0 0.5rem; padding: 0.3rem 0 0.3rem 0.45rem; text-align: start }
 .emoji { grid-row: span 2; font-size: 1.3rem }
 .name { font-weight: 700; line-height: 1.25; overflow-wrap: anywhere }
 .notes { display: flex; flex-wrap: wrap; align-items: center; gap: 0.1rem 0.3rem; color: var(--status-ink); font-size: 0.72rem }
@@ -16,3 +18,21 @@
 .mark :global(svg) { width: 0.7rem; height: 0.7rem }
 .heavy { background: var(--ink); color: #fff }
 .fragile { background: #fff; color: #b3164f; box-shadow: inset 0 0 0 1px #ee9cba }
+
+.name :global(svg) { width: 0.8rem; height: 0.8rem; margin-inline-start: 0.2rem; opacity: 0.55 }
+[aria-expanded="true"] .name :global(svg) { rotate: 180deg }
+
+.star { display: grid; place-items: center; width: 2.2rem; border-radius: 8px; color: var(--soft-ink) }
+.star :global(svg) { width: 1.25rem; height: 1.25rem }
+.star:hover :global(svg), .thing:hover :global(svg) { scale: 1.2 }
+[aria-pressed="true"] :global(svg) { fill: var(--sun); color: #7a5200 }
+
+.things { grid-column: 1 / -1; margin: 0 0.4rem 0.35rem 1.2rem; padding: 0; border-inline-start: 2px solid var(--edge); list-style: none }
+.things li { margin: 0 }
+.thing { display: flex; align-items: center; gap: 0.4rem; width: 100%; min-height: 1.5rem; padding-inline: 0.5rem; font-size: 0.82rem; text-align: start; overflow-wrap: anywhere }
+button.thing:hover { border-radius: 0 6px 6px 0; background: #ffd23f55 }
+
+@media (pointer: coarse) {
+  .thing { min-height: 2.2rem }
+  .star { width: 2.75rem }
+}

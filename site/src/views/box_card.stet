@@ -1,16 +1,24 @@
-// A box in the outline.
+// A box in the outline, which opens to show the things in it.
 import icons { Icon }
 import ../rules/boxes { Box }
 import ../state
 
 pub view BoxCard(box: Box) {
   live status = state.status_of(box)
+  live is_open = state.open_box == box.id
 
-  <div class="box" data-status={@status.name}>
-    <div class="lid">
-      <span class="emoji" aria-hidden="true">{box.kind.emoji}</span>
-      <span class="name">{box.name}</span>
-      <span class="notes">
+  <div class="box" id="box-{box.id}" data-status={@status.name}>
+    <button
+      class="plain lid"
+      id="lid-{box.id}"
+      aria-label={box.name}
+      aria-describedby="notes-{box.id}"
+      aria-expanded={@is_open}
+      on.click={state.toggle_open(box.id)}
+    >
+      <span class="emoji">{box.kind.emoji}</span>
+      <span class="name">{box.name}<Icon name={icons.chevron_down}/></span>
+      <span class="notes" id="notes-{box.id}">
         <span>{@status.label}</span>
         if box.is_heavy {
           <span class="mark heavy"><Icon name={icons.weight}/>"Heavy"</span>
@@ -19,6 +27,36 @@ pub view BoxCard(box: Box) {
           <span class="mark fragile"><Icon name={icons.wine}/>"Fragile"</span>
         }
       </span>
-    </div>
+    </button>
+    <button
+      class="plain star"
+      aria-label="Star {box.name}"
+      aria-pressed={box.is_wanted()}
+      on.click={state.apply(:update_box(box.with_star_toggled()))}
+    >
+      <Icon name={icons.star}/>
+    </button>
+    <Things box={box} is_open={@is_open}/>
   </div>
+}
+
+// A closed box still shows its starred things, since they're why it's wanted.
+view Things(box: Box, is_open: Bool) {
+  if not is_open and not box.things.any(thing => thing.is_starred) { return }
+  <ul class="things" aria-label="In {box.name}">
+    for index, thing in box.things key index {
+      if not is_open and not thing.is_starred { continue }
+      <li>
+        <button
+          class="plain thing"
+          aria-label="Star {thing.name}"
+          aria-pressed={thing.is_starred}
+          on.click={state.apply(:update_box(box.with_thing_toggled(index)))}
+        >
+          <Icon name={icons.star}/>{thing.name}
+        </button>
+      </li>
+    }
+    if box.things.is_empty() { <li class="thing">"Nothing is listed in this box."</li> }
+  </ul>
 }

@@ -18,6 +18,9 @@ pub view Tally() {
       if @hauled.is_empty() { <em>"The corridor stays empty ☀️"</em> }
     </div>
     <p id="summary">{summary(@wanted_count, @hauled.size, @hauled.count(box => box.is_heavy))}</p>
+    if @wanted_count > 0 {
+      <button class="small" on.click={state.apply(:clear_stars)}>"Clear the stars"</button>
+    }
   </section>
 }
 

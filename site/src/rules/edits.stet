@@ -1,0 +1,28 @@
+// The changes to a unit that aren't moves.
+import ./boxes { Box }
+import ./moves { NoSuchPlace }
+import ./stacks { Stack }
+import ./units { Spot, Unit }
+
+pub type Edit =
+  | update_box(Box)  // It takes the place of the box that has its id.
+  | clear_stars
+
+// This fails with a Crush if a heavy box would be above a fragile one.
+pub fn edited(unit: Unit, change: Edit) -> Unit {
+  var changed = unit
+  match change {
+    :update_box(box) => replace_box(edit changed, unit.find(box.id) else fail NoSuchPlace {}, box)
+    :clear_stars => for spot in unit.spots() {
+      replace_box(edit changed, spot, unit.box(spot).unstarred())
+    }
+  }
+
+  changed
+}
+
+fn replace_box(edit unit: Unit, spot: Spot, box: Box) {
+  var stacked = unit.stack(spot.bay()).boxes
+  stacked[spot.level] = box
+  unit.rows[spot.row].stacks[spot.depth] = Stack(stacked)
+}
