@@ -1,3 +1,4 @@
+import widgets/toasts
 import ./views/outline { Outline }
 import ./views/tally { Tally }
 
@@ -12,5 +13,6 @@ view Page() {
     </header>
     <aside aria-label="What to lift"><Tally/></aside>
     <main><Outline/></main>
+    <toasts.ToastList/>
   </div>
 }

@@ -7,3 +7,12 @@ pub fn count(tab: BrowserTab) -> Text { tab.texts(css("#count")).join(" ") }
 pub fn lit(tab: BrowserTab, status: Str) -> List<Text> {
   tab.texts(css(".box[data-status={status}] .name"))
 }
+
+// A row of the outline, as "a, b | c", where a bar parts the stacks.
+pub fn row(tab: BrowserTab, name: Str) -> Text {
+  lines = tab.texts(css(".unit-row[aria-label='{name}'] :is(h3, .box .name)"))
+  stacks = lines.split_where(line => line.starts_with("Stack "))
+  stacks.filter(names => not names.is_empty()).map(names => names.join(", ")).join(" | ")
+}
+
+pub fn refusals(tab: BrowserTab) -> Int { tab.count(css(".toast[data-kind=error]")) }

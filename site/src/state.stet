@@ -1,8 +1,13 @@
 // The unit that's on the page, and what follows from it.
+import widgets/toasts
 import ./rules/boxes { Box }
 import ./rules/edits { Edit, edited }
+import ./rules/moves { Move, NoSuchPlace, moved }
 import ./rules/reach { Status }
 import ./rules/sample
+import ./rules/stacks { Crush }
+import ./rules/units { Unit }
+import ./rules/wording
 
 pub var unit = sample.unit()
 
@@ -17,4 +22,26 @@ pub fn toggle_open(id: Int) {
   @open_box = if @open_box == id { none } else { id }
 }
 
-pub fn apply(change: Edit) { @unit = edited(@unit, change) }
+pub fn make(move: Move) { attempt(now => moved(now, move)) }
+
+pub fn apply(change: Edit) { attempt(now => edited(now, change)) }
+
+// Every change comes through here. One that's refused changes nothing, and says why.
+fn attempt(change: fn(Unit) -> Unit fails Crush | NoSuchPlace) {
+  refuse.stop()
+  @unit = change(@unit) catch problem {
+    refuse(match problem {
+      Crush(crush) => wording.refusal(crush)
+      NoSuchPlace(_) => "That's no longer in the unit."
+    })
+
+    return
+  }
+}
+
+// Only the latest refusal shows.
+action refuse(reason: Text) {
+  restart if running
+
+  _ = await toasts.show_with_button("{reason} Nothing has changed.", "OK", kind: :error)
+}

@@ -32,6 +32,8 @@
 .thing { display: flex; align-items: center; gap: 0.4rem; width: 100%; min-height: 1.5rem; padding-inline: 0.5rem; font-size: 0.82rem; text-align: start; overflow-wrap: anywhere }
 button.thing:hover { border-radius: 0 6px 6px 0; background: #ffd23f55 }
 
+.tools { grid-column: 1 / -1; display: flex; flex-wrap: wrap; gap: 0.25rem; padding: 0.4rem; border-top: 1.5px dashed var(--edge) }
+
 @media (pointer: coarse) {
   .thing { min-height: 2.2rem }
   .star { width: 2.75rem }

@@ -2,6 +2,7 @@
 import icons { Icon }
 import ../rules/boxes { Box }
 import ../state
+import ./move_buttons { BoxButtons }
 
 pub view BoxCard(box: Box) {
   live status = state.status_of(box)
@@ -37,6 +38,9 @@ pub view BoxCard(box: Box) {
       <Icon name={icons.star}/>
     </button>
     <Things box={box} is_open={@is_open}/>
+    if @is_open and state.unit.find(box.id) is some(spot) {
+      <div class="tools"><BoxButtons spot={spot}/></div>
+    }
   </div>
 }
 

@@ -1,8 +1,10 @@
 // The outline: rows hold stacks in order from the door, and stacks hold boxes from the top down.
 import ../rules/stacks { Stack }
 import ../rules/units { Bay, Row }
+import ../rules/wording
 import ../state
 import ./box_card { BoxCard }
+import ./move_buttons { StackButtons }
 
 const hue_count = 4
 
@@ -29,6 +31,7 @@ view StackPanel(stack: Stack, bay: Bay) {
       <h3>
         "Stack {bay.depth + 1}" if bay.depth == 0 { <small>" by the door"</small> }
       </h3>
+      <StackButtons bay={bay} id={stack.bottom().id} name={wording.stack_name(stack)}/>
     </header>
     <ul class="boxes">
       for box in stack.boxes { <li><BoxCard box={box}/></li> }

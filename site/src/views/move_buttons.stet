@@ -1,0 +1,98 @@
+// Moving without dragging. Each item in a menu says what the count would then be.
+import icons { Icon }
+import widgets/menus
+import ../rules/choices
+import ../rules/moves { Move, moved }
+import ../rules/reach
+import ../rules/units { Bay, Spot }
+import ../rules/wording
+import ../state
+
+pub view BoxButtons(spot: Spot) {
+  <StepButton move={choices.box_step(state.unit, spot, -1)} aria-label="Move up">
+    <Icon name={icons.arrow_up}/>
+  </StepButton>
+  <StepButton move={choices.box_step(state.unit, spot, 1)} aria-label="Move down">
+    <Icon name={icons.arrow_down}/>
+  </StepButton>
+  <menus.Menu class="small">
+    view label() { "Move to…" }
+    for index, row in state.unit.rows {
+      <Destinations name={row.name} moves={choices.box_moves(state.unit, spot, index)}/>
+    }
+  </menus.Menu>
+}
+
+pub view StackButtons(bay: Bay, id: Int, name: Str) {
+  <StepButton
+    move={choices.stack_step(state.unit, bay, -1)}
+    class="ghost"
+    aria-label="Move {name} toward the door"
+  >
+    <Icon name={icons.arrow_up}/>
+  </StepButton>
+  <StepButton
+    move={choices.stack_step(state.unit, bay, 1)}
+    class="ghost"
+    aria-label="Move {name} back"
+  >
+    <Icon name={icons.arrow_down}/>
+  </StepButton>
+  <menus.Menu class="small ghost icon" id="stack-menu-{id}" aria-label="Move {name} to…">
+    view label() { <Icon name={icons.arrow_left_right}/> }
+    for index, row in state.unit.rows {
+      <Destinations name={row.name} moves={choices.stack_moves(state.unit, bay, index)}/>
+    }
+  </menus.Menu>
+}
+
+// At the end of its travel this is only marked as disabled, so that it keeps the focus.
+view StepButton(move: Move?, children: view(), ...button) {
+  <button
+    class="small icon"
+    aria-disabled={move is none}
+    on.click={if move is some(step) { state.make(step) }}
+    ...
+  >
+    children()
+  </button>
+}
+
+view Destinations(name: Str, moves: [Move]) {
+  if moves.is_empty() { return }
+  <menus.Submenu>
+    view label() { {name} }
+    for index, move in moves key index {
+      <menus.MenuItem on.click={make_and_follow(move)}>
+        <span class="place">{wording.destination(state.unit, move)}</span>
+        <Outcome move={move}/>
+      </menus.MenuItem>
+    }
+  </menus.Submenu>
+}
+
+view Outcome(move: Move) {
+  if count_after(move) is some(count) {
+    now = reach.in_the_way(state.unit).size
+    <span class="badge" class.success={count < now} class.warning={count > now}>
+      "{count} to haul"
+    </span>
+  } else {
+    <span class="badge danger">"would crush"</span>
+  }
+}
+
+fn count_after(move: Move) -> Size? {
+  reach.in_the_way(moved(state.unit, move) catch _ { return none }).size
+}
+
+// What has moved is drawn afresh in its new place, so the focus has to be sent after it.
+fn make_and_follow(move: Move) {
+  control = match move {
+    :box(from, _) => "lid-{state.unit.box(from).id}"
+    :stack(from, _) => "stack-menu-{state.unit.stack(from).bottom().id}"
+  }
+
+  state.make(move)
+  Window.focus(control)
+}

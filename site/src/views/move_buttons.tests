@@ -1,0 +1,67 @@
+import test_tabs { css, open_tab, role }
+import ../reading { count, refusals, row }
+
+with test_tabs
+
+test "the arrows move a box in its stack, and stop at the top" {
+  tab = open_tab("/")
+  tab.click("Garlands")
+  tab.click("Move up")
+  expect count(tab) == "12" and tab.is_focused("Move up")
+  tab.press("enter")
+  expect row(tab, "Right wall").contains("| Garlands, Neon sign, Drapes |")
+  tab.click("Move down")
+  tab.press("enter")
+  expect row(tab, "Right wall").contains("| Neon sign, Drapes, Garlands |") and count(tab) == "14"
+}
+
+test "the menu says what each place would cost, and sends the box there with its things" {
+  tab = open_tab("/")
+  tab.click("String lights")
+  tab.click("Move to…")
+  tab.click(role(:menuitem, "Middle"))
+  expect tab.texts(css(".place")) == [
+    "on the floor by the door",
+    "on top of Send-off kit",
+    "under Easels",
+    "on top of Cake table",
+    "under Gold chargers",
+    "on top of Winter wreaths",
+    "under Sandbags",
+    "on the floor behind the Winter wreaths stack",
+  ]
+  expect tab.texts(css("[role=menu] .badge")) == [6, 6, 6, 6, 8, 8, 10, 10].map(n => "{n} to haul")
+  tab.click(css(".place", text: "under Gold chargers"))
+  expect row(tab, "Middle").contains("| Cake table, Napkins, Gold chargers, String lights |")
+  expect row(tab, "Left wall").ends_with("| Brass lanterns, Arch bases")
+  expect count(tab) == "8" and tab.is_focused("String lights")
+  expect tab.texts(css("#box-8 .thing")) == ["Fairy lights", "Festoon bulbs", "Extension cords"]
+}
+
+test "a whole stack moves along its row, or to another" {
+  tab = open_tab("/")
+  tab.click("Move the Brass lanterns stack toward the door")
+  expect count(tab) == "10"
+  tab.click("Move the Chair sashes stack back")
+  expect count(tab) == "7"
+  tab.click("Move the Coupes stack to…")
+  tab.click(role(:menuitem, "Middle"))
+  tab.click(css(".place", text: "behind the Cake table stack"))
+  expect row(tab, "Middle").contains("Gold chargers | Coupes, Aisle runners, Tool chest | Winter")
+  expect count(tab) == "4"
+}
+
+test "a move that would crush something is refused once, with the reason" {
+  tab = open_tab("/")
+  before = row(tab, "Right wall")
+  tab.click("Gilt mirror")
+  tab.click("Move up")
+  tab.click("Move up")
+  expect row(tab, "Right wall") == before and refusals(tab) == 1
+  expect tab.has_text(
+    css(".toast"),
+    "“Gilt mirror” is heavy, so it can't be above “Disco balls”, which is fragile.",
+  )
+  tab.click("Move the Coupes stack back")
+  expect refusals(tab) == 0
+}
