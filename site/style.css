@@ -17,6 +17,9 @@
   --lifted: 0 8px 22px -10px #a86a0080;
 }
 
+/* The look's plain buttons are gray, and ours are the color of butter. */
+:root, .light { --secondary: #fff0b8; --accent: #ffe590 }
+
 body {
   min-height: 100dvh;
   color: var(--ink);

@@ -1,9 +1,7 @@
 // The unit that's on the page, and what follows from it.
 import widgets/toasts
-import ./rules/boxes { Box }
 import ./rules/edits { Edit, edited }
 import ./rules/moves { Move, NoSuchPlace, moved }
-import ./rules/reach { Status }
 import ./rules/sample
 import ./rules/stacks { Crush }
 import ./rules/units { Unit }
@@ -13,10 +11,6 @@ pub var unit = sample.unit()
 
 // The id of the box whose contents and buttons are showing.
 pub var open_box: Int? = none
-
-live statuses = reach.statuses(@unit)
-
-pub fn status_of(box: Box) -> Status { @statuses.get(box.id) else :clear }
 
 pub fn toggle_open(id: Int) {
   @open_box = if @open_box == id { none } else { id }

@@ -10,7 +10,7 @@
   transition: background-color 200ms, border-color 200ms;
 }
 
-.lid { display: grid; grid-template-columns: auto minmax(0, 1fr); align-items: center; gap: 0 0.5rem; padding: 0.3rem 0 0.3rem 0.45rem; text-align: start }
+.lid { display: grid; grid-template-columns: auto minmax(0, 1fr); align-items: center; gap: 0 0.5rem; padding: 0.3rem 0 0.3rem 1.55rem; text-align: start }
 .emoji { grid-row: span 2; font-size: 1.3rem }
 .name { font-weight: 700; line-height: 1.25; overflow-wrap: anywhere }
 .notes { display: flex; flex-wrap: wrap; align-items: center; gap: 0.1rem 0.3rem; color: var(--status-ink); font-size: 0.72rem }
@@ -27,9 +27,9 @@
 .star:hover :global(svg), .thing:hover :global(svg) { scale: 1.2 }
 [aria-pressed="true"] :global(svg) { fill: var(--sun); color: #7a5200 }
 
-.things { grid-column: 1 / -1; margin: 0 0.4rem 0.35rem 1.2rem; padding: 0; border-inline-start: 2px solid var(--edge); list-style: none }
+.things { grid-column: 1 / -1; margin: 0 0.4rem 0.3rem 2.25rem; padding: 0; border-inline-start: 2px solid var(--edge); list-style: none }
 .things li { margin: 0 }
-.thing { display: flex; align-items: center; gap: 0.4rem; width: 100%; min-height: 1.5rem; padding-inline: 0.5rem; font-size: 0.82rem; text-align: start; overflow-wrap: anywhere }
+.thing { display: flex; justify-content: start; align-items: center; gap: 0.4rem; width: 100%; min-height: 1.5rem; padding-inline: 0.5rem; font-size: 0.82rem; text-align: start; overflow-wrap: anywhere }
 button.thing:hover { border-radius: 0 6px 6px 0; background: #ffd23f55 }
 
 .tools { grid-column: 1 / -1; display: flex; flex-wrap: wrap; gap: 0.25rem; padding: 0.4rem; border-top: 1.5px dashed var(--edge) }

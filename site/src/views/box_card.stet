@@ -1,11 +1,12 @@
 // A box in the outline, which opens to show the things in it.
 import icons { Icon }
+import ../preview
 import ../rules/boxes { Box }
 import ../state
 import ./move_buttons { BoxButtons }
 
 pub view BoxCard(box: Box) {
-  live status = state.status_of(box)
+  live status = preview.status_of(box)
   live is_open = state.open_box == box.id
 
   <div class="box" id="box-{box.id}" data-status={@status.name}>

@@ -15,8 +15,25 @@
 [data-hue="2"] { --row-wash: #dfd3ff; --row-color: #9173e8; --row-ink: #4c2f9c }
 [data-hue="3"] { --row-wash: #ffe98f; --row-color: #d9a400; --row-ink: #684c00 }
 
-header { display: flex; align-items: center; gap: 0.35rem; color: var(--row-ink) }
-h2 { flex: 1; padding-inline-start: 0.3rem; font-size: 1.15rem; font-weight: 800; overflow-wrap: anywhere }
-h3 { flex: 1; font-size: 0.85rem; font-weight: 700 }
+header { display: flex; align-items: center; color: var(--row-ink) }
+header :global(> button) { color: inherit }
+h2 { flex: 1; margin: 0; padding-inline-start: 0.3rem; font-size: 1.15rem; font-weight: 800; overflow-wrap: anywhere }
+h3 { flex: 1; margin: 0; font-size: 0.85rem; font-weight: 700 }
 h3 small { color: inherit; font-weight: 400 }
-.stacks, .boxes { display: grid; gap: 0.3rem; margin: 0; padding: 0; list-style: none }
+
+.pile { flex: 1; min-width: 0; padding: 0.15rem 0.35rem 0.4rem; border-radius: 13px; background: #ffffff8c }
+.pile > header { min-height: 1.9rem; padding-inline-start: 1.35rem }
+
+/* Our own cards are the rows of extra/sortable, with its handle laid over their corner. */
+.stacks, .boxes { min-height: 1.6rem; gap: 0.25rem }
+.stacks { gap: 0.45rem }
+.stacks:not(:has(li)) { min-height: 3rem }
+.rows :global(.sortable-row) { padding: 0; border: 0; border-radius: 12px; background: var(--row-wash) }
+.rows :global(.sortable-row:not(.lifted)) { position: relative }
+.rows :global(.sortable-handle) { position: absolute; inset: 0 auto auto 0.1rem; z-index: 1; box-sizing: content-box; width: 12px; min-width: 0; height: 18px; min-height: 0; padding: 8px 6px; color: var(--soft-ink) }
+.boxes :global(.sortable-handle) { padding-block: 13px }
+
+.floor { position: relative; border: 1.5px dashed transparent; border-radius: 10px; color: var(--row-ink) }
+.floor > span { position: absolute; inset: 0; display: grid; place-items: center; font-size: 0.72rem; font-weight: 600; letter-spacing: 0.06em; text-transform: uppercase; pointer-events: none }
+.floor:has(li) > span { display: none }
+.floor.inviting { border-color: var(--row-color); background: #ffffff8c }

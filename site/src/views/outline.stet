@@ -1,4 +1,7 @@
 // The outline: rows hold stacks in order from the door, and stacks hold boxes from the top down.
+import extra/sortable
+import ../boards
+import ../rules/drops { Zone }
 import ../rules/stacks { Stack }
 import ../rules/units { Bay, Row }
 import ../rules/wording
@@ -17,24 +20,48 @@ pub view Outline() {
 view RowPanel(row: Row, index: Size) {
   <section class="unit-row" data-hue={row.id.floor_mod(hue_count)} aria-label={row.name}>
     <header><h2>{row.name}</h2></header>
-    <ul class="stacks">
-      for depth, stack in row.stacks key stack.bottom().id {
-        <li><StackPanel stack={stack} bay={Bay { row: index, depth }}/></li>
-      }
-    </ul>
+    <Floor bay={Bay { row: index, depth: 0 }} row_name={row.name} landmark="Door"/>
+    <sortable.Column class="stacks" board={boards.stacks} index={index} label="{row.name}, stacks">
+      view row(stack) { <StackPanel stack={stack}/> }
+    </sortable.Column>
+    if not row.stacks.is_empty() {
+      <Floor
+        bay={Bay { row: index, depth: row.stacks.size }}
+        row_name={row.name}
+        landmark="Back wall"
+      />
+    }
   </section>
 }
 
-view StackPanel(stack: Stack, bay: Bay) {
+view StackPanel(stack: Stack) {
+  bay = (state.unit.find(stack.top().id) else return).bay()
+
   <div class="pile">
     <header>
-      <h3>
-        "Stack {bay.depth + 1}" if bay.depth == 0 { <small>" by the door"</small> }
-      </h3>
+      <h3>"Stack {bay.depth + 1} " <small>"top to bottom"</small></h3>
       <StackButtons bay={bay} id={stack.bottom().id} name={wording.stack_name(stack)}/>
     </header>
-    <ul class="boxes">
-      for box in stack.boxes { <li><BoxCard box={box}/></li> }
-    </ul>
+    <Boxes zone={:stack(bay)} label="{state.unit.rows[bay.row].name}, stack {bay.depth + 1}"/>
   </div>
+}
+
+// A box that's dropped here starts a new stack.
+view Floor(bay: Bay, row_name: Str, landmark: Str) {
+  live is_inviting = boards.boxes.holding is not none
+
+  <div class="floor" class.inviting={@is_inviting}>
+    <span>
+      if @is_inviting { "Start a new stack here" } else { {landmark} }
+    </span>
+    <Boxes zone={:floor(bay)} label="{row_name}, floor by the {landmark.lower_ascii()}"/>
+  </div>
+}
+
+view Boxes(zone: Zone, label: Str) {
+  index = boards.list_of(zone) else return
+
+  <sortable.Column class="boxes" board={boards.boxes} index={index} label={label}>
+    view row(box) { <BoxCard box={box}/> }
+  </sortable.Column>
 }

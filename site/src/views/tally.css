@@ -11,7 +11,8 @@
 strong { min-width: 2ch; color: #dd5405; font-size: 4rem; font-weight: 800; line-height: 1; text-align: center; flex: none }
 .is-clear { border-color: var(--green) }
 .is-clear strong { color: var(--green-ink) }
-#summary { min-height: 2lh; color: var(--soft-ink) }
+.summary { min-height: 2lh; color: var(--soft-ink) }
+.refused { color: var(--destructive); font-weight: 600 }
 
 .corridor {
   display: flex;
@@ -47,5 +48,5 @@ strong { min-width: 2ch; color: #dd5405; font-size: 4rem; font-weight: 800; line
   .tally { position: sticky; top: 0.25rem; z-index: 5; gap: 0; padding: 0.5rem 0.75rem; box-shadow: var(--lifted) }
   strong { font-size: 2.2rem }
   .corridor { display: none }
-  #summary { min-height: 0; font-size: 0.8rem }
+  .summary { min-height: 0; font-size: 0.8rem }
 }

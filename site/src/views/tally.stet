@@ -1,10 +1,12 @@
 // The count of boxes in the way, and the heap that they'd make in the corridor.
+import ../preview
 import ../rules/reach
+import ../rules/wording
 import ../state
 
 pub view Tally() {
-  live hauled = reach.in_the_way(state.unit).map(spot => state.unit.box(spot))
-  live wanted_count = reach.wanted(state.unit).size
+  live hauled = reach.in_the_way(preview.unit).map(spot => preview.unit.box(spot))
+  live wanted_count = reach.wanted(preview.unit).size
 
   <section class="tally" class.is-clear={@hauled.is_empty()}>
     <p class="headline" role="status">
@@ -17,7 +19,12 @@ pub view Tally() {
       for box in @hauled { <span title={box.name}>{box.kind.emoji}</span> }
       if @hauled.is_empty() { <em>"The corridor stays empty ☀️"</em> }
     </div>
-    <p id="summary">{summary(@wanted_count, @hauled.size, @hauled.count(box => box.is_heavy))}</p>
+    if preview.crush is some(crush) {
+      <p class="summary refused" role="alert">"Not there. {wording.refusal(crush)}"</p>
+    } else {
+      heavy_count = @hauled.count(box => box.is_heavy)
+      <p class="summary">{summary(@wanted_count, @hauled.size, heavy_count)}</p>
+    }
     if @wanted_count > 0 {
       <button class="small" on.click={state.apply(:clear_stars)}>"Clear the stars"</button>
     }

@@ -1,0 +1,77 @@
+import test_tabs { BrowserTab, css, open_tab, wait }
+import ./reading { count, lit, refusals, row }
+
+with test_tabs
+
+fn pick_up(tab: BrowserTab, selector: Str) {
+  tab.resize(1280, 1200)
+  tab.point_at(css(selector), 60.0, 12.0)
+  tab.pointer_down()
+  tab.point_at(css(selector), 70.0, 14.0)
+  wait(100ms)
+}
+
+fn hold_over(tab: BrowserTab, selector: Str) {
+  tab.point_at(css(selector), 70.0, 8.0)
+  wait(400ms)
+}
+
+test "the count and the lights change while a box is still in the air" {
+  tab = open_tab("/")
+  pick_up(tab, "#box-8")
+  hold_over(tab, "#box-10")
+  expect count(tab) == "6" and not lit(tab, "in_the_way").has("Chair sashes")
+  tab.pointer_up()
+  expect count(tab) == "6" and row(tab, "Middle").starts_with("String lights, Send-off kit, ")
+  expect tab.count(css(".box")) == 25
+}
+
+test "Escape puts a dragged box back" {
+  tab = open_tab("/")
+  before = row(tab, "Left wall")
+  pick_up(tab, "#box-8")
+  hold_over(tab, "#box-10")
+  tab.press("escape")
+  tab.pointer_up()
+  expect count(tab) == "13" and row(tab, "Left wall") == before
+}
+
+test "a box that's dropped on the floor starts a stack" {
+  tab = open_tab("/")
+  pick_up(tab, "#box-22")
+  hold_over(tab, "[aria-label='Middle, floor by the door']")
+  tab.pointer_up()
+  expect count(tab) == "9" and row(tab, "Middle").starts_with("Garlands | Send-off kit, ")
+}
+
+test "a whole stack is dragged by its heading" {
+  tab = open_tab("/")
+  pick_up(tab, ".pile:has(#box-8)")
+  hold_over(tab, ".pile:has(#box-18)")
+  expect count(tab) == "8"
+  tab.pointer_up()
+  expect row(tab, "Right wall").starts_with("Brass lanterns, String lights, Arch bases | Coupes")
+  expect count(tab) == "8" and tab.count(css(".box")) == 25
+}
+
+test "a drop that would crush something is warned of, and then refused" {
+  tab = open_tab("/")
+  before = (row(tab, "Left wall"), row(tab, "Right wall"))
+  pick_up(tab, "#box-3")
+  hold_over(tab, "#box-18")
+  expect tab.is_visible(
+    "Not there. “Tablecloths” is heavy, so it can't be above “Coupes”, which is fragile."
+  )
+  tab.pointer_up()
+  expect refusals(tab) == 1 and count(tab) == "13"
+  expect (row(tab, "Left wall"), row(tab, "Right wall")) == before
+}
+
+test "the keys move a box by its handle" {
+  tab = open_tab("/")
+  tab.press_in("Move Garlands", "space")
+  tab.press("up")
+  expect count(tab) == "12"
+  tab.press("space")
+  expect row(tab, "Right wall").contains("| Garlands, Neon sign, Drapes |")
+}

@@ -1,0 +1,31 @@
+// While something is being dragged, the lights and the count show what dropping it would do.
+import ./boards
+import ./rules/boxes { Box }
+import ./rules/moves { Move, NoSuchPlace, moved }
+import ./rules/reach { Status }
+import ./rules/stacks { Crush }
+import ./rules/units { Unit }
+import ./state
+
+type Prospect = unchanged | allowed(Unit) | refused(Crush)
+
+live prospect = prospect_of(boards.planned)
+
+pub live unit = if @prospect is :allowed(after) { after } else { state.unit }
+pub live crush: Crush? = if @prospect is :refused(reason) { reason } else { none }
+
+live statuses = reach.statuses(@unit)
+
+pub fn status_of(box: Box) -> Status { @statuses.get(box.id) else :clear }
+
+fn prospect_of(planned: Move?) -> Prospect {
+  move = planned else return :unchanged
+  after = moved(state.unit, move) catch problem {
+    return match problem {
+      Crush(reason) => :refused(reason)
+      NoSuchPlace(_) => :unchanged
+    }
+  }
+
+  :allowed(after)
+}
