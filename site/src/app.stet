@@ -1,5 +1,6 @@
 import widgets/toasts
 import ./views/outline { Outline }
+import ./views/side_view { CarriedTag }
 import ./views/tally { Tally }
 
 view Page() {
@@ -13,6 +14,7 @@ view Page() {
     </header>
     <aside aria-label="What to lift"><Tally/></aside>
     <main><Outline/></main>
+    <CarriedTag/>
     <toasts.ToastList/>
   </div>
 }

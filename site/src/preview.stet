@@ -1,20 +1,24 @@
 // While something is being dragged, the lights and the count show what dropping it would do.
 import ./boards
+import ./carrying
 import ./rules/boxes { Box }
 import ./rules/moves { Move, NoSuchPlace, moved }
 import ./rules/reach { Status }
 import ./rules/stacks { Crush }
-import ./rules/units { Unit }
+import ./rules/units { Spot, Unit }
 import ./state
 
 type Prospect = unchanged | allowed(Unit) | refused(Crush)
 
-live prospect = prospect_of(boards.planned)
+live prospect = prospect_of(boards.planned else carrying.planned)
 
 pub live unit = if @prospect is :allowed(after) { after } else { state.unit }
 pub live crush: Crush? = if @prospect is :refused(reason) { reason } else { none }
 
 live statuses = reach.statuses(@unit)
+live spots = Map.of(@unit.spots(), spot => (@unit.box(spot).id, spot))
+
+pub fn spot_of(box: Box) -> Spot? { @spots.get(box.id) }
 
 pub fn status_of(box: Box) -> Status { @statuses.get(box.id) else :clear }
 

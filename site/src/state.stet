@@ -16,6 +16,11 @@ pub fn toggle_open(id: Int) {
   @open_box = if @open_box == id { none } else { id }
 }
 
+pub fn show_box(id: Int) {
+  @open_box = id
+  Window.scroll_into_view("box-{id}")
+}
+
 pub fn make(move: Move) { attempt(now => moved(now, move)) }
 
 pub fn apply(change: Edit) { attempt(now => edited(now, change)) }

@@ -37,6 +37,11 @@ pub fn Row.boxes(self) -> List<Box> { @stacks.flat_map(stack => stack.boxes) }
 
 pub fn Unit.boxes(self) -> List<Box> { @rows.flat_map(row => row.boxes()) }
 
+// How many boxes the tallest stack has.
+pub fn Unit.tallest(self) -> Size {
+  @rows.flat_map(row => row.stacks.map(stack => stack.boxes.size)).max() else 0
+}
+
 pub fn Unit.find(self, id: Int) -> Spot? { @spots().first_where(spot => @box(spot).id == id) }
 
 // How many times the unit holds this very box, with this label and these contents.

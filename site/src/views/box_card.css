@@ -7,6 +7,7 @@
   border-radius: 10px;
   background: var(--wash);
   color: var(--ink);
+  scroll-margin-block: 8rem 1rem;
   transition: background-color 200ms, border-color 200ms;
 }
 

@@ -3,7 +3,7 @@
 .unit-row {
   display: grid;
   grid-template-columns: minmax(0, 1fr);
-  gap: 0.5rem;
+  gap: 0.3rem;
   padding: 0.65rem;
   border-radius: 18px;
   background: var(--row-wash);

@@ -8,6 +8,7 @@ import ../rules/wording
 import ../state
 import ./box_card { BoxCard }
 import ./move_buttons { StackButtons }
+import ./side_view { SideView }
 
 const hue_count = 4
 
@@ -20,7 +21,8 @@ pub view Outline() {
 view RowPanel(row: Row, index: Size) {
   <section class="unit-row" data-hue={row.id.floor_mod(hue_count)} aria-label={row.name}>
     <header><h2>{row.name}</h2></header>
-    <Floor bay={Bay { row: index, depth: 0 }} row_name={row.name} landmark="Door"/>
+    <SideView row={row} index={index}/>
+    <Floor bay={Bay { row: index, depth: 0 }} row_name={row.name} landmark="By the door"/>
     <sortable.Column class="stacks" board={boards.stacks} index={index} label="{row.name}, stacks">
       view row(stack) { <StackPanel stack={stack}/> }
     </sortable.Column>
@@ -28,7 +30,7 @@ view RowPanel(row: Row, index: Size) {
       <Floor
         bay={Bay { row: index, depth: row.stacks.size }}
         row_name={row.name}
-        landmark="Back wall"
+        landmark="At the back"
       />
     }
   </section>
@@ -54,7 +56,7 @@ view Floor(bay: Bay, row_name: Str, landmark: Str) {
     <span>
       if @is_inviting { "Start a new stack here" } else { {landmark} }
     </span>
-    <Boxes zone={:floor(bay)} label="{row_name}, floor by the {landmark.lower_ascii()}"/>
+    <Boxes zone={:floor(bay)} label="{row_name}, floor {landmark.lower_ascii()}"/>
   </div>
 }
 

@@ -1,0 +1,66 @@
+import test_tabs { BrowserTab, css, open_tab, wait }
+import ../reading { count, refusals, row }
+
+with test_tabs
+
+fn block(name: Str) -> Text { css(".block[title='{name}']") }
+
+fn carry(tab: BrowserTab, name: Str, to: Str, x: F64, y: F64) {
+  tab.point_at(block(name), 20.0, 10.0)
+  tab.pointer_down()
+  tab.point_at(block(name), 30.0, 12.0)
+  tab.point_at(css(to), x, y)
+  wait(100ms)
+}
+
+test "the side view draws stacks from the door, and boxes from the floor" {
+  tab = open_tab("/")
+  [top, bottom, behind] = ["Cake table", "Gold chargers", "Sandbags"].map(
+    name => tab.bounding_box(block(name))
+  ) else panic("three boxes")
+  expect top.x == bottom.x and bottom.y - top.y == 56.0
+  expect behind.y == bottom.y and behind.x > bottom.x + bottom.width
+  expect [0, 1, 2].map(n => tab.count(css("#side-view-{n} [data-status=in_the_way]"))) == [7, 2, 4]
+  tab.click(block("Sandbags"))
+  expect tab.is_visible("Star Tent weights")
+}
+
+test "a box is carried from one side view to another" {
+  tab = open_tab("/")
+  carry(tab, "String lights", "#side-view-2", 30.0, 10.0)
+  expect count(tab) == "6" and tab.is_visible("💡 String lights")
+  tab.pointer_up()
+  expect count(tab) == "6" and row(tab, "Right wall").starts_with("String lights, Coupes, ")
+  expect tab.count(css(".block")) == 25
+}
+
+test "carrying a box along its own row doesn't open it" {
+  tab = open_tab("/")
+  tab.set_reduced_motion(true)
+  carry(tab, "String lights", "#side-view-0", 30.0, 10.0)
+  tab.pointer_up()
+  expect count(tab) == "6" and tab.attribute(css("#lid-8"), "aria-expanded") == "false"
+}
+
+test "letting go outside, or over something fragile, moves nothing" {
+  tab = open_tab("/")
+  before = row(tab, "Left wall")
+  carry(tab, "Tablecloths", "#count", 10.0, 10.0)
+  tab.pointer_up()
+  expect row(tab, "Left wall") == before and refusals(tab) == 0
+  carry(tab, "Tablecloths", "#side-view-2", 30.0, 10.0)
+  expect tab.count(css(".block.refused")) == 2
+  tab.pointer_up()
+  expect row(tab, "Left wall") == before and refusals(tab) == 1
+}
+
+test "a finger carries a box, and an interrupted touch puts it back" {
+  tab = open_tab("/")
+  before = row(tab, "Left wall")
+  tab.finger_down(block("String lights"), 20.0, 10.0)
+  wait(600ms)
+  tab.finger_move(css("#side-view-1"), 30.0, 10.0)
+  expect count(tab) == "6"
+  tab.cancel_touch()
+  expect count(tab) == "13" and row(tab, "Left wall") == before
+}
