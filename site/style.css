@@ -33,3 +33,19 @@ body {
 [data-status="clear"] { --fill: #f3e4c8; --wash: #fff; --edge: #dcc9a6; --status-ink: var(--soft-ink) }
 [data-status="in_the_way"] { --fill: var(--orange); --wash: #ffd9b5; --edge: #ee7a2e; --status-ink: var(--orange-ink) }
 [data-status="wanted"] { --fill: var(--green); --wash: #c5f4e1; --edge: #19a57c; --status-ink: var(--green-ink) }
+
+/* The cards beside the outline. */
+.panel {
+  display: grid;
+  grid-template-columns: minmax(0, 1fr);
+  gap: 0.6rem;
+  padding: 0.9rem;
+  border: 2px solid var(--sun);
+  border-radius: 18px;
+  background: var(--paper);
+  overflow-wrap: anywhere;
+}
+
+.panel h2 { margin: 0; font-size: 1rem; font-weight: 800 }
+.panel > :is(header, footer) { display: flex; flex-wrap: wrap; align-items: center; justify-content: space-between; gap: 0.4rem }
+.panel > footer > button { flex: 1 1 auto }

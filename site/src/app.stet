@@ -2,6 +2,7 @@ import widgets/toasts
 import ./views/outline { Outline }
 import ./views/side_view { CarriedTag }
 import ./views/tally { Tally }
+import ./views/tryout { Tryout }
 
 view Page() {
   <div class="page light">
@@ -12,7 +13,7 @@ view Page() {
         <p>"Star what the next job needs. Then drag boxes until there's less to lift."</p>
       </hgroup>
     </header>
-    <aside aria-label="What to lift"><Tally/></aside>
+    <aside aria-label="What to lift"><Tally/><Tryout/></aside>
     <main><Outline/></main>
     <CarriedTag/>
     <toasts.ToastList/>

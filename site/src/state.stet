@@ -1,13 +1,14 @@
 // The unit that's on the page, and what follows from it.
 import widgets/toasts
-import ./rules/edits { Edit, edited }
-import ./rules/moves { Move, NoSuchPlace, moved }
+import ./rules/edits { Edit }
+import ./rules/moves { Move, NoSuchPlace }
+import ./rules/plans { Plan }
 import ./rules/sample
 import ./rules/stacks { Crush }
-import ./rules/units { Unit }
 import ./rules/wording
 
-pub var unit = sample.unit()
+pub var plan = Plan(sample.unit())
+pub live unit = @plan.unit
 
 // The id of the box whose contents and buttons are showing.
 pub var open_box: Int? = none
@@ -21,14 +22,18 @@ pub fn show_box(id: Int) {
   Window.scroll_into_view("box-{id}")
 }
 
-pub fn make(move: Move) { attempt(now => moved(now, move)) }
+pub fn make(move: Move) { attempt(now => now.make(move)) }
 
-pub fn apply(change: Edit) { attempt(now => edited(now, change)) }
+pub fn apply(change: Edit) { attempt(now => now.apply(change)) }
+
+pub fn keep_moves() { attempt(now => now = Plan(now.unit)) }
+
+pub fn put_back() { attempt(now => now = Plan(now.start)) }
 
 // Every change comes through here. One that's refused changes nothing, and says why.
-fn attempt(change: fn(Unit) -> Unit fails Crush | NoSuchPlace) {
+fn attempt(change: fn(edit Plan) fails Crush | NoSuchPlace) {
   refuse.stop()
-  @unit = change(@unit) catch problem {
+  change(edit @plan) catch problem {
     refuse(match problem {
       Crush(crush) => wording.refusal(crush)
       NoSuchPlace(_) => "That's no longer in the unit."

@@ -26,3 +26,12 @@ fn floor_place(rest: Unit, bay: Bay) -> Text {
   if bay.depth == 0 { return "by the door" }
   "behind {stack_name(rest.rows[bay.row].stacks[bay.depth - 1])}"
 }
+
+pub fn instruction(unit: Unit, move: Move) -> Text {
+  (subject, row) = match move {
+    :box(from, to) => (unit.box(from).name, to.spot().row)
+    :stack(from, to) => (stack_name(unit.stack(from)), to.row)
+  }
+
+  "Put {subject} {destination(unit, move)} ({unit.rows[row].name})."
+}

@@ -1,12 +1,4 @@
-.tally {
-  display: grid;
-  gap: 0.6rem;
-  padding: 1rem;
-  border: 2px solid var(--orange);
-  border-radius: 18px;
-  background: var(--paper);
-}
-
+.tally { border-color: var(--orange) }
 .headline { display: flex; align-items: center; gap: 0.75rem; font: 700 1.1rem/1.2 var(--font-heading) }
 strong { min-width: 2ch; color: #dd5405; font-size: 4rem; font-weight: 800; line-height: 1; text-align: center; flex: none }
 .is-clear { border-color: var(--green) }

@@ -8,7 +8,7 @@ pub view Tally() {
   live hauled = reach.in_the_way(preview.unit).map(spot => preview.unit.box(spot))
   live wanted_count = reach.wanted(preview.unit).size
 
-  <section class="tally" class.is-clear={@hauled.is_empty()}>
+  <section class="panel tally" class.is-clear={@hauled.is_empty()}>
     <p class="headline" role="status">
       <strong id="count">"{@hauled.size}"</strong>
       <span>

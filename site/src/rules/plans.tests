@@ -1,0 +1,46 @@
+import ./choices
+import ./sketches { bay, box_of, sketch_of, spot, unit_of }
+import ./stacks { Crush }
+
+test "moving one box twice is one move, and putting it back is none" {
+  var plan = Plan(unit_of("a b c, d"))
+  plan.make(:stack(bay(0, 1), bay(0, 0)))
+  plan.make(:box(spot(0, 1, 2), :into(spot(0, 1, 1))))
+  plan.make(:box(spot(0, 1, 1), :into(spot(0, 1, 0))))
+  expect sketch_of(plan.unit) == "d, c a b" and plan.moves.size == 2
+  plan.make(:box(spot(0, 1, 0), :into(spot(0, 1, 2))))
+  expect plan.moves.size == 1
+}
+
+test "a star goes on both arrangements" {
+  var plan = Plan(unit_of("a b"))
+  plan.make(:box(spot(0, 0, 1), :into(spot(0, 0, 0))))
+  plan.apply(:update_box(box_of("b*")))
+  expect sketch_of(plan.start) == "a b*" and sketch_of(plan.unit) == "b* a"
+}
+
+test "an edit that the start can't take ends the try, and one that would crush is refused" {
+  var plan = Plan(unit_of("a b!"))
+  expect plan.apply(:update_box(box_of("a#"))) fails Crush { .. }
+  plan.make(:box(spot(0, 0, 1), :into(spot(0, 0, 0))))
+  plan.apply(:update_box(box_of("a#")))
+  expect plan == Plan(unit_of("b! a#"))
+}
+
+test "whatever is picked from the menus, the moves lead from the start to the plan" (
+  picks: List<(u8, u8, Bool)>,
+) {
+  var plan = Plan(unit_of("a! b c#, d | e#!, f g |"))
+  for (which, place, is_stack) in picks {
+    from = plan.unit.spots()[which % 7]
+    offered = [0, 1, 2].flat_map(row => if is_stack {
+      choices.stack_moves(plan.unit, from.bay(), row)
+    } else {
+      choices.box_moves(plan.unit, from, row)
+    })
+
+    before = plan.unit
+    plan.make(offered[Int(place) % offered.size]) catch Crush(_) { continue }
+    expect plan.unit != before and replayed(plan.start, plan.moves) == plan.unit
+  }
+}
