@@ -18,7 +18,7 @@
 }
 
 /* The look's plain buttons are gray, and ours are the color of butter. */
-:root, .light { --secondary: #fff0b8; --accent: #ffe590 }
+:root, .light { --secondary: #fff2c2; --accent: #ffe9a0 }
 
 body {
   min-height: 100dvh;

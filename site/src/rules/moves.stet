@@ -64,7 +64,7 @@ pub fn without_box(unit: Unit, spot: Spot) -> Unit {
   }
 
   if unit.height(spot.bay()) == 1 { return without_stack(unit, spot.bay()) }
-  var rest = unit
+  var rest = copy unit
   rest.rows[spot.row].stacks[spot.depth].remove(spot.level)
   rest
 }
@@ -81,13 +81,13 @@ pub fn with_box(unit: Unit, box: Box, to: Landing) -> Unit {
   if not has_gap(unit, spot) { fail NoSuchPlace {} }
   var stacked = unit.stack(spot.bay()).boxes
   stacked.insert(spot.level, box)
-  var fuller = unit
+  var fuller = copy unit
   fuller.rows[spot.row].stacks[spot.depth] = Stack(stacked)
   fuller
 }
 
 pub fn without_stack(unit: Unit, bay: Bay) -> Unit {
-  var rest = unit
+  var rest = copy unit
   rest.rows[bay.row].stacks.remove(bay.depth)
   rest
 }
@@ -96,7 +96,7 @@ fn with_stack(unit: Unit, stack: Stack, bay: Bay) -> Unit {
   claim succeeds == has_floor(unit, bay)
 
   if not has_floor(unit, bay) { fail NoSuchPlace {} }
-  var fuller = unit
+  var fuller = copy unit
   fuller.rows[bay.row].stacks.insert(bay.depth, stack)
   fuller
 }

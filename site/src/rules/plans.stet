@@ -13,7 +13,7 @@ pub Plan is Json
 // A move, with the unit that it's made in.
 pub data Step { before: Unit, move: Move }
 
-pub fn Plan.new(unit: Unit) -> Plan { Plan { start: unit, moves: [], unit } }
+pub fn Plan.new(take unit: Unit) -> Plan { Plan { start: copy unit, moves: [], unit } }
 
 pub fn Plan.make(edit self, move: Move) {
   claim if fails { identical(self, old self) } else { @unit == moved(old @unit, move) }

@@ -42,6 +42,8 @@ pub fn Unit.tallest(self) -> Size {
   @rows.flat_map(row => row.stacks.map(stack => stack.boxes.size)).max() else 0
 }
 
+pub fn Unit.find_row(self, id: Int) -> Size? { Size.of(try @rows.find_where(row => row.id == id)) }
+
 pub fn Unit.find(self, id: Int) -> Spot? { @spots().first_where(spot => @box(spot).id == id) }
 
 // How many times the unit holds this very box, with this label and these contents.

@@ -14,11 +14,13 @@ const hue_count = 4
 
 pub view Outline() {
   <div class="rows">
-    for index, row in state.unit.rows { <RowPanel row={row} index={index}/> }
+    for row in state.unit.rows { <RowPanel row={row}/> }
   </div>
 }
 
-view RowPanel(row: Row, index: Size) {
+view RowPanel(row: Row) {
+  index = state.unit.find_row(row.id) else return
+
   <section class="unit-row" data-hue={row.id.floor_mod(hue_count)} aria-label={row.name}>
     <header><h2>{row.name}</h2></header>
     <SideView row={row} index={index}/>

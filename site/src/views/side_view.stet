@@ -1,4 +1,5 @@
-// A row as it looks from the side, with the door on the left.
+// A row as it looks from the side, with the door on the left. Whatever a pointer can do here, the
+// keys can do in the outline.
 import icons { Icon }
 import ../carrying
 import ../preview
@@ -37,6 +38,7 @@ view Block(box: Box, row: Size) {
 
   <div
     class="block"
+    role="presentation"
     class.away={spot.row != row}
     class.held={is_held}
     class.refused={
