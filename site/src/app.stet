@@ -1,21 +1,48 @@
+import widgets/shortcuts { Command }
 import widgets/toasts
+import widgets/tooltips
+import ./state
 import ./views/outline { Outline }
 import ./views/side_view { CarriedTag }
 import ./views/tally { Tally }
+import ./views/toolbar { Toolbar }
 import ./views/tryout { Tryout }
 
+type Shortcut = undo | redo
+
+const commands: List<Command<Shortcut>> = [
+  Command { id: :undo, label: "Undo", keys: "mod+z" },
+  Command { id: :redo, label: "Redo", keys: "mod+shift+z" },
+]
+
+var listener = shortcuts.Listener()
+
+fn press(key: KeyEvent) {
+  match @listener.press(key, commands) else return {
+    :undo => state.step_back()
+    :redo => state.step_forward()
+  }
+}
+
 view Page() {
-  <div class="page light">
+  <div class="page light" on.keydown={press(event)}>
     <header>
       <img src="/icon.svg" alt="" width="52" height="52"/>
       <hgroup>
         <h1>"What's in the Way"</h1>
         <p>"Star what the next job needs. Then drag boxes until there's less to lift."</p>
       </hgroup>
+      <Toolbar/>
     </header>
     <aside aria-label="What to lift"><Tally/><Tryout/></aside>
-    <main><Outline/></main>
+    <main>
+      if state.is_unreadable {
+        <p class="alert warning">"Your saved unit couldn't be read, so this is the sample."</p>
+      }
+      <Outline/>
+    </main>
     <CarriedTag/>
+    <tooltips.Tooltips/>
     <toasts.ToastList/>
   </div>
 }

@@ -1,4 +1,6 @@
-// The unit that's on the page, and what follows from it.
+// The plan that's on the page, kept in the browser, and every way to change it.
+import storage
+import extra/undo
 import widgets/toasts
 import ./rules/edits { Edit }
 import ./rules/moves { Move, NoSuchPlace }
@@ -7,7 +9,18 @@ import ./rules/sample
 import ./rules/stacks { Crush }
 import ./rules/wording
 
-pub var plan = Plan(sample.unit())
+pub var history = undo.History<Plan>.new(max_steps: 200)
+
+// Undoing past another tab's change would erase its work.
+live saved = storage.slot(
+  "plan",
+  Plan(sample.unit()),
+  from_text: Plan.from_text,
+  on.outside_change: @history.clear(),
+)
+
+pub live is_unreadable = @saved.is_unreadable
+pub live plan = @saved.value
 pub live unit = @plan.unit
 
 // The id of the box whose contents and buttons are showing.
@@ -33,7 +46,8 @@ pub fn put_back() { attempt(now => now = Plan(now.start)) }
 // Every change comes through here. One that's refused changes nothing, and says why.
 fn attempt(change: fn(edit Plan) fails Crush | NoSuchPlace) {
   refuse.stop()
-  change(edit @plan) catch problem {
+  var changed = copy @plan
+  change(edit changed) catch problem {
     refuse(match problem {
       Crush(crush) => wording.refusal(crush)
       NoSuchPlace(_) => "That's no longer in the unit."
@@ -41,6 +55,20 @@ fn attempt(change: fn(edit Plan) fails Crush | NoSuchPlace) {
 
     return
   }
+
+  if changed == @plan { return }
+  @history.record(@plan)
+  @saved.set(changed)
+}
+
+pub fn step_back() {
+  var earlier = copy @plan
+  if @history.undo(edit earlier) { @saved.set(earlier) }
+}
+
+pub fn step_forward() {
+  var later = copy @plan
+  if @history.redo(edit later) { @saved.set(later) }
 }
 
 // Only the latest refusal shows.

@@ -71,3 +71,16 @@ pub fn Plan.steps(self) -> List<Step> {
 
   steps
 }
+
+// Reads a plan that was saved. Stacks check their own rule as they're read, and this checks the
+// rest.
+pub fn Plan.from_text(text: Str) -> Plan? {
+  plan = try json.try_decode<Plan>(text)
+  row_ids = plan.unit.rows.map(row => row.id)
+  box_ids = plan.unit.boxes().map(box => box.id)
+  if has_repeats(row_ids) or has_repeats(box_ids) { return none }
+  if replayed(plan.start, plan.moves) != plan.unit { return none }
+  plan
+}
+
+fn has_repeats(ids: [Int]) -> Bool { Set.of(ids).size < ids.size }

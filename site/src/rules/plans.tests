@@ -44,3 +44,11 @@ test "whatever is picked from the menus, the moves lead from the start to the pl
     expect plan.unit != before and replayed(plan.start, plan.moves) == plan.unit
   }
 }
+
+test "a saved plan reads back, unless it repeats a box or its moves don't add up" {
+  var plan = Plan(unit_of("a b*, c"))
+  plan.make(:stack(bay(0, 1), bay(0, 0)))
+  expect Plan.from_text(json.encode(plan)) == plan
+  expect Plan.from_text(json.encode(Plan { ..plan, moves: [] })) is none
+  expect Plan.from_text(json.encode(Plan(unit_of("a | a")))) is none
+}

@@ -9,10 +9,18 @@ import ../rules/wording
 import ../state
 
 pub view BoxButtons(spot: Spot) {
-  <StepButton move={choices.box_step(state.unit, spot, -1)} aria-label="Move up">
+  <StepButton
+    move={choices.box_step(state.unit, spot, -1)}
+    aria-label="Move up"
+    data-tip="Up the stack"
+  >
     <Icon name={icons.arrow_up}/>
   </StepButton>
-  <StepButton move={choices.box_step(state.unit, spot, 1)} aria-label="Move down">
+  <StepButton
+    move={choices.box_step(state.unit, spot, 1)}
+    aria-label="Move down"
+    data-tip="Down the stack"
+  >
     <Icon name={icons.arrow_down}/>
   </StepButton>
   <menus.Menu class="small">
@@ -28,6 +36,7 @@ pub view StackButtons(bay: Bay, id: Int, name: Str) {
     move={choices.stack_step(state.unit, bay, -1)}
     class="ghost"
     aria-label="Move {name} toward the door"
+    data-tip="Toward the door"
   >
     <Icon name={icons.arrow_up}/>
   </StepButton>
@@ -35,10 +44,16 @@ pub view StackButtons(bay: Bay, id: Int, name: Str) {
     move={choices.stack_step(state.unit, bay, 1)}
     class="ghost"
     aria-label="Move {name} back"
+    data-tip="Further back"
   >
     <Icon name={icons.arrow_down}/>
   </StepButton>
-  <menus.Menu class="small ghost icon" id="stack-menu-{id}" aria-label="Move {name} to…">
+  <menus.Menu
+    class="small ghost icon"
+    id="stack-menu-{id}"
+    aria-label="Move {name} to…"
+    data-tip="Move the stack to…"
+  >
     view label() { <Icon name={icons.arrow_left_right}/> }
     for index, row in state.unit.rows {
       <Destinations name={row.name} moves={choices.stack_moves(state.unit, bay, index)}/>

@@ -1,0 +1,1 @@
+.toolbar { --secondary: var(--paper); display: flex; align-items: center; gap: 0.4rem }
