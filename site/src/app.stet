@@ -1,7 +1,9 @@
+import widgets/dialog
 import widgets/shortcuts { Command }
 import widgets/toasts
 import widgets/tooltips
 import ./state
+import ./views/box_form { BoxDialog }
 import ./views/outline { Outline }
 import ./views/side_view { CarriedTag }
 import ./views/tally { Tally }
@@ -42,6 +44,8 @@ view Page() {
       <Outline/>
     </main>
     <CarriedTag/>
+    <BoxDialog/>
+    <dialog.ConfirmDialog/>
     <tooltips.Tooltips/>
     <toasts.ToastList/>
   </div>

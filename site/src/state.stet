@@ -37,14 +37,23 @@ pub fn show_box(id: Int) {
 
 pub fn make(move: Move) { attempt(now => now.make(move)) }
 
-pub fn apply(change: Edit) { attempt(now => now.apply(change)) }
+// Returns false if the edit was refused.
+pub fn apply(change: Edit) -> ignorable Bool {
+  was_trying = not @plan.moves.is_empty()
+  was_made = attempt(now => now.apply(change))
+  if was_trying and @plan.moves.is_empty() {
+    toasts.show("That didn't fit your list of moves, so this layout has been kept.", duration: 10s)
+  }
+
+  was_made
+}
 
 pub fn keep_moves() { attempt(now => now = Plan(now.unit)) }
 
 pub fn put_back() { attempt(now => now = Plan(now.start)) }
 
 // Every change comes through here. One that's refused changes nothing, and says why.
-fn attempt(change: fn(edit Plan) fails Crush | NoSuchPlace) {
+fn attempt(change: fn(edit Plan) fails Crush | NoSuchPlace) -> ignorable Bool {
   refuse.stop()
   var changed = copy @plan
   change(edit changed) catch problem {
@@ -53,12 +62,13 @@ fn attempt(change: fn(edit Plan) fails Crush | NoSuchPlace) {
       NoSuchPlace(_) => "That's no longer in the unit."
     })
 
-    return
+    return false
   }
 
-  if changed == @plan { return }
+  if changed == @plan { return true }
   @history.record(@plan)
   @saved.set(changed)
+  true
 }
 
 pub fn step_back() {

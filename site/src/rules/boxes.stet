@@ -56,3 +56,11 @@ pub fn Box.with_thing_toggled(self, index: Size) -> Box {
   box.things[index].is_starred = not @things[index].is_starred
   box
 }
+
+// The things that have these names. Those that were in the box already keep their stars.
+pub fn Box.things_named(self, names: [Text]) -> List<Thing> {
+  names.map(name => Thing {
+    name,
+    is_starred: @things.any(it => it.name == name and it.is_starred),
+  })
+}

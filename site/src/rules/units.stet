@@ -46,6 +46,8 @@ pub fn Unit.find_row(self, id: Int) -> Size? { Size.of(try @rows.find_where(row 
 
 pub fn Unit.find(self, id: Int) -> Spot? { @spots().first_where(spot => @box(spot).id == id) }
 
+pub fn Unit.unused_box_id(self) -> Int { (@boxes().map(box => box.id).max() else 0) + 1 }
+
 // How many times the unit holds this very box, with this label and these contents.
 pub spec fn copies(unit: Unit, box: Box) -> Int {
   unit.rows.sum(row => row.stacks.sum(stack => stack.boxes.count_of(box)))

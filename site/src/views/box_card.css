@@ -33,7 +33,9 @@
 .thing { display: flex; justify-content: start; align-items: center; gap: 0.4rem; width: 100%; min-height: 1.5rem; padding-inline: 0.5rem; font-size: 0.82rem; text-align: start; overflow-wrap: anywhere }
 button.thing:hover { border-radius: 0 6px 6px 0; background: #ffd23f55 }
 
-.tools { grid-column: 1 / -1; display: flex; flex-wrap: wrap; gap: 0.25rem; padding: 0.4rem; border-top: 1.5px dashed var(--edge) }
+.tools { --secondary: var(--paper); grid-column: 1 / -1; display: flex; flex-wrap: wrap; gap: 0.25rem; padding: 0.4rem; border-top: 1.5px dashed var(--edge) }
+.tools :global(> button) { box-shadow: inset 0 0 0 1px var(--edge) }
+.end { margin-inline-start: auto }
 
 @media (pointer: coarse) {
   .thing { min-height: 2.2rem }

@@ -1,8 +1,10 @@
 // A box in the outline, which opens to show the things in it.
 import icons { Icon }
+import widgets/dialog
 import ../preview
 import ../rules/boxes { Box }
 import ../state
+import ./box_form
 import ./move_buttons { BoxButtons }
 
 pub view BoxCard(box: Box) {
@@ -40,9 +42,36 @@ pub view BoxCard(box: Box) {
     </button>
     <Things box={box} is_open={@is_open}/>
     if @is_open and state.unit.find(box.id) is some(spot) {
-      <div class="tools"><BoxButtons spot={spot}/></div>
+      <div class="tools">
+        <BoxButtons spot={spot}/>
+        <button
+          class="small icon end"
+          aria-label="Edit box"
+          data-tip="Edit"
+          on.click={box_form.open(:box(box.id))}
+        >
+          <Icon name={icons.pencil}/>
+        </button>
+        <button class="small icon" aria-label="Remove box" data-tip="Remove" on.click={remove(box)}>
+          <Icon name={icons.trash_2}/>
+        </button>
+      </div>
     }
   </div>
+}
+
+action remove(box: Box) {
+  skip if running
+
+  detail = "What's listed in it goes too. Undo brings it back."
+  if await dialog.confirm(
+    "Remove {box.name}?",
+    detail: detail,
+    accept: "Remove",
+    is_destructive: true,
+  ) {
+    state.apply(:remove_box(box.id))
+  }
 }
 
 // A closed box still shows its starred things, since they're why it's wanted.

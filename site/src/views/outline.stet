@@ -1,4 +1,5 @@
 // The outline: rows hold stacks in order from the door, and stacks hold boxes from the top down.
+import icons { Icon }
 import extra/sortable
 import ../boards
 import ../rules/drops { Zone }
@@ -7,6 +8,7 @@ import ../rules/units { Bay, Row }
 import ../rules/wording
 import ../state
 import ./box_card { BoxCard }
+import ./box_form
 import ./move_buttons { StackButtons }
 import ./side_view { SideView }
 
@@ -22,7 +24,16 @@ view RowPanel(row: Row) {
   index = state.unit.find_row(row.id) else return
 
   <section class="unit-row" data-hue={row.id.floor_mod(hue_count)} aria-label={row.name}>
-    <header><h2>{row.name}</h2></header>
+    <header>
+      <h2>{row.name}</h2>
+      <button
+        class="small ghost"
+        aria-label="Add box to {row.name}"
+        on.click={box_form.open(:new_in_row(row.id))}
+      >
+        <Icon name={icons.plus}/>"Add box"
+      </button>
+    </header>
     <SideView row={row} index={index}/>
     <Floor bay={Bay { row: index, depth: 0 }} row_name={row.name} landmark="By the door"/>
     <sortable.Column class="stacks" board={boards.stacks} index={index} label="{row.name}, stacks">

@@ -1,0 +1,141 @@
+// The dialog that adds a box, or changes one.
+import unicode
+import widgets/combobox { MultiSelect, Option }
+import widgets/dialog
+import ../rules/boxes { Box, Kind }
+import ../rules/moves { Landing }
+import ../rules/units { Bay }
+import ../state
+
+// These are ids, since another tab may rearrange the unit while the dialog is open.
+pub type Subject = new_in_row(Int) | box(Int)
+
+var subject: Subject? = none
+
+pub fn open(what: Subject) { @subject = what }
+
+fn close() { @subject = none }
+
+// Ids are used again, so the dialog mustn't wait for a box or a row that has gone.
+task close_if_gone {
+  run while match @subject {
+    some(:box(id)) => state.unit.find(id) is none
+    some(:new_in_row(id)) => state.unit.find_row(id) is none
+    none => false
+  }
+
+  close()
+}
+
+pub view BoxDialog() {
+  what = @subject else return
+
+  match what {
+    :box(id) => if state.unit.find(id) is some(spot) {
+      <BoxForm key={id} box={state.unit.box(spot)}/>
+    }
+    :new_in_row(id) => if state.unit.find_row(id) is some(row) {
+      <BoxForm key={id} box={Box { id: state.unit.unused_box_id(), name: "" }} new_in={row}/>
+    }
+  }
+}
+
+view BoxForm(box: Box, new_in: Size? = none) {
+  var name = box.name
+  var kind = box.kind
+  var is_heavy = box.is_heavy
+  var is_fragile = box.is_fragile
+  var contents = box.things.map(thing => Option { value: thing.name, label: thing.name })
+  var depth = if new_in is some(row) { max(0, state.unit.rows[row].stacks.size - 1) } else { 0 }
+
+  live title = if new_in is some(row) {
+    "Add a box to {state.unit.rows[row].name}"
+  } else {
+    "Edit this box"
+  }
+
+  live clean_name: Text = unicode.trim(@name)
+
+  fn save() {
+    things = box.things_named(@contents.map(option => option.label))
+    filled = Box {
+      ..box,
+      name: @clean_name,
+      kind: @kind,
+      is_heavy: @is_heavy,
+      is_fragile: @is_fragile,
+      things,
+    }
+
+    was_made = state.apply(
+      if new_in is some(row) { :add_box(filled, landing(row, @depth)) } else { :update_box(filled) }
+    )
+    if was_made { close() }
+  }
+
+  <dialog.AlertDialog aria-label={@title} on.close={close()}>
+    <form on.submit={save()}>
+      <h2>{@title}</h2>
+      <label>"Name" <input autofocus maxlength="60" value={edit @name}/></label>
+      <KindPicker kind={edit @kind}/>
+      <div class="contents">
+        <label for="contents">"Things inside"</label>
+        <MultiSelect
+          id="contents"
+          allows_custom={true}
+          options={[]}
+          no_options=""
+          chosen={@contents}
+          on.change={@contents = value}
+        />
+        <small class="muted">"Put a comma after each one, or paste a list."</small>
+      </div>
+      <div class="row">
+        <label><input type="checkbox" checked={edit @is_heavy}/>"Heavy"</label>
+        <label><input type="checkbox" checked={edit @is_fragile}/>"Fragile"</label>
+      </div>
+      if new_in is some(row) { <PlacePicker row={row} depth={edit @depth}/> }
+      <footer>
+        <button type="button" on.click={close()}>"Cancel"</button>
+        <button class="primary" disabled={@clean_name.is_empty()}>"Save"</button>
+      </footer>
+    </form>
+  </dialog.AlertDialog>
+}
+
+view KindPicker(edit kind: Kind) {
+  <div class="kinds" role="group" aria-label="Picture">
+    for choice in Kind.all {
+      <button
+        type="button"
+        class="plain"
+        aria-label={choice.label}
+        title={choice.label}
+        aria-pressed={choice == @kind}
+        on.click={@kind = choice}
+      >
+        {choice.emoji}
+      </button>
+    }
+  </div>
+}
+
+view PlacePicker(row: Size, edit depth: Int) {
+  stacks = state.unit.rows[row].stacks
+
+  <label>
+    "Where"
+    <select value={edit @depth}>
+      for index, stack in stacks key index {
+        <option value={index}>"Stack {index + 1}, on top of {stack.top().name}"</option>
+      }
+      <option value={stacks.size}>"A new stack at the back"</option>
+    </select>
+  </label>
+}
+
+// On top of the stack at this depth, or else on the floor at the back.
+fn landing(row: Size, depth: Int) -> Landing {
+  bay = Bay { row, depth: min(depth, state.unit.rows[row].stacks.size) }
+  if state.unit.has_stack(bay) { :into(bay.spot(0)) } else { :floor(bay) }
+}

@@ -1,0 +1,79 @@
+import test_tabs { css, open_tab }
+import ../reading { count, refusals, row }
+
+with test_tabs
+
+test "a new box goes where it's told, with even the last thing that was typed" {
+  tab = open_tab("/")
+  tab.click("Add box to Middle")
+  tab.type("Name", "  ")
+  expect tab.is_disabled("Save")
+  tab.type("Name", " Parasols ")
+  tab.type("Where", "Stack 1, on top of Send-off kit")
+  tab.click("Flowers")
+  tab.type("Things inside", "Lace, Paper")
+  tab.click("Save")
+  expect row(tab, "Middle").starts_with("Parasols, Send-off kit, ") and count(tab) == "14"
+  tab.click("Parasols")
+  expect tab.texts(css("#box-26 :is(.emoji, .thing)")) == ["🌸", "Lace", "Paper"]
+}
+
+test "a heavy box can't be added on a fragile one, and the form stays filled in" {
+  tab = open_tab("/")
+  tab.click("Add box to Right wall")
+  tab.type("Name", "Urns")
+  tab.click("Heavy")
+  tab.click("Save")
+  expect tab.has_text(css(".toast"), "“Urns” is heavy, so it can't be above “Gilt mirror”")
+  tab.type("Where", "A new stack at the back")
+  tab.click("Save")
+  expect row(tab, "Right wall").ends_with("Gilt mirror | Urns") and refusals(tab) == 0
+}
+
+test "a box under a heavy one can't be marked fragile, and Cancel forgets the attempt" {
+  tab = open_tab("/")
+  tab.click("Paper lanterns")
+  tab.click("Move down")
+  tab.click("Edit box")
+  tab.click("Fragile")
+  tab.click("Save")
+  expect refusals(tab) == 1
+  tab.click("Cancel")
+  tab.click("Edit box")
+  expect not tab.is_checked("Fragile")
+}
+
+test "an edited box keeps its stars" {
+  tab = open_tab("/")
+  tab.click("Garlands")
+  tab.click("Edit box")
+  tab.type("Name", "Greens")
+  tab.type("Things inside", "Ferns,")
+  tab.click("Save")
+  expect tab.texts(css("#box-22 .thing")) == ["Eucalyptus", "Olive branches", "Ivy", "Ferns"]
+  expect count(tab) == "13" and row(tab, "Right wall").contains("Neon sign, Greens, Drapes")
+}
+
+test "a removed box comes back with Undo, and so do the moves that it ended" {
+  tab = open_tab("/")
+  tab.click("Garlands")
+  tab.click("Move up")
+  tab.click("Remove box")
+  tab.click("Remove")
+  expect count(tab) == "9" and tab.count(css(".box")) == 24
+  expect tab.is_visible("That didn't fit your list of moves, so this layout has been kept.")
+  tab.click("Undo")
+  expect count(tab) == "12" and tab.is_visible("Trying 1 move")
+}
+
+test "the form closes for good if another tab removes its box" {
+  tab = open_tab("/")
+  other = open_tab("/")
+  tab.click("Drapes")
+  tab.click("Edit box")
+  other.click("Drapes")
+  other.click("Remove box")
+  other.click("Remove")
+  other.click("Undo")
+  expect tab.count(css("dialog")) == 0
+}
