@@ -10,6 +10,7 @@ import ../state
 import ./box_card { BoxCard }
 import ./box_form
 import ./move_buttons { StackButtons }
+import ./row_form { AddRow, RowEditor }
 import ./side_view { SideView }
 
 const hue_count = 4
@@ -17,6 +18,7 @@ const hue_count = 4
 pub view Outline() {
   <div class="rows">
     for row in state.unit.rows { <RowPanel row={row}/> }
+    <AddRow/>
   </div>
 }
 
@@ -26,6 +28,7 @@ view RowPanel(row: Row) {
   <section class="unit-row" data-hue={row.id.floor_mod(hue_count)} aria-label={row.name}>
     <header>
       <h2>{row.name}</h2>
+      <RowEditor row={row}/>
       <button
         class="small ghost"
         aria-label="Add box to {row.name}"
