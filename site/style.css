@@ -18,7 +18,7 @@
 }
 
 /* The look's plain buttons are gray, and ours are the color of butter. */
-:root, .light { --secondary: #fff2c2; --accent: #ffe9a0 }
+:root, .light { --secondary: light-dark(#fff2c2, #2b240d); --accent: light-dark(#ffe9a0, #332b10) }
 
 body {
   min-height: 100dvh;

@@ -7,6 +7,7 @@ import ./views/box_form { BoxDialog }
 import ./views/outline { Outline }
 import ./views/side_view { CarriedTag }
 import ./views/tally { Tally }
+import ./views/tip { Tip }
 import ./views/toolbar { Toolbar }
 import ./views/tryout { Tryout }
 
@@ -36,7 +37,7 @@ view Page() {
       </hgroup>
       <Toolbar/>
     </header>
-    <aside aria-label="What to lift"><Tally/><Tryout/></aside>
+    <aside aria-label="What to lift"><Tally/><Tip/><Tryout/></aside>
     <main>
       if state.is_unreadable {
         <p class="alert warning">"Your saved unit couldn't be read, so this is the sample."</p>

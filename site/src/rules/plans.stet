@@ -27,7 +27,7 @@ pub fn Plan.make(edit self, move: Move) {
 }
 
 // Moving the same thing twice running is one move, or none if that puts it back.
-fn with_move(made: List<Move>, move: Move, start: Unit, after: Unit) -> List<Move> {
+fn with_move(take made: List<Move>, move: Move, start: Unit, after: Unit) -> List<Move> {
   both = joined(made.last() else return [move], move) else return made + [move]
   earlier = made[..made.size - 1].list()
   if replayed(start, earlier) == after { earlier } else { earlier + [both] }

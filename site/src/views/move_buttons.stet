@@ -1,8 +1,9 @@
 // Moving without dragging. Each item in a menu says what the count would then be.
 import icons { Icon }
 import widgets/menus
+import ../rules/advice
 import ../rules/choices
-import ../rules/moves { Move, moved }
+import ../rules/moves { Move }
 import ../rules/reach
 import ../rules/units { Bay, Spot }
 import ../rules/wording
@@ -87,7 +88,7 @@ view Destinations(name: Str, moves: [Move]) {
 }
 
 view Outcome(move: Move) {
-  if count_after(move) is some(count) {
+  if advice.count_after(state.unit, move) is some(count) {
     now = reach.in_the_way(state.unit).size
     <span class="badge" class.success={count < now} class.warning={count > now}>
       "{count} to haul"
@@ -95,10 +96,6 @@ view Outcome(move: Move) {
   } else {
     <span class="badge danger">"would crush"</span>
   }
-}
-
-fn count_after(move: Move) -> Size? {
-  reach.in_the_way(moved(state.unit, move) catch _ { return none }).size
 }
 
 // What has moved is drawn afresh in its new place, so the focus has to be sent after it.

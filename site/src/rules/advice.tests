@@ -1,0 +1,19 @@
+import ./sketches { sketch_of, unit_of }
+
+fn advised(sketch: Str) -> Text? {
+  unit = unit_of(sketch)
+  sketch_of(moved(unit, (try suggest(unit)).move))
+}
+
+test "the suggestion is the move that saves the most" {
+  expect advised("a b*, c | d e, f g*") == "g* a b*, c | d e, f"
+}
+
+test "it keeps a heavy box off a fragile one, and off a stack that's tall enough" {
+  expect advised("a! b#* | c d! e f") is none
+  expect advised("a! b#* | c!") == "b#* | a! c!"
+}
+
+test "there's none when nothing is in the way" {
+  expect advised("a* b") is none and advised("|") is none
+}
