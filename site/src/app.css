@@ -10,7 +10,7 @@
 }
 
 header { grid-area: top; display: flex; flex-wrap: wrap; align-items: center; gap: 0.75rem }
-hgroup { flex: 1 1 14rem }
+hgroup { flex: 99 1 14rem }
 h1 { font-size: 1.7rem; font-weight: 800; line-height: 1.1 }
 hgroup p { margin: 0.1rem 0 0; color: var(--soft-ink) }
 main { grid-area: outline; min-width: 0 }

@@ -1,8 +1,10 @@
 import icons { Icon }
 import ../state
+import ./finder { Finder }
 
 pub view Toolbar() {
   <div class="toolbar">
+    <Finder/>
     <button
       class="icon"
       aria-label="Undo"
