@@ -24,12 +24,7 @@ pub view BoxCard(box: Box) {
       <span class="name">{box.name}<Icon name={icons.chevron_down}/></span>
       <span class="notes" id="notes-{box.id}">
         <span>{@status.label}</span>
-        if box.is_heavy {
-          <span class="mark heavy"><Icon name={icons.weight}/>"Heavy"</span>
-        }
-        if box.is_fragile {
-          <span class="mark fragile"><Icon name={icons.wine}/>"Fragile"</span>
-        }
+        <Marks box={box}/>
       </span>
     </button>
     <button
@@ -58,6 +53,15 @@ pub view BoxCard(box: Box) {
       </div>
     }
   </div>
+}
+
+pub view Marks(box: Box) {
+  if box.is_heavy {
+    <span class="mark heavy"><Icon name={icons.weight}/>"Heavy"</span>
+  }
+  if box.is_fragile {
+    <span class="mark fragile"><Icon name={icons.wine}/>"Fragile"</span>
+  }
 }
 
 action remove(box: Box) {

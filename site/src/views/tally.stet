@@ -3,8 +3,11 @@ import ../preview
 import ../rules/reach
 import ../rules/wording
 import ../state
+import ./lift_list { LiftList }
 
 pub view Tally() {
+  var shows_list = false
+
   live hauled = reach.in_the_way(preview.unit).map(spot => preview.unit.box(spot))
   live wanted_count = reach.wanted(preview.unit).size
 
@@ -25,10 +28,16 @@ pub view Tally() {
       heavy_count = @hauled.count(box => box.is_heavy)
       <p class="summary">{summary(@wanted_count, @hauled.size, heavy_count)}</p>
     }
-    if @wanted_count > 0 {
-      <button class="small" on.click={state.apply(:clear_stars)}>"Clear the stars"</button>
-    }
+    <footer>
+      <button class="small" disabled={@wanted_count == 0} on.click={@shows_list = true}>
+        "Lifting order"
+      </button>
+      <button class="small" disabled={@wanted_count == 0} on.click={state.apply(:clear_stars)}>
+        "Clear the stars"
+      </button>
+    </footer>
   </section>
+  if @shows_list { <LiftList on.close={@shows_list = false}/> }
 }
 
 fn summary(wanted: Int, hauled: Int, heavy: Int) -> Text {

@@ -16,14 +16,18 @@ pub view Tryout() {
         "{before} → {now} to haul"
       </span>
     </header>
-    <ol>
-      for index, step in state.plan.steps() key index {
-        <li>{wording.instruction(step.before, step.move)}</li>
-      }
-    </ol>
+    <Steps/>
     <footer>
       <button class="primary" on.click={state.keep_moves()}>"Keep this layout"</button>
       <button on.click={state.put_back()}>"Put it all back"</button>
     </footer>
   </section>
+}
+
+pub view Steps() {
+  <ol>
+    for index, step in state.plan.steps() key index {
+      <li>{wording.instruction(step.before, step.move)}</li>
+    }
+  </ol>
 }
