@@ -46,6 +46,7 @@ body {
   overflow-wrap: anywhere;
 }
 
+.panel p { margin: 0 }
 .panel h2 { margin: 0; font-size: 1rem; font-weight: 800 }
 .panel > :is(header, footer) { display: flex; flex-wrap: wrap; align-items: center; justify-content: space-between; gap: 0.4rem }
 .panel > footer > button { flex: 1 1 auto }

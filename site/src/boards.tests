@@ -59,6 +59,7 @@ test "a drop that would crush something is warned of, and then refused" {
   before = (row(tab, "Left wall"), row(tab, "Right wall"))
   pick_up(tab, "#box-3")
   hold_over(tab, "#box-18")
+  expect tab.texts(css(".box.refused .name")) == ["Tablecloths", "Coupes"]
   expect tab.is_visible(
     "Not there. “Tablecloths” is heavy, so it can't be above “Coupes”, which is fragile."
   )

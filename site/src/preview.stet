@@ -22,6 +22,11 @@ pub fn spot_of(box: Box) -> Spot? { @spots.get(box.id) }
 
 pub fn status_of(box: Box) -> Status { @statuses.get(box.id) else :clear }
 
+// Whether this is one of the two boxes that the drop would be refused for.
+pub fn is_in_crush(box: Box) -> Bool {
+  @crush is some(crush) and (crush.heavy.id == box.id or crush.fragile.id == box.id)
+}
+
 fn prospect_of(planned: Move?) -> Prospect {
   move = planned else return :unchanged
   after = moved(state.unit, move) catch problem {

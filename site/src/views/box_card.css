@@ -11,6 +11,8 @@
   transition: background-color 200ms, border-color 200ms;
 }
 
+.box.refused { outline: 3px solid var(--destructive) }
+
 .lid { display: grid; grid-template-columns: auto minmax(0, 1fr); align-items: center; gap: 0 0.5rem; padding: 0.3rem 0 0.3rem 1.55rem; text-align: start }
 .emoji { grid-row: span 2; font-size: 1.3rem }
 .name { font-weight: 700; line-height: 1.25; overflow-wrap: anywhere }

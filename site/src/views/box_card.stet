@@ -11,7 +11,12 @@ pub view BoxCard(box: Box) {
   live status = preview.status_of(box)
   live is_open = state.open_box == box.id
 
-  <div class="box" id="box-{box.id}" data-status={@status.name}>
+  <div
+    class="box"
+    class.refused={preview.is_in_crush(box)}
+    id="box-{box.id}"
+    data-status={@status.name}
+  >
     <button
       class="plain lid"
       id="lid-{box.id}"

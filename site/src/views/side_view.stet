@@ -41,9 +41,7 @@ view Block(box: Box, row: Size) {
     role="presentation"
     class.away={spot.row != row}
     class.held={is_held}
-    class.refused={
-      preview.crush is some(crush) and (crush.heavy.id == box.id or crush.fragile.id == box.id)
-    }
+    class.refused={preview.is_in_crush(box)}
     class.open={state.open_box == box.id}
     title={box.name}
     data-status={preview.status_of(box).name}

@@ -36,9 +36,21 @@ strong { min-width: 2ch; color: #dd5405; font-size: 4rem; font-weight: 800; line
 
 @keyframes set-down { from { translate: 0 -1rem; opacity: 0 } }
 
+/* On a phone, this is a bar that stays at the top of the screen. */
 @media (width < 46rem) {
-  .tally { position: sticky; top: 0.25rem; z-index: 5; gap: 0; padding: 0.5rem 0.75rem; box-shadow: var(--lifted) }
-  strong { font-size: 2.2rem }
+  .tally {
+    position: sticky;
+    top: 0.25rem;
+    z-index: 5;
+    grid-template-columns: minmax(0, 1fr) auto;
+    gap: 0.1rem 0.5rem;
+    padding: 0.5rem 0.65rem;
+    box-shadow: var(--lifted);
+  }
+
+  .tally > footer { grid-area: 1 / 2 / 3; display: grid; gap: 0.2rem }
+  .headline { gap: 0.5rem; font-size: 0.95rem }
+  strong { font-size: 2.4rem }
   .corridor { display: none }
-  .summary { min-height: 0; font-size: 0.8rem }
+  .summary { font-size: 0.75rem }
 }
