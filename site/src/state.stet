@@ -52,6 +52,11 @@ pub fn keep_moves() { attempt(now => now = Plan(now.unit)) }
 
 pub fn put_back() { attempt(now => now = Plan(now.start)) }
 
+pub fn replace_plan(other: Plan) {
+  @open_box = none
+  attempt(now => now = other)
+}
+
 // Every change comes through here. One that's refused changes nothing, and says why.
 fn attempt(change: fn(edit Plan) fails Crush | NoSuchPlace) -> ignorable Bool {
   refuse.stop()

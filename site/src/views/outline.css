@@ -33,6 +33,10 @@ h3 small { color: inherit; font-weight: 400 }
 .rows :global(.sortable-handle) { position: absolute; inset: 0 auto auto 0.1rem; z-index: 1; box-sizing: content-box; width: 12px; min-width: 0; height: 18px; min-height: 0; padding: 8px 6px; color: var(--soft-ink) }
 .boxes :global(.sortable-handle) { padding-block: 13px }
 
+/* This lies over the row's empty list, which has to stay there to be dropped on. */
+.vacant { margin: -2.6rem 0 0; color: var(--row-ink); font-size: 0.8rem; text-align: center; pointer-events: none }
+.stacks:has(li) ~ .vacant { display: none }
+
 .floor { position: relative; border: 1.5px dashed transparent; border-radius: 10px; color: var(--row-ink) }
 .floor > span { position: absolute; inset: 0; display: grid; place-items: center; font-size: 0.72rem; font-weight: 600; letter-spacing: 0.06em; text-transform: uppercase; pointer-events: none }
 .floor:has(li) > span { display: none }

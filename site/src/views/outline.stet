@@ -42,7 +42,9 @@ view RowPanel(row: Row) {
     <sortable.Column class="stacks" board={boards.stacks} index={index} label="{row.name}, stacks">
       view row(stack) { <StackPanel stack={stack}/> }
     </sortable.Column>
-    if not row.stacks.is_empty() {
+    if row.stacks.is_empty() {
+      <p class="vacant">"Nothing here yet. Add a box, or drag one in."</p>
+    } else {
       <Floor
         bay={Bay { row: index, depth: row.stacks.size }}
         row_name={row.name}

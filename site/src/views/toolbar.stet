@@ -1,8 +1,11 @@
 import icons { Icon }
 import ../state
 import ./finder { Finder }
+import ./unit_dialog { UnitDialog }
 
 pub view Toolbar() {
+  var shows_unit = false
+
   <div class="toolbar">
     <Finder/>
     <button
@@ -23,5 +26,9 @@ pub view Toolbar() {
     >
       <Icon name={icons.redo_2}/>
     </button>
+    <button aria-label="My unit" on.click={@shows_unit = true}>
+      <Icon name={icons.warehouse}/><span class="wide-only">"My unit"</span>
+    </button>
   </div>
+  if @shows_unit { <UnitDialog on.close={@shows_unit = false}/> }
 }

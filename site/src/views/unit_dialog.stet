@@ -1,0 +1,66 @@
+// Backups, and starting over.
+import browser
+import json
+import uploads
+import widgets/dialog
+import ../rules/plans { Plan }
+import ../rules/sample
+import ../rules/units { Row, Unit }
+import ../state
+
+pub view UnitDialog(on.close) {
+  var is_bad_file = false
+
+  action restore(file: File) {
+    restart if running
+
+    found = Plan.from_text(await Files.read_text(file) else "")
+    @is_bad_file = found is none
+    replace_with(found else return, "Open this backup?")
+  }
+
+  action replace_with(plan: Plan, question: Text) {
+    skip if running
+
+    detail = "It replaces the unit that's here. Undo brings that back, until you leave the page."
+    if await dialog.confirm(question, detail: detail, accept: "Replace", is_destructive: true) {
+      state.replace_plan(plan)
+      await on.close()
+    }
+  }
+
+  <dialog.Dialog aria-label="My unit" on.close={on.close()}>
+    <div class="choices">
+      <h2>"My unit"</h2>
+      <p>"{contents()} It's saved only in this browser, so keep a backup."</p>
+      <button on.click={Files.download(File([json.encode(state.plan)], "storage-unit.json"))}>
+        "Download a backup"
+      </button>
+      <uploads.FileButton
+        accept=".json"
+        multiple={false}
+        on.files={for file in value { restore(file) }}
+      >
+        "Open a backup"
+      </uploads.FileButton>
+      <button on.click={replace_with(Plan(empty_unit()), "Start an empty unit?")}>
+        "Start empty"
+      </button>
+      <button on.click={replace_with(Plan(sample.unit()), "Load the sample?")}>
+        "Load the sample"
+      </button>
+      if @is_bad_file {
+        <p class="alert danger" role="alert">"That file isn't a backup of a unit."</p>
+      }
+      <button class="primary" autofocus on.click={on.close()}>"Done"</button>
+    </div>
+  </dialog.Dialog>
+}
+
+fn empty_unit() -> Unit { Unit { rows: [Row { id: 0, name: "Row 1" }] } }
+
+fn contents() -> Text {
+  boxes = state.unit.boxes()
+  things: Int = boxes.sum(box => box.things.size)
+  "It holds {things.with_noun("thing", "things")} in {boxes.size.with_noun("box", "boxes")}."
+}
