@@ -1,4 +1,10 @@
-import test_tabs { css, open_tab }
+import json
+import test_tabs { BrowserTab, css, open_blank_tab, open_tab, role, wait }
+import ./reading { count }
+import ./rules/boxes { Box, Thing }
+import ./rules/plans { Plan }
+import ./rules/stacks { Stack }
+import ./rules/units { Row, Unit }
 
 with test_tabs
 
@@ -14,4 +20,54 @@ test "the sample opens with what's in the way lit up and counted" {
     "Brass lanterns", "Send-off kit", "Easels", "Coupes", "Aisle runners", "Tool chest",
     "Neon sign",
   ]
+}
+
+// Five rows of ten stacks of four boxes, of which every thirteenth is starred.
+fn open_full_unit() -> BrowserTab {
+  things = List.filled_by(5, n => Thing { name: "Thing {n}" })
+  boxes = List.filled_by(200, id => Box { id, name: "Box {id}", is_starred: id % 13 == 0, things })
+  stacks = List.filled_by(50, n => Stack(boxes.chunk(n, 4)))
+  rows = List.filled_by(5, id => Row { id, name: "Row {id}", stacks: stacks.chunk(id, 10) })
+  tab = open_blank_tab()
+  tab.resize(1280, 3000)
+  tab.store(:local, "plan", json.encode(Plan(Unit { rows })))
+  tab.visit("/")
+  tab
+}
+
+test "a unit of 200 boxes is counted and rearranged" {
+  set_time_limit(120s)
+  tab = open_full_unit()
+
+  // The rows' last stars are on their 40th, 39th, 38th, 37th and 36th boxes, and 16 have stars.
+  expect count(tab) == "174"
+  tab.click("Move the Box 36 stack toward the door")
+  expect count(tab) == "170"
+  tab.point_at(css(".block[title='Box 39']"), 8.0, 10.0)
+  tab.pointer_down()
+  for x in 10..16 { tab.point_at(css("#side-view-0"), F64(x), 10.0) }
+  expect count(tab) == "162"
+}
+
+test "a phone fits even long names, and keeps the count in sight" {
+  tab = open_blank_tab()
+  tab.add_touch_screen()
+  tab.resize(360, 700)
+  tab.visit("/")
+  tab.click("String lights")
+  tab.click("Edit box")
+  tab.type("Name", "W".repeat(60))
+  tab.click("Save")
+  tab.click("Try it")
+  tab.click("Gilt mirror")
+  tab.click("Move to…")
+  tab.click(role(:menuitem, "Left wall"))
+  wait(500ms)
+  expect not tab.overflows_horizontally(css("html, .floating-panel"))
+  expect 0.0 <= tab.bounding_box(css("#count")).y < 100.0
+}
+
+test "clicking about at random breaks nothing" {
+  set_time_limit(120s)
+  open_tab("/").run_random_steps(120)
 }
