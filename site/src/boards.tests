@@ -76,3 +76,44 @@ test "the keys move a box by its handle" {
   tab.press("space")
   expect row(tab, "Right wall").contains("| Garlands, Neon sign, Drapes |")
 }
+
+test "a finger lifts a box by resting on it, and not its stack" {
+  tab = open_tab("/")
+  tab.finger_down(css("#box-11"), 90.0, 12.0)
+  wait(600ms)
+  tab.finger_move(css("#box-10"), 90.0, 4.0)
+  wait(400ms)
+  tab.finger_up()
+  expect row(tab, "Middle").starts_with("Table signs, Send-off kit, Easels | Cake table")
+}
+
+test "a stack is lifted by a click on its handle, and set down by a click on its new place" {
+  tab = open_tab("/")
+  tab.click("Move the Coupes stack")
+  tab.click(css("#lid-1"))
+  wait(400ms)
+  expect row(tab, "Left wall").starts_with("Coupes, Aisle runners, Tool chest | Chair sashes")
+  expect tab.is_visible("Trying 1 move")
+}
+
+test "a box that another tab removes in mid drag stays removed" {
+  tab = open_tab("/")
+  other = open_tab("/")
+  pick_up(tab, "#box-8")
+  hold_over(tab, "#box-10")
+  other.click("String lights")
+  other.click("Remove box")
+  other.click("Remove")
+  tab.pointer_up()
+  expect tab.count(css(".box")) == 24 and row(tab, "Middle").starts_with("Send-off kit")
+}
+
+test "a slip of the mouse in a box's menu doesn't drag the box" {
+  tab = open_tab("/")
+  tab.click("Chair sashes")
+  tab.click("Move to…")
+  tab.point_at(css("[role=menu]"), 60.0, 12.0)
+  tab.pointer_down()
+  tab.point_at(css("#box-1"), 90.0, 200.0)
+  expect tab.count(css(".lifted")) == 0
+}

@@ -24,12 +24,14 @@ pub view BoxButtons(spot: Spot) {
   >
     <Icon name={icons.arrow_down}/>
   </StepButton>
-  <menus.Menu class="small">
-    view label() { "Move to…" }
-    for index, row in state.unit.rows {
-      <Destinations name={row.name} moves={choices.box_moves(state.unit, spot, index)}/>
-    }
-  </menus.Menu>
+  <Undraggable>
+    <menus.Menu class="small">
+      view label() { "Move to…" }
+      for index, row in state.unit.rows {
+        <Destinations name={row.name} moves={choices.box_moves(state.unit, spot, index)}/>
+      }
+    </menus.Menu>
+  </Undraggable>
 }
 
 pub view StackButtons(bay: Bay, id: Int, name: Str) {
@@ -60,6 +62,13 @@ pub view StackButtons(bay: Bay, id: Int, name: Str) {
       <Destinations name={row.name} moves={choices.stack_moves(state.unit, bay, index)}/>
     }
   </menus.Menu>
+}
+
+// A menu is inside the box or the stack that it moves, and a press in it mustn't start a drag.
+view Undraggable(children: view()) {
+  <div class="undraggable" role="presentation" on.pointerdown={event.stop_propagation()}>
+    children()
+  </div>
 }
 
 // At the end of its travel this is only marked as disabled, so that it keeps the focus.

@@ -16,7 +16,7 @@
 [data-hue="3"] { --row-wash: #ffe98f; --row-color: #d9a400; --row-ink: #684c00 }
 
 header { display: flex; align-items: center; color: var(--row-ink) }
-header :global(> button) { color: inherit }
+header :global(button.ghost) { color: inherit }
 h2 { flex: 1; margin: 0; padding-inline-start: 0.3rem; font-size: 1.15rem; font-weight: 800; overflow-wrap: anywhere }
 h3 { flex: 1; margin: 0; font-size: 0.85rem; font-weight: 700 }
 h3 small { color: inherit; font-weight: 400 }
