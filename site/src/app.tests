@@ -41,6 +41,7 @@ test "a unit of 200 boxes is counted and rearranged" {
 
   // The rows' last stars are on their 40th, 39th, 38th, 37th and 36th boxes, and 16 have stars.
   expect count(tab) == "174"
+  expect tab.count(css(".corridor span")) == 28 and tab.is_visible("and 146 more")
   tab.click("Move the Box 36 stack toward the door")
   expect count(tab) == "170"
   tab.point_at(css(".block[title='Box 39']"), 8.0, 10.0)

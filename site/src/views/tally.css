@@ -13,8 +13,6 @@ strong { min-width: 2ch; color: #dd5405; font-size: 4rem; font-weight: 800; line
   justify-content: center;
   gap: 2px;
   min-height: 4.1rem;
-  max-height: 9rem;
-  overflow: hidden;
   border-bottom: 4px solid var(--ink);
 }
 
@@ -28,6 +26,7 @@ strong { min-width: 2ch; color: #dd5405; font-size: 4rem; font-weight: 800; line
   background: var(--orange);
 }
 
+.corridor b { align-self: center; padding-inline: 0.3rem }
 .corridor em { padding-bottom: 0.9rem; color: var(--green-ink); font-style: normal; font-weight: 600 }
 
 @media (prefers-reduced-motion: no-preference) {

@@ -5,6 +5,8 @@ import ../rules/wording
 import ../state
 import ./lift_list { LiftList }
 
+const largest_heap = 28
+
 pub view Tally() {
   var shows_list = false
 
@@ -19,7 +21,10 @@ pub view Tally() {
       </span>
     </p>
     <div class="corridor" aria-hidden="true">
-      for box in @hauled { <span title={box.name}>{box.kind.emoji}</span> }
+      for box in @hauled.first_items(largest_heap) {
+        <span title={box.name}>{box.kind.emoji}</span>
+      }
+      if @hauled.size > largest_heap { <b>"and {@hauled.size - largest_heap} more"</b> }
       if @hauled.is_empty() { <em>"The corridor stays empty ☀️"</em> }
     </div>
     if preview.crush is some(crush) {
