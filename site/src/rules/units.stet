@@ -59,11 +59,7 @@ pub fn Unit.spots(self) -> List<Spot> {
 
   var spots = List<Spot>()
   for row in 0..@rows.size {
-    invariant lists_up_to(self, spots, row, 0, 0)
-
     for depth in 0..@rows[row].stacks.size {
-      invariant lists_up_to(self, spots, row, depth, 0)
-
       for level in 0..@height(Bay { row, depth }) {
         invariant lists_up_to(self, spots, row, depth, level)
 
