@@ -77,3 +77,11 @@ test "the form closes for good if another tab removes its box" {
   other.click("Undo")
   expect tab.count(css("dialog")) == 0
 }
+
+test "saving a form that wasn't touched changes nothing" {
+  tab = open_tab("/")
+  tab.click("Gilt mirror")
+  tab.click("Edit box")
+  tab.click("Save")
+  expect tab.texts(css("#box-25 .mark")) == ["Heavy", "Fragile"] and tab.is_disabled("Undo")
+}

@@ -65,3 +65,13 @@ test "a move that would crush something is refused once, with the reason" {
   tab.click("Move the Coupes stack back")
   expect refusals(tab) == 0
 }
+
+test "the menu marks the places where something would be crushed, and picking one is refused" {
+  tab = open_tab("/")
+  tab.click("Tablecloths")
+  tab.click("Move to…")
+  tab.click(role(:menuitem, "Middle"))
+  expect tab.texts(css(".place:has(+ .danger)")) == ["on top of Cake table"]
+  tab.click(css(".badge", text: "would crush"))
+  expect refusals(tab) == 1 and not row(tab, "Middle").contains("Tablecloths")
+}

@@ -29,6 +29,7 @@ test "a box is carried from one side view to another" {
   tab = open_tab("/")
   carry(tab, "String lights", "#side-view-2", 30.0, 10.0)
   expect count(tab) == "6" and tab.is_visible("💡 String lights")
+  expect [0, 2].map(n => tab.count(css("#side-view-{n} .block:not(.away)"))) == [8, 9]
   tab.pointer_up()
   expect count(tab) == "6" and row(tab, "Right wall").starts_with("String lights, Coupes, ")
   expect tab.count(css(".block")) == 25
