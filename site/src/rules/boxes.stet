@@ -37,9 +37,19 @@ pub fn Box.is_wanted(self) -> Bool {
   @is_starred or @things.any(thing => thing.is_starred)
 }
 
+// Whether two boxes differ in nothing but stars: they have the same label, marks and things.
+pub spec fn is_same_but_for_stars(a: Box, b: Box) -> Bool {
+  a == Box { ..b, is_starred: a.is_starred, things: a.things }
+    and a.things.size == b.things.size
+    and every index, thing in a.things {
+      thing == Thing { ..b.things[index], is_starred: thing.is_starred }
+    }
+}
+
 // Taking a box's star away takes those of its things too, or it would still be wanted.
 pub fn Box.unstarred(self) -> Box {
   claim not result.is_wanted()
+  claim is_same_but_for_stars(result, self)
 
   things = @things.map(thing => Thing { ..thing, is_starred: false })
   Box { ..self, is_starred: false, things }
@@ -47,11 +57,17 @@ pub fn Box.unstarred(self) -> Box {
 
 pub fn Box.with_star_toggled(self) -> Box {
   claim result.is_wanted() != @is_wanted()
+  claim is_same_but_for_stars(result, self)
 
   if @is_wanted() { @unstarred() } else { Box { ..self, is_starred: true } }
 }
 
 pub fn Box.with_thing_toggled(self, index: Size) -> Box {
+  claim is_same_but_for_stars(result, self) and result.is_starred == @is_starred
+  claim every at, thing in @things {
+    (result.things[at].is_starred != thing.is_starred) == (at == index)
+  }
+
   var box = self
   box.things[index].is_starred = not @things[index].is_starred
   box
@@ -59,6 +75,9 @@ pub fn Box.with_thing_toggled(self, index: Size) -> Box {
 
 // The things that have these names. Those that were in the box already keep their stars.
 pub fn Box.things_named(self, names: [Text]) -> List<Thing> {
+  claim result.map(thing => thing.name) == names
+  claim every thing in result { thing.is_starred == @things.has(Thing { ..thing, is_starred: true }) }
+
   names.map(name => Thing {
     name,
     is_starred: @things.any(it => it.name == name and it.is_starred),

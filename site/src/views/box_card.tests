@@ -36,3 +36,12 @@ test "taking a box's star away takes its things' stars too" {
   tab.click("Star String lights")
   expect count(tab) == "6" and tab.count(css("#box-8 .thing")) == 0
 }
+
+test "a box that loses its star keeps its things and its marks" {
+  tab = open_tab("/")
+  tab.click(each("Star Cake table", "Clear the stars"))
+  tab.click("Cake table")
+  expect not lit(tab, "wanted").has("Cake table")
+  expect tab.texts(css("#box-13 :is(.emoji, .mark, .thing)"))
+    == ["🍰", "Fragile", "Glass cake stand", "Cake knife"]
+}
