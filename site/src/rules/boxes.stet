@@ -76,7 +76,9 @@ pub fn Box.with_thing_toggled(self, index: Size) -> Box {
 // The things that have these names. Those that were in the box already keep their stars.
 pub fn Box.things_named(self, names: [Text]) -> List<Thing> {
   claim result.map(thing => thing.name) == names
-  claim every thing in result { thing.is_starred == @things.has(Thing { ..thing, is_starred: true }) }
+  claim every thing in result {
+    thing.is_starred == @things.has(Thing { ..thing, is_starred: true })
+  }
 
   names.map(name => Thing {
     name,

@@ -1,7 +1,7 @@
 // The changes to a unit that aren't moves.
-import ./boxes { Box }
-import ./moves { Landing, NoSuchPlace, with_box, without_box }
-import ./stacks { Stack }
+import ./boxes { Box, is_same_but_for_stars }
+import ./moves { Landing, NoSuchPlace, fits, with_box, without_box }
+import ./stacks { Stack, would_crush }
 import ./units { Row, Spot, Unit, copies }
 
 pub type Edit =
@@ -25,17 +25,71 @@ pub fn edited(unit: Unit, change: Edit) -> Unit {
     every box: Box { box.id == id or copies(result, box) == copies(unit, box) }
   }
 
+  // A box that's added is there once, as it was given, and where it was sent.
+  claim if succeeds and change is :add_box(added, to) {
+    result.has_box(to.spot())
+      and result.box(to.spot()) == added
+      and every box: Box { copies(result, box) == copies(unit, box) + Int(box == added) }
+  }
+
+  // One that's updated takes the old one's place, and every other box stays where it is.
+  claim if succeeds and change is :update_box(updated) {
+    unit.find(updated.id) is some(spot) and is_replaced(unit, result, spot, updated)
+  }
+
+  // One that's removed is gone.
+  claim if succeeds and change is :remove_box(id) {
+    unit.find(id) is some(spot) and every box: Box {
+      copies(result, box) == copies(unit, box) - Int(box == unit.box(spot))
+    }
+  }
+
+  // Clearing the stars takes all of them, and nothing else.
+  claim if succeeds and change is :clear_stars { is_cleared(unit, result) }
+
+  // A new row is empty and comes last, and a row that's renamed changes in no other way.
+  claim if succeeds and change is :add_row {
+    result.rows.last() is some(row) and row.stacks.is_empty() and result.rows == unit.rows + [row]
+  }
+
+  claim if succeeds and change is :rename_row(id, name) {
+    unit.find_row(id) is some(at)
+      and result.rows == unit.rows.with_item_at(at, Row { ..unit.rows[at], name })
+  }
+
+  // An edit is refused only where there's no such place, or where something would be crushed.
+  claim succeeds == match change {
+    :update_box(box) => unit.find(box.id) is some(spot) and can_replace(unit, spot, box)
+    :add_box(box, to) => fits(unit, box, to)
+    :remove_box(id) => unit.find(id) is not none
+    :rename_row(id, _) => unit.find_row(id) is not none
+    :clear_stars | :add_row | :remove_empty_row(_) => true
+  }
+
   var changed = unit
   match change {
     :update_box(box) => replace_box(edit changed, spot_of(unit, box.id), box)
-    :clear_stars => for spot in unit.spots() {
-      replace_box(edit changed, spot, unit.box(spot).unstarred())
-    }
+    :clear_stars => changed = without_stars(unit)
     :add_box(box, to) => changed = with_box(unit, box, to)
     :remove_box(id) => changed = without_box(unit, spot_of(unit, id))
     :add_row => changed.rows.push(new_row(unit))
     :rename_row(id, name) => changed.rows[unit.find_row(id) else fail NoSuchPlace {}].name = name
     :remove_empty_row(id) => changed.rows.retain(row => row.id != id or not row.stacks.is_empty())
+  }
+
+  changed
+}
+
+fn without_stars(unit: Unit) -> Unit {
+  claim succeeds and is_cleared(unit, result)
+
+  spots = unit.spots()
+  var changed = unit
+  for done, spot in spots {
+    invariant differs_only_in_stars(unit, changed)
+    invariant every earlier in spots[..done] { not changed.box(earlier).is_wanted() }
+
+    replace_box(edit changed, spot, unit.box(spot).unstarred())
   }
 
   changed
@@ -49,6 +103,10 @@ fn new_row(unit: Unit) -> Row {
 fn spot_of(unit: Unit, id: Int) -> Spot { unit.find(id) else fail NoSuchPlace {} }
 
 fn replace_box(edit unit: Unit, spot: Spot, box: Box) {
+  require unit.has_box(spot)
+  claim if succeeds { is_replaced(old unit, unit, spot, box) }
+  claim succeeds == can_replace(old unit, spot, box)
+
   var stacked = unit.stack(spot.bay()).boxes
   stacked[spot.level] = box
   unit.rows[spot.row].stacks[spot.depth] = Stack(stacked)
@@ -60,5 +118,31 @@ spec fn subject(change: Edit) -> Int? {
     :update_box(box) | :add_box(box, _) => box.id
     :remove_box(id) => id
     else => none
+  }
+}
+
+spec fn can_replace(unit: Unit, spot: Spot, box: Box) -> Bool {
+  not would_crush(unit.stack(spot.bay()).boxes.with_item_at(spot.level, box))
+}
+
+spec fn is_replaced(before: Unit, after: Unit, at: Spot, box: Box) -> Bool {
+  every spot: Spot {
+    after.has_box(spot) == before.has_box(spot)
+      and if before.has_box(spot) {
+        after.box(spot) == if spot == at { box } else { before.box(spot) }
+      }
+  }
+}
+
+spec fn differs_only_in_stars(before: Unit, after: Unit) -> Bool {
+  every spot: Spot {
+    after.has_box(spot) == before.has_box(spot)
+      and if before.has_box(spot) { is_same_but_for_stars(after.box(spot), before.box(spot)) }
+  }
+}
+
+spec fn is_cleared(before: Unit, after: Unit) -> Bool {
+  differs_only_in_stars(before, after) and every spot: Spot {
+    if after.has_box(spot) { not after.box(spot).is_wanted() }
   }
 }

@@ -109,7 +109,7 @@ fn has_gap(unit: Unit, spot: Spot) -> Bool {
   unit.has_stack(spot.bay()) and spot.level <= unit.height(spot.bay())
 }
 
-spec fn fits(unit: Unit, box: Box, to: Landing) -> Bool {
+pub spec fn fits(unit: Unit, box: Box, to: Landing) -> Bool {
   match to {
     :floor(bay) => has_floor(unit, bay)
     :into(spot) => has_gap(unit, spot) and not would_crush(slid_in(unit, box, spot))

@@ -42,9 +42,26 @@ pub fn Unit.tallest(self) -> Size {
   @rows.flat_map(row => row.stacks.map(stack => stack.boxes.size)).max() else 0
 }
 
-pub fn Unit.find_row(self, id: Int) -> Size? { Size.of(try @rows.find_where(row => row.id == id)) }
+pub fn Unit.find_row(self, id: Int) -> Size? {
+  claim if result is some(index) {
+    @rows[index].id == id
+  } else {
+    every row in @rows { row.id != id }
+  }
 
-pub fn Unit.find(self, id: Int) -> Spot? { @spots().first_where(spot => @box(spot).id == id) }
+  Size.of(try @rows.find_where(row => row.id == id))
+}
+
+pub fn Unit.find(self, id: Int) -> Spot? {
+  claim if result is some(spot) { @has_box(spot) and @box(spot).id == id }
+  claim if result is none {
+    every spot: Spot {
+      if @has_box(spot) { @box(spot).id != id }
+    }
+  }
+
+  @spots().first_where(spot => @box(spot).id == id)
+}
 
 pub fn Unit.unused_box_id(self) -> Int { (@boxes().map(box => box.id).max() else 0) + 1 }
 
