@@ -2,7 +2,7 @@
 import storage
 import extra/undo
 import widgets/toasts
-import ./rules/edits { Edit }
+import ./rules/edits { Edit, IdTaken }
 import ./rules/moves { Move, NoSuchPlace }
 import ./rules/plans { Plan }
 import ./rules/sample
@@ -58,13 +58,14 @@ pub fn replace_plan(other: Plan) {
 }
 
 // Every change comes through here. One that's refused changes nothing, and says why.
-fn attempt(change: fn(edit Plan) fails Crush | NoSuchPlace) -> ignorable Bool {
+fn attempt(change: fn(edit Plan) fails Crush | NoSuchPlace | IdTaken) -> ignorable Bool {
   refuse.stop()
   var changed = copy @plan
   change(edit changed) catch problem {
     refuse(match problem {
       Crush(crush) => wording.refusal(crush)
       NoSuchPlace(_) => "That's no longer in the unit."
+      IdTaken(_) => "That box is in the unit already."
     })
 
     return false

@@ -2,7 +2,7 @@
 import ./boxes { Box, is_same_but_for_stars }
 import ./moves { Landing, NoSuchPlace, fits, with_box, without_box }
 import ./stacks { Stack, would_crush }
-import ./units { Row, Spot, Unit, copies }
+import ./units { Row, Spot, Unit, boxes_with_id, copies, has_unique_ids }
 
 pub type Edit =
   | update_box(Box)  // It takes the place of the box that has its id.
@@ -12,6 +12,9 @@ pub type Edit =
   | add_row
   | rename_row(id: Int, name: Text)
   | remove_empty_row(id: Int)
+
+// A box can't be added with the id of one that's there already.
+pub data IdTaken {}
 
 // This fails with a Crush if a heavy box would be above a fragile one.
 pub fn edited(unit: Unit, change: Edit) -> Unit {
@@ -24,6 +27,8 @@ pub fn edited(unit: Unit, change: Edit) -> Unit {
   claim if succeeds and subject(change) is some(id) {
     every box: Box { box.id == id or copies(result, box) == copies(unit, box) }
   }
+
+  claim if succeeds and has_unique_ids(unit) { has_unique_ids(result) }
 
   // A box that's added is there once, as it was given, and where it was sent.
   claim if succeeds and change is :add_box(added, to) {
@@ -57,10 +62,11 @@ pub fn edited(unit: Unit, change: Edit) -> Unit {
       and result.rows == unit.rows.with_item_at(at, Row { ..unit.rows[at], name })
   }
 
-  // An edit is refused only where there's no such place, or where something would be crushed.
+  // An edit is refused only if there's no such place, an id is taken, or something would be
+  // crushed.
   claim succeeds == match change {
     :update_box(box) => unit.find(box.id) is some(spot) and can_replace(unit, spot, box)
-    :add_box(box, to) => fits(unit, box, to)
+    :add_box(box, to) => boxes_with_id(unit, box.id) == 0 and fits(unit, box, to)
     :remove_box(id) => unit.find(id) is not none
     :rename_row(id, _) => unit.find_row(id) is not none
     :clear_stars | :add_row | :remove_empty_row(_) => true
@@ -70,7 +76,10 @@ pub fn edited(unit: Unit, change: Edit) -> Unit {
   match change {
     :update_box(box) => replace_box(edit changed, spot_of(unit, box.id), box)
     :clear_stars => changed = without_stars(unit)
-    :add_box(box, to) => changed = with_box(unit, box, to)
+    :add_box(box, to) => {
+      if unit.boxes().any(other => other.id == box.id) { fail IdTaken {} }
+      changed = with_box(unit, box, to)
+    }
     :remove_box(id) => changed = without_box(unit, spot_of(unit, id))
     :add_row => changed.rows.push(new_row(unit))
     :rename_row(id, name) => changed.rows[unit.find_row(id) else fail NoSuchPlace {}].name = name
@@ -82,11 +91,13 @@ pub fn edited(unit: Unit, change: Edit) -> Unit {
 
 fn without_stars(unit: Unit) -> Unit {
   claim succeeds and is_cleared(unit, result)
+  claim if succeeds and has_unique_ids(unit) { has_unique_ids(result) }
 
   spots = unit.spots()
   var changed = unit
   for done, spot in spots {
     invariant differs_only_in_stars(unit, changed)
+    invariant if has_unique_ids(unit) { has_unique_ids(changed) }
     invariant every earlier in spots[..done] { not changed.box(earlier).is_wanted() }
 
     replace_box(edit changed, spot, unit.box(spot).unstarred())
@@ -96,8 +107,8 @@ fn without_stars(unit: Unit) -> Unit {
 }
 
 fn new_row(unit: Unit) -> Row {
-  id = (unit.rows.map(row => row.id).max() else -1) + 1
-  Row { id, name: "Row {id + 1}" }
+  id = unit.unused_row_id()
+  Row { id, name: "Row {i128(id) + 1}" }
 }
 
 fn spot_of(unit: Unit, id: Int) -> Spot { unit.find(id) else fail NoSuchPlace {} }
@@ -106,6 +117,7 @@ fn replace_box(edit unit: Unit, spot: Spot, box: Box) {
   require unit.has_box(spot)
   claim if succeeds { is_replaced(old unit, unit, spot, box) }
   claim succeeds == can_replace(old unit, spot, box)
+  claim if has_unique_ids(old unit) and box.id == (old unit).box(spot).id { has_unique_ids(unit) }
 
   var stacked = unit.stack(spot.bay()).boxes
   stacked[spot.level] = box

@@ -2,7 +2,7 @@
 // So its destination is counted without it, and is also where it ends up.
 import ./boxes { Box }
 import ./stacks { Stack, would_crush }
-import ./units { Bay, Spot, Unit, copies }
+import ./units { Bay, Spot, Unit, boxes_with_id, copies, has_unique_ids }
 
 // A box goes into a stack, or on the floor as a new one.
 pub type Landing = into(Spot) | floor(Bay)
@@ -24,6 +24,8 @@ pub fn moved(unit: Unit, move: Move) -> Unit {
   claim if succeeds {
     every box: Box { copies(result, box) == copies(unit, box) }
   }
+
+  claim if succeeds { has_unique_ids(result) == has_unique_ids(unit) }
 
   // What's moved ends up where it was sent, and everything else keeps its order.
   claim if succeeds and move is :box(from, to) {
@@ -63,6 +65,10 @@ pub fn without_box(unit: Unit, spot: Spot) -> Unit {
     copies(result, box) == copies(unit, box) - Int(box == unit.box(spot))
   }
 
+  claim every id: Int {
+    boxes_with_id(result, id) == boxes_with_id(unit, id) - Int(id == unit.box(spot).id)
+  }
+
   if unit.height(spot.bay()) == 1 { return without_stack(unit, spot.bay()) }
   var rest = copy unit
   rest.rows[spot.row].stacks[spot.depth].remove(spot.level)
@@ -75,6 +81,10 @@ pub fn with_box(unit: Unit, box: Box, to: Landing) -> Unit {
     every other: Box {
       copies(result, other) == copies(unit, other) + Int(other == box)
     }
+  }
+
+  claim if succeeds {
+    every id: Int { boxes_with_id(result, id) == boxes_with_id(unit, id) + Int(id == box.id) }
   }
 
   :into(spot) = to else return with_stack(unit, Stack([box]), to.spot().bay())

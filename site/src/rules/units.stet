@@ -35,7 +35,11 @@ pub fn Unit.box(self, spot: Spot) -> read Box { @stack(spot.bay()).boxes[spot.le
 
 pub fn Row.boxes(self) -> List<Box> { @stacks.flat_map(stack => stack.boxes) }
 
-pub fn Unit.boxes(self) -> List<Box> { @rows.flat_map(row => row.boxes()) }
+pub fn Unit.boxes(self) -> List<Box> {
+  claim every id: Int { result.count(box => box.id == id) == boxes_with_id(self, id) }
+
+  @rows.flat_map(row => row.boxes())
+}
 
 // How many boxes the tallest stack has.
 pub fn Unit.tallest(self) -> Size {
@@ -63,7 +67,33 @@ pub fn Unit.find(self, id: Int) -> Spot? {
   @spots().first_where(spot => @box(spot).id == id)
 }
 
-pub fn Unit.unused_box_id(self) -> Int { (@boxes().map(box => box.id).max() else 0) + 1 }
+pub fn Unit.unused_box_id(self) -> Int {
+  claim boxes_with_id(self, result) == 0
+
+  unused_id(@boxes().map(box => box.id), 1)
+}
+
+pub fn Unit.unused_row_id(self) -> Int {
+  claim every row in @rows { row.id != result }
+
+  unused_id(@rows.map(row => row.id), 0)
+}
+
+// One more than the highest. If a backup has used the very last Int, this looks for a gap.
+fn unused_id(ids: [Int], first: Int) -> Int {
+  var id = ids.max()?.checked_add(1) else first
+  while ids.has(id) { id += 1 }
+  id
+}
+
+pub spec fn boxes_with_id(unit: Unit, id: Int) -> Int {
+  unit.rows.sum(row => row.stacks.sum(stack => stack.boxes.count(box => box.id == id)))
+}
+
+// The page tells boxes apart by their ids, and rows by theirs.
+pub spec fn has_unique_ids(unit: Unit) -> Bool {
+  unit.rows.all_distinct(row => row.id) and every id: Int { boxes_with_id(unit, id) <= 1 }
+}
 
 // How many times the unit holds this very box, with this label and these contents.
 pub spec fn copies(unit: Unit, box: Box) -> Int {
