@@ -1,3 +1,4 @@
+import ./boxes { Thing }
 import ./choices
 import ./sketches { bay, box_of, sketch_of, spot, unit_of }
 import ./stacks { Crush }
@@ -51,4 +52,21 @@ test "a saved plan reads back, unless it repeats a box or its moves don't add up
   expect Plan.from_text(json.encode(plan)) == plan
   expect Plan.from_text(json.encode(Plan { ..plan, moves: [] })) is none
   expect Plan.from_text(json.encode(Plan(unit_of("a | a")))) is none
+}
+
+// The first version of the page wrote this file.
+const first_backup: [u8] = embed "first_backup.json"
+
+fn first_plan() -> Plan {
+  var plan = Plan(unit_of("a! b#, c |"))
+  things = [Thing { name: "Ribbon", is_starred: true }].list()
+  plan.apply(:update_box(Box { ..box_of("c"), kind: :fabric, things }))
+  plan.make(:box(spot(0, 0, 0), :floor(bay(1, 0))))
+  plan.make(:stack(bay(0, 1), bay(0, 0)))
+  plan.make(:box(spot(0, 1, 0), :into(spot(1, 0, 1))))
+  plan
+}
+
+test "a plan that the first version saved still reads" {
+  expect Plan.from_text(first_backup.utf8_lossy()) == first_plan()
 }
