@@ -30,7 +30,7 @@ fn open_full_unit() -> BrowserTab {
   rows = List.filled_by(5, id => Row { id, name: "Row {id}", stacks: stacks.chunk(id, 10) })
   tab = open_blank_tab()
   tab.resize(1280, 3000)
-  tab.store(:local, "plan", json.encode(Plan(Unit { rows })))
+  tab.store(:local, "plan", json.encode(Plan(Unit { rows }).saved()))
   tab.visit("/")
   tab
 }

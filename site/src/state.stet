@@ -4,7 +4,7 @@ import extra/undo
 import widgets/toasts
 import ./rules/edits { Edit, IdTaken }
 import ./rules/moves { Move, NoSuchPlace }
-import ./rules/plans { Plan }
+import ./rules/plans { Plan, SavedPlan }
 import ./rules/sample
 import ./rules/stacks { Crush }
 import ./rules/wording
@@ -14,13 +14,13 @@ pub var history = undo.History<Plan>.new(max_steps: 200)
 // Undoing past another tab's change would erase its work.
 live saved = storage.slot(
   "plan",
-  Plan(sample.unit()),
-  from_text: Plan.from_text,
+  Plan(sample.unit()).saved(),
+  from_text: read_if_sound,
   on.outside_change: @history.clear(),
 )
 
 pub live is_unreadable = @saved.is_unreadable
-pub live plan = @saved.value
+pub live plan = Plan.from_saved(@saved.value) else panic("an unsound plan was saved")
 pub live unit = @plan.unit
 
 // The id of the box whose contents and buttons are showing.
@@ -73,19 +73,24 @@ fn attempt(change: fn(edit Plan) fails Crush | NoSuchPlace | IdTaken) -> ignorab
 
   if changed == @plan { return true }
   @history.record(@plan)
-  @saved.set(changed)
+  save(changed)
   true
 }
 
 pub fn step_back() {
   var earlier = copy @plan
-  if @history.undo(edit earlier) { @saved.set(earlier) }
+  if @history.undo(edit earlier) { save(earlier) }
 }
 
 pub fn step_forward() {
   var later = copy @plan
-  if @history.redo(edit later) { @saved.set(later) }
+  if @history.redo(edit later) { save(later) }
 }
+
+fn save(latest: Plan) { @saved.set(latest.saved()) }
+
+// The slot keeps a copy of any text that this refuses, before it saves over it.
+fn read_if_sound(text: Str) -> SavedPlan? { Plan.from_text(text)?.saved() }
 
 // Only the latest refusal shows.
 action refuse(reason: Text) {

@@ -84,7 +84,9 @@ pub fn with_box(unit: Unit, box: Box, to: Landing) -> Unit {
   }
 
   claim if succeeds {
-    every id: Int { boxes_with_id(result, id) == boxes_with_id(unit, id) + Int(id == box.id) }
+    every id: Int {
+      boxes_with_id(result, id) == boxes_with_id(unit, id) + Int(id == box.id)
+    }
   }
 
   :into(spot) = to else return with_stack(unit, Stack([box]), to.spot().bay())

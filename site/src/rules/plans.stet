@@ -3,22 +3,33 @@ import json { Json }
 import ./boxes { Box }
 import ./edits { Edit, edited }
 import ./moves { Move, moved }
-import ./units { Unit, copies }
+import ./units { Unit, copies, has_unique_ids }
 
-// Making `moves` in `start` gives `unit`.
-pub data Plan { start: Unit, moves: List<Move>, unit: Unit }
+pub type Plan { pub readonly start: Unit, pub readonly moves: List<Move>, pub readonly unit: Unit }
+  // Making `moves` in `start` gives `unit`.
+  claim outcome(@start, @moves) == @unit
+  claim has_unique_ids(@start) and has_unique_ids(@unit)
 
-pub Plan is Json
+// What's written to the browser and to backups. One that's read may break any rule.
+pub data SavedPlan { start: Unit, moves: List<Move>, unit: Unit }
+
+pub SavedPlan is Json
 
 // A move, with the unit that it's made in.
 pub data Step { before: Unit, move: Move }
 
-pub fn Plan.new(take unit: Unit) -> Plan { Plan { start: copy unit, moves: [], unit } }
+pub fn Plan.new(take unit: Unit) -> Plan {
+  proved require has_unique_ids(unit)
+  claim result.start == unit and result.unit == unit and result.moves.is_empty()
+
+  Plan { start: copy unit, moves: [], unit }
+}
 
 pub fn Plan.make(edit self, move: Move) {
   claim if fails { identical(self, old self) } else { @unit == moved(old @unit, move) }
   claim every box: Box { copies(@unit, box) == copies(old @unit, box) }
   claim @start == old @start
+  claim if moved(old @unit, move) succeeds { succeeds }
 
   after = moved(@unit, move)
   if after == @unit { return }
@@ -44,7 +55,8 @@ fn joined(first: Move, second: Move) -> Move? {
 // A star or a label is true of the real unit too, so an edit is made to both arrangements. If the
 // moves then no longer lead from one to the other, they're taken as done.
 pub fn Plan.apply(edit self, change: Edit) {
-  claim if fails { identical(self, old self) }
+  claim if fails { identical(self, old self) } else { @unit == edited(old @unit, change) }
+  claim if edited(old @unit, change) succeeds { succeeds }
 
   unit = edited(@unit, change)
   start = edited(@start, change) catch _ { unit }
@@ -54,12 +66,30 @@ pub fn Plan.apply(edit self, change: Edit) {
 
 // This is none if any of the moves is refused.
 fn replayed(start: Unit, made: [Move]) -> Unit? {
+  claim result == outcome(start, made)
+
   var unit = start
-  for move in made {
-    unit = moved(unit, move) catch _ { return none }
+  for done, move in made {
+    invariant outcome(start, made[..done]) == unit
+
+    unit = try moved_if_allowed(unit, move)
   }
 
   unit
+}
+
+fn moved_if_allowed(unit: Unit, move: Move) -> Unit? {
+  moved(unit, move) catch _ { return none }
+}
+
+spec fn outcome(start: Unit, made: [Move]) -> Unit? {
+  claim if result is some(unit) { has_unique_ids(unit) == has_unique_ids(start) }
+  claim if result is some(unit) {
+    every box: Box { copies(unit, box) == copies(start, box) }
+  }
+
+  last = made.last() else return start
+  moved_if_allowed(try outcome(start, made[..made.size - 1]), last)
 }
 
 pub fn Plan.steps(self) -> List<Step> {
@@ -72,15 +102,24 @@ pub fn Plan.steps(self) -> List<Step> {
   steps
 }
 
-// Reads a plan that was saved. Stacks check their own rule as they're read, and this checks the
-// rest.
-pub fn Plan.from_text(text: Str) -> Plan? {
-  plan = try json.try_decode<Plan>(text)
-  row_ids = plan.unit.rows.map(row => row.id)
-  box_ids = plan.unit.boxes().map(box => box.id)
-  if has_repeats(row_ids) or has_repeats(box_ids) { return none }
-  if replayed(plan.start, plan.moves) != plan.unit { return none }
-  plan
+pub fn Plan.saved(self) -> SavedPlan { SavedPlan { start: @start, moves: @moves, unit: @unit } }
+
+// Stacks check their own rule as they're read, and this checks the rest.
+pub fn Plan.from_saved(take saved: SavedPlan) -> Plan? {
+  SavedPlan { start, moves: made, unit } = take saved
+  if unit.repeats_an_id() or replayed(start, made) != unit { return none }
+  Plan { start, moves: made, unit }
 }
 
-fn has_repeats(ids: [Int]) -> Bool { Set.of(ids).size < ids.size }
+pub fn Plan.from_text(text: Str) -> Plan? { Plan.from_saved(try json.try_decode<SavedPlan>(text)) }
+
+// She never loses her unit at a reload: every plan that's saved reads back as it was.
+pub proof fn reads_back(plan: Plan) {
+  claim Plan.from_saved(plan.saved()) == plan
+  claim Plan.from_text(json.encode(plan.saved())) == plan
+}
+
+// "Put it all back" loses nothing. Both arrangements have the same boxes, stars and contents.
+pub proof fn start_has_the_same_boxes(plan: Plan, box: Box) {
+  claim copies(plan.start, box) == copies(plan.unit, box)
+}

@@ -28,6 +28,16 @@ test "an edit that the start can't take ends the try, and one that would crush i
   expect plan == Plan(unit_of("b! a#"))
 }
 
+test "an edit that both arrangements take ends the try too, if the moves no longer add up" {
+  var plan = Plan(unit_of("a b c"))
+  plan.make(:box(spot(0, 0, 1), :into(spot(0, 0, 0))))
+  plan.apply(:remove_box('a'))
+  expect plan == Plan(unit_of("b c"))
+  plan.make(:box(spot(0, 0, 1), :into(spot(0, 0, 0))))
+  plan.apply(:add_box(box_of("x"), :into(spot(0, 0, 0))))
+  expect plan == Plan(unit_of("x c b"))
+}
+
 test "whatever is picked from the menus, the moves lead from the start to the plan" (
   picks: List<(u8, u8, Bool)>,
 ) {
@@ -46,12 +56,13 @@ test "whatever is picked from the menus, the moves lead from the start to the pl
   }
 }
 
-test "a saved plan reads back, unless it repeats a box or its moves don't add up" {
+test "a saved plan reads back, unless it repeats an id or its moves don't add up" {
   var plan = Plan(unit_of("a b*, c"))
   plan.make(:stack(bay(0, 1), bay(0, 0)))
-  expect Plan.from_text(json.encode(plan)) == plan
-  expect Plan.from_text(json.encode(Plan { ..plan, moves: [] })) is none
-  expect Plan.from_text(json.encode(Plan(unit_of("a | a")))) is none
+  expect Plan.from_text(json.encode(plan.saved())) == plan
+  expect Plan.from_text(json.encode(SavedPlan { ..plan.saved(), moves: [] })) is none
+  twice = each(unit_of("a | a"), Unit { rows: unit_of("a").rows + unit_of("b").rows })
+  expect Plan.from_text(json.encode(SavedPlan { start: twice, moves: [], unit: twice })) is none
 }
 
 // The first version of the page wrote this file.

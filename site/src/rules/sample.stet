@@ -1,9 +1,21 @@
 // The unit that a first visit shows: a decorator's stock, starred for a garden wedding.
 import ./boxes { Box, Kind, Thing }
 import ./stacks { Stack }
-import ./units { Row, Unit }
+import ./units { Row, Unit, has_unique_ids }
 
-pub fn unit() -> Unit { Unit { rows: [left_wall(), middle(), right_wall()] } }
+pub fn unit() -> Unit {
+  claim has_unique_ids(result)
+
+  stock = Unit { rows: [left_wall(), middle(), right_wall()] }
+  if stock.repeats_an_id() { panic("the sample repeats an id") }
+  stock
+}
+
+pub fn empty_unit() -> Unit {
+  claim has_unique_ids(result)
+
+  Unit { rows: [Row { id: 0, name: "Row 1" }] }
+}
 
 fn left_wall() -> Row {
   front = stack([

@@ -95,6 +95,33 @@ pub spec fn has_unique_ids(unit: Unit) -> Bool {
   unit.rows.all_distinct(row => row.id) and every id: Int { boxes_with_id(unit, id) <= 1 }
 }
 
+pub fn Unit.repeats_an_id(self) -> Bool {
+  claim result == not has_unique_ids(self)
+
+  boxes = @boxes()
+  proof distinct_ids_count_once(boxes)
+  has_repeats(@rows.map(row => row.id)) or has_repeats(boxes.map(box => box.id))
+}
+
+fn has_repeats(ids: [Int]) -> Bool {
+  claim result == not ids.all_distinct(id => id)
+
+  Set.of(ids).size < ids.size
+}
+
+proof fn distinct_ids_count_once(boxes: [Box]) {
+  claim boxes.all_distinct(box => box.id) == every id: Int { boxes.count(box => box.id == id) <= 1 }
+
+  last = boxes.last() else return
+  others = boxes[..boxes.size - 1]
+  distinct_ids_count_once(others)
+  prove every id: Int {
+    boxes.count(box => box.id == id) == others.count(box => box.id == id) + Int(last.id == id)
+  }
+
+  prove (boxes.count(box => box.id == last.id) <= 1) == every box in others { box.id != last.id }
+}
+
 // How many times the unit holds this very box, with this label and these contents.
 pub spec fn copies(unit: Unit, box: Box) -> Int {
   unit.rows.sum(row => row.stacks.sum(stack => stack.boxes.count_of(box)))

@@ -5,7 +5,6 @@ import uploads
 import widgets/dialog
 import ../rules/plans { Plan }
 import ../rules/sample
-import ../rules/units { Row, Unit }
 import ../state
 
 pub view UnitDialog(on.close) {
@@ -33,7 +32,9 @@ pub view UnitDialog(on.close) {
     <div class="choices">
       <h2>"My unit"</h2>
       <p>"{contents()} It's saved only in this browser, so keep a backup."</p>
-      <button on.click={Files.download(File([json.encode(state.plan)], "storage-unit.json"))}>
+      <button
+        on.click={Files.download(File([json.encode(state.plan.saved())], "storage-unit.json"))}
+      >
         "Download a backup"
       </button>
       <uploads.FileButton
@@ -43,7 +44,7 @@ pub view UnitDialog(on.close) {
       >
         "Open a backup"
       </uploads.FileButton>
-      <button on.click={replace_with(Plan(empty_unit()), "Start an empty unit?")}>
+      <button on.click={replace_with(Plan(sample.empty_unit()), "Start an empty unit?")}>
         "Start empty"
       </button>
       <button on.click={replace_with(Plan(sample.unit()), "Load the sample?")}>
@@ -56,8 +57,6 @@ pub view UnitDialog(on.close) {
     </div>
   </dialog.Dialog>
 }
-
-fn empty_unit() -> Unit { Unit { rows: [Row { id: 0, name: "Row 1" }] } }
 
 fn contents() -> Text {
   boxes = state.unit.boxes()
