@@ -1,5 +1,5 @@
 // Which boxes have to come out to reach the starred ones.
-import ./units { Spot, Unit }
+import ./units { Spot, Unit, has_unique_ids }
 
 // Whether `near` is in front of `far` or above it. Each row is reached from the door by itself.
 pub fn blocks(near: Spot, far: Spot) -> Bool {
@@ -44,6 +44,16 @@ pub proof fn no_surprises(unit: Unit, lifted: Spot, neighbor: Spot) {
   claim in_the_way(unit).has(neighbor) or wanted(unit).has(neighbor)
 }
 
+// Nor does she lift one for nothing. A box stays put if the only wanted boxes in its row are nearer
+// to the door, or higher in its stack.
+pub proof fn no_wasted_lifts(unit: Unit, spot: Spot) {
+  require every goal in wanted(unit) {
+    goal.row != spot.row or (goal.depth, goal.level) <= (spot.depth, spot.level)
+  }
+
+  claim not in_the_way(unit).has(spot)
+}
+
 pub table Status | label: Str {
   clear          | "Stays put"
   in_the_way     | "In the way"
@@ -52,8 +62,42 @@ pub table Status | label: Str {
 
 // Each box's status, by its id.
 pub fn statuses(unit: Unit) -> Map<Int, Status> {
-  var found = Map.of(unit.spots(), spot => (unit.box(spot).id, Status.clear))
-  for spot in in_the_way(unit) { found[unit.box(spot).id] = :in_the_way }
-  for spot in wanted(unit) { found[unit.box(spot).id] = :wanted }
-  found
+  // The boxes that light up are the ones that are counted.
+  claim if has_unique_ids(unit) {
+    every spot in unit.spots() {
+      result.get(unit.box(spot).id) is some(status)
+        and (status == :in_the_way) == in_the_way(unit).has(spot)
+        and (status == :wanted) == unit.box(spot).is_wanted()
+    }
+  }
+
+  proof units.ids_tell_boxes_apart(unit)
+  (hauled, goals) = (Set.of(in_the_way(unit)), Set.of(wanted(unit)))
+  Map.of(unit.spots(), spot => {
+    status: Status = if goals.has(spot) {
+      :wanted
+    } else if hauled.has(spot) {
+      :in_the_way
+    } else {
+      :clear
+    }
+
+    (unit.box(spot).id, status)
+  })
+}
+
+// The boxes that come out of a row, in the order that she'll meet them.
+pub fn lifting_order(unit: Unit, row: Size) -> List<Spot> {
+  claim every spot: Spot {
+    comes_out = in_the_way(unit).has(spot) or is_wanted_at(unit, spot)
+    result.count_of(spot) == Int(spot.row == row and comes_out)
+  }
+
+  // No box is listed before one that blocks it.
+  claim every later in 0..result.size {
+    every earlier in 0..later { not blocks(result[later], result[earlier]) }
+  }
+
+  (hauled, goals) = (in_the_way(unit), wanted(unit))
+  unit.spots().filter(spot => spot.row == row and (hauled.has(spot) or goals.has(spot)))
 }

@@ -34,3 +34,11 @@ test "the count matches unloading a row box by box" (stars: List<(Bool, List<Boo
 
   expect in_the_way(Unit { rows: [Row { id: 0, name: "", stacks }] }).size == corridor
 }
+
+test "the lights and the lifting order agree with the count" {
+  unit = unit_of("a* b, c* d | e | f g*")
+  expect unit.boxes().filter_map(box => statuses(unit).get(box.id))
+    == [:wanted, :in_the_way, :wanted, :clear, :clear, :in_the_way, :wanted]
+  expect [0, 1, 2].map(row => lifting_order(unit, row).map(spot => unit.box(spot).name).join(" "))
+    == ["a b c", "", "f g"]
+}

@@ -3,6 +3,8 @@ import json { Json }
 import ./boxes { Box }
 import ./stacks { Stack }
 
+part proofs/units
+
 // The stacks go in order from the door.
 pub data Row { key id: Int, name: Text, stacks: List<Stack> = [] }
 pub data Unit { rows: List<Row> }
@@ -87,8 +89,10 @@ fn unused_id(ids: [Int], first: Int) -> Int {
 }
 
 pub spec fn boxes_with_id(unit: Unit, id: Int) -> Int {
-  unit.rows.sum(row => row.stacks.sum(stack => stack.boxes.count(box => box.id == id)))
+  unit.rows.sum(row => row.stacks.sum(stack => in_stack(stack, id)))
 }
+
+spec fn in_stack(stack: Stack, id: Int) -> Int { stack.boxes.count(box => box.id == id) }
 
 // The page tells boxes apart by their ids, and rows by theirs.
 pub spec fn has_unique_ids(unit: Unit) -> Bool {
@@ -109,19 +113,6 @@ fn has_repeats(ids: [Int]) -> Bool {
   Set.of(ids).size < ids.size
 }
 
-proof fn distinct_ids_count_once(boxes: [Box]) {
-  claim boxes.all_distinct(box => box.id) == every id: Int { boxes.count(box => box.id == id) <= 1 }
-
-  last = boxes.last() else return
-  others = boxes[..boxes.size - 1]
-  distinct_ids_count_once(others)
-  prove every id: Int {
-    boxes.count(box => box.id == id) == others.count(box => box.id == id) + Int(last.id == id)
-  }
-
-  prove (boxes.count(box => box.id == last.id) <= 1) == every box in others { box.id != last.id }
-}
-
 // How many times the unit holds this very box, with this label and these contents.
 pub spec fn copies(unit: Unit, box: Box) -> Int {
   unit.rows.sum(row => row.stacks.sum(stack => stack.boxes.count_of(box)))
@@ -130,12 +121,13 @@ pub spec fn copies(unit: Unit, box: Box) -> Int {
 // Where each box is, in the outline's order: row by row, from the door back, and from the top down.
 pub fn Unit.spots(self) -> List<Spot> {
   claim every spot: Spot { result.count_of(spot) == Int(@has_box(spot)) }
+  claim is_in_outline_order(result)
 
   var spots = List<Spot>()
   for row in 0..@rows.size {
     for depth in 0..@rows[row].stacks.size {
       for level in 0..@height(Bay { row, depth }) {
-        invariant lists_up_to(self, spots, row, depth, level)
+        invariant lists_up_to(self, spots, row, depth, level) and is_in_outline_order(spots)
 
         spots.push(Spot { row, depth, level })
       }
@@ -149,5 +141,14 @@ spec fn lists_up_to(unit: Unit, spots: [Spot], row: Int, depth: Int, level: Int)
   every spot: Spot {
     is_earlier = (spot.row, spot.depth, spot.level) < (row, depth, level)
     spots.count_of(spot) == Int(unit.has_box(spot) and is_earlier)
+  }
+}
+
+pub spec fn is_in_outline_order(spots: [Spot]) -> Bool {
+  every later, b in spots {
+    every earlier in 0..later {
+      a = spots[earlier]
+      (a.row, a.depth, a.level) < (b.row, b.depth, b.level)
+    }
   }
 }

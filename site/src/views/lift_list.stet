@@ -2,6 +2,7 @@
 import widgets/dialog
 import ../preview
 import ../rules/boxes { Box }
+import ../rules/reach
 import ../rules/units { Row }
 import ../state
 import ./box_card { Marks }
@@ -18,13 +19,13 @@ pub view LiftList(on.close) {
       if not state.plan.moves.is_empty() {
         <section><h3>"Once these moves have been made"</h3><Steps/></section>
       }
-      for row in state.unit.rows { <Lifts row={row}/> }
+      for index, row in state.unit.rows { <Lifts row={row} index={index}/> }
     </div>
   </dialog.Dialog>
 }
 
-view Lifts(row: Row) {
-  lifted = row.boxes().filter(box => preview.status_of(box) != :clear)
+view Lifts(row: Row, index: Size) {
+  lifted = reach.lifting_order(state.unit, index).map(spot => state.unit.box(spot))
 
   if lifted.is_empty() { return }
   <section>
