@@ -30,12 +30,14 @@ pub fn edited(unit: Unit, change: Edit) -> Unit {
 
   claim if succeeds and has_unique_ids(unit) { has_unique_ids(result) }
 
-  // A box that's added is there once, as it was given, and where it was sent.
+  // A box that's added is there once, as it was given, and where it was sent. The rest stay put.
   claim if succeeds and change is :add_box(added, to) {
     result.has_box(to.spot())
       and result.box(to.spot()) == added
       and every box: Box { copies(result, box) == copies(unit, box) + Int(box == added) }
   }
+
+  claim if succeeds and change is :add_box(_, to) { without_box(result, to.spot()) == unit }
 
   // One that's updated takes the old one's place, and every other box stays where it is.
   claim if succeeds and change is :update_box(updated) {

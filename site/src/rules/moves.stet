@@ -1,8 +1,8 @@
 // Moving a box or a whole stack. A move lifts something out, and then sets it down in what's left.
 // So its destination is counted without it, and is also where it ends up.
 import ./boxes { Box }
-import ./stacks { Stack, would_crush }
-import ./units { Bay, Spot, Unit, boxes_with_id, copies, has_unique_ids }
+import ./stacks { Crush, Stack, is_true_of, would_crush }
+import ./units { Bay, Row, Spot, Unit, boxes_with_id, copies, has_unique_ids }
 
 // A box goes into a stack, or on the floor as a new one.
 pub type Landing = into(Spot) | floor(Bay)
@@ -46,6 +46,16 @@ pub fn moved(unit: Unit, move: Move) -> Unit {
     :stack(from, to) => unit.has_stack(from) and has_floor(without_stack(unit, from), to)
   }
 
+  // The reason that's given is the real one.
+  claim if fails Crush(crush) {
+    move is :box(from, :into(to))
+      and is_true_of(crush, slid_in(without_box(unit, from), unit.box(from), to))
+  }
+
+  claim if fails NoSuchPlace and move is :box(from, :into(to)) {
+    not (unit.has_box(from) and has_gap(without_box(unit, from), to))
+  }
+
   match move {
     :box(from, to) => {
       if not unit.has_box(from) { fail NoSuchPlace {} }
@@ -67,6 +77,17 @@ pub fn without_box(unit: Unit, spot: Spot) -> Unit {
 
   claim every id: Int {
     boxes_with_id(result, id) == boxes_with_id(unit, id) - Int(id == unit.box(spot).id)
+  }
+
+  // The claims of `moved` rely on this to leave everything else in order.
+  spec stacks = unit.rows[spot.row].stacks
+  claim only_row_is_restacked(unit, result, spot.row)
+  claim if stacks[spot.depth].boxes.size == 1 {
+    result.rows[spot.row].stacks == stacks.without(spot.depth)
+  } else {
+    shorter = result.stack(spot.bay())
+    result.rows[spot.row].stacks == stacks.with_item_at(spot.depth, shorter)
+      and shorter.boxes == stacks[spot.depth].boxes.without(spot.level)
   }
 
   if unit.height(spot.bay()) == 1 { return without_stack(unit, spot.bay()) }
@@ -99,6 +120,9 @@ pub fn with_box(unit: Unit, box: Box, to: Landing) -> Unit {
 }
 
 pub fn without_stack(unit: Unit, bay: Bay) -> Unit {
+  claim only_row_is_restacked(unit, result, bay.row)
+  claim result.rows[bay.row].stacks == unit.rows[bay.row].stacks.without(bay.depth)
+
   var rest = copy unit
   rest.rows[bay.row].stacks.remove(bay.depth)
   rest
@@ -131,4 +155,11 @@ pub spec fn fits(unit: Unit, box: Box, to: Landing) -> Bool {
 spec fn slid_in(unit: Unit, box: Box, spot: Spot) -> [Box] {
   others = unit.stack(spot.bay()).boxes
   others[..spot.level] + [box] + others[spot.level..]
+}
+
+spec fn only_row_is_restacked(before: Unit, after: Unit, row: Size) -> Bool {
+  row < before.rows.size
+    and row < after.rows.size
+    and after.rows
+      == before.rows.with_item_at(row, Row { ..before.rows[row], stacks: after.rows[row].stacks })
 }

@@ -21,15 +21,18 @@ pub spec fn would_crush(boxes: [Box]) -> Bool {
   }
 }
 
-fn find_crush(boxes: [Box]) -> Crush? {
-  claim (result is not none) == would_crush(boxes)
-  claim if result is some(crush) {
-    crush.heavy.is_heavy and crush.fragile.is_fragile and any lower in 0..boxes.size {
-      any upper in 0..lower {
-        boxes[upper] == crush.heavy and boxes[lower] == crush.fragile
-      }
+// Whether the reason names a heavy box that really is above a fragile one.
+pub spec fn is_true_of(crush: Crush, boxes: [Box]) -> Bool {
+  crush.heavy.is_heavy and crush.fragile.is_fragile and any lower in 0..boxes.size {
+    any upper in 0..lower {
+      boxes[upper] == crush.heavy and boxes[lower] == crush.fragile
     }
   }
+}
+
+fn find_crush(boxes: [Box]) -> Crush? {
+  claim (result is not none) == would_crush(boxes)
+  claim if result is some(crush) { is_true_of(crush, boxes) }
 
   highest_heavy = try boxes.find_where(box => box.is_heavy)
   lowest_fragile = try boxes.find_last_where(box => box.is_fragile)
@@ -41,6 +44,7 @@ pub fn Stack.new(take boxes: List<Box>) -> Stack {
   require boxes.size > 0
   claim fails == would_crush(boxes)
   claim if succeeds { result.boxes == boxes }
+  claim if fails Crush(crush) { is_true_of(crush, boxes) }
 
   if find_crush(boxes) is some(crush) { fail crush }
   Stack { boxes }
