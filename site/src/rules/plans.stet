@@ -57,6 +57,10 @@ fn joined(first: Move, second: Move) -> Move? {
 pub fn Plan.apply(edit self, change: Edit) {
   claim if fails { identical(self, old self) } else { @unit == edited(old @unit, change) }
   claim if edited(old @unit, change) succeeds { succeeds }
+  claim if succeeds {
+    (@moves == old @moves and edited(old @start, change) returns changed and changed == @start)
+      or (@moves.is_empty() and @start == @unit)
+  }
 
   unit = edited(@unit, change)
   start = edited(@start, change) catch _ { unit }
@@ -93,13 +97,24 @@ spec fn outcome(start: Unit, made: [Move]) -> Unit? {
 }
 
 pub fn Plan.steps(self) -> List<Step> {
+  claim result.size == @moves.size and are_first_steps(self, result)
+
   var before = @start, steps = List<Step>()
-  for move in @moves {
+  for done, move in @moves {
+    invariant steps.size == done and are_first_steps(self, steps)
+    invariant outcome(@start, @moves[..done]) == before
+
     steps.push(Step { before, move })
-    before = moved(before, move) catch _ { panic("a plan has a move that's refused") }
+    before = moved_if_allowed(before, move) else panic("a plan has a move that's refused")
   }
 
   steps
+}
+
+spec fn are_first_steps(plan: Plan, steps: [Step]) -> Bool {
+  every done, step in steps {
+    step.move == plan.moves[done] and outcome(plan.start, plan.moves[..done]) == step.before
+  }
 }
 
 pub fn Plan.saved(self) -> SavedPlan { SavedPlan { start: @start, moves: @moves, unit: @unit } }
