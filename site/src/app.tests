@@ -1,8 +1,9 @@
 import json
 import test_tabs { BrowserTab, css, open_blank_tab, open_tab, role, wait }
-import ./reading { count }
+import ./reading { count, lit }
 import ./rules/boxes { Box, Thing }
 import ./rules/plans { Plan }
+import ./rules/sketches { Layout, laid_out }
 import ./rules/stacks { Stack }
 import ./rules/units { Row, Unit }
 
@@ -20,6 +21,37 @@ test "the sample opens with what's in the way lit up and counted" {
     "Brass lanterns", "Send-off kit", "Easels", "Coupes", "Aisle runners", "Tool chest",
     "Neon sign",
   ]
+}
+
+// What comes out if she unloads each row from the door, until nothing in it has a star.
+fn unloaded(unit: Unit) -> List<Box> {
+  var lifted = List<Box>()
+  for row in unit.rows {
+    var left = row.stacks.flat_map(stack => stack.boxes)
+    while left.any(box => box.is_starred) { lifted.push(left.remove(0)) }
+  }
+
+  lifted
+}
+
+test "the count, the lights and the lifting order match unloading by hand" (layout: Layout) {
+  set_time_limit(120s)
+  unit = laid_out(layout)
+  tab = open_blank_tab()
+  tab.store(:local, "plan", json.encode(Plan(unit).saved()))
+  tab.visit("/")
+  lifted = unloaded(unit)
+  hauled = lifted.filter(box => not box.is_starred).map(box => box.name)
+  expect count(tab) == "{hauled.size}" and lit(tab, "in_the_way") == hauled
+  expect lit(tab, "wanted") == lifted.filter(box => box.is_starred).map(box => box.name)
+  expect tab.count(css(".block[data-status=in_the_way]")) == hauled.size
+  expect tab.is_disabled("Lifting order") == lifted.is_empty()
+  if lifted.is_empty() { return }
+  tab.click("Lifting order")
+  expect tab.texts(css(".lift .what")) == lifted.map(box => box.name)
+  expect tab.texts(css(".lift[data-status=in_the_way] .what")) == hauled
+  expect tab.texts(css(".lift .where")).map(place => place == "Van")
+    == lifted.map(box => box.is_starred)
 }
 
 // Five rows of ten stacks of four boxes, of which every thirteenth is starred.

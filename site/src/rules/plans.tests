@@ -56,6 +56,53 @@ test "whatever is picked from the menus, the moves lead from the start to the pl
   }
 }
 
+type Deed = move | star | weigh | add | remove | clear_stars | add_row | rename_row | remove_row
+
+// The edit that the page would send. `which` picks a box, and `place` a row.
+fn edit_for(unit: Unit, deed: Deed, which: Int, place: Int) -> Edit? {
+  box = pick(unit.boxes(), which)
+  row = pick(unit.rows, place)
+  match deed {
+    :move => none
+    :star => :update_box((try box).with_star_toggled())
+    :weigh => box.map(it => Edit.update_box(Box { ..it, is_heavy: not it.is_heavy }))
+    :add =>
+      :add_box(Box { id: unit.unused_box_id(), name: "x" }, :into(try pick(unit.spots(), which)))
+    :remove => :remove_box((try box).id)
+    :clear_stars => :clear_stars
+    :add_row => :add_row
+    :rename_row => :rename_row((try row).id, "Loft")
+    :remove_row => :remove_empty_row((try row).id)
+  }
+}
+
+fn move_for(unit: Unit, which: Int, place: Int) -> Move? {
+  from = try pick(unit.spots(), which)
+  pick(List.filled_by(unit.rows.size, row => choices.box_moves(unit, from, row)).flatten(), place)
+}
+
+fn pick<T: Copy>(items: [T], number: Int) -> T? {
+  if items.is_empty() { none } else { items[number % items.size] }
+}
+
+test "among moves and edits, every plan reads back, and no star or label ends a try" (
+  deeds: List<(Deed, u8, u8)>,
+) {
+  var plan = Plan(unit_of("| a! b c#, d* | e#!, f g |"))
+  plan.make(:box(spot(1, 0, 1), :into(spot(2, 1, 1))))
+  for (deed, which, place) in deeds {
+    tried = plan.moves
+    if edit_for(plan.unit, deed, which, place) is some(change) {
+      plan.apply(change) catch Crush(_) { continue }
+      if deed is :star | :clear_stars | :add_row | :rename_row { expect plan.moves == tried }
+    } else {
+      plan.make(move_for(plan.unit, which, place) else continue) catch Crush(_) { continue }
+    }
+
+    expect Plan.from_text(json.encode(plan.saved())) == plan
+  }
+}
+
 test "a saved plan reads back, unless it repeats an id or its moves don't add up" {
   var plan = Plan(unit_of("a b*, c"))
   plan.make(:stack(bay(0, 1), bay(0, 0)))

@@ -43,3 +43,37 @@ pub fn sketch_of(unit: Unit) -> Text {
     unit.rows.map(row => row.stacks.map(stack => stack.boxes.map(word_of).join(" ")).join(", "))
   rows.join(" | ").trim()
 }
+
+// Generated tests draw a Layout, which has a pile of boxes for each stack of each row.
+pub data Marks { is_heavy: Bool, is_fragile: Bool, is_starred: Bool }
+pub type Pile = List<Marks> where 1 <= it.size <= 5
+pub type Piles = List<Pile> where it.size <= 4
+pub type Layout = List<Piles> where 1 <= it.size <= 3
+
+// The boxes are numbered from 1. One that's under a heavy box loses its Fragile mark.
+pub fn laid_out(layout: Layout) -> Unit {
+  var rows = List<Row>(), id = 0
+  for piles in layout {
+    var stacks = List<Stack>()
+    for pile in piles {
+      var stacked = List<Box>()
+      for Marks { is_heavy, is_fragile, is_starred } in pile {
+        id += 1
+        is_safe = not stacked.any(box => box.is_heavy)
+        stacked.push(Box {
+          id,
+          name: "{id}",
+          is_heavy,
+          is_fragile: is_fragile and is_safe,
+          is_starred,
+        })
+      }
+
+      stacks.push(Stack(stacked))
+    }
+
+    rows.push(Row { id: rows.size, name: "Row {rows.size + 1}", stacks })
+  }
+
+  Unit { rows }
+}

@@ -3,11 +3,21 @@ part of units
 
 pub proof fn ids_tell_boxes_apart(unit: Unit) {
   claim if has_unique_ids(unit) {
-    every a: Spot { every b: Spot { if share_an_id(unit, a, b) { a == b } } }
+    every a: Spot {
+      every b: Spot {
+        if share_an_id(unit, a, b) { a == b }
+      }
+    }
   }
 
   if not has_unique_ids(unit) { return }
-  prove every a: Spot { every b: Spot { if share_an_id(unit, a, b) { a == b } } } by { same_id_means_same_spot(unit, a, b) }
+  prove every a: Spot {
+    every b: Spot {
+      if share_an_id(unit, a, b) { a == b }
+    }
+  } by {
+    same_id_means_same_spot(unit, a, b)
+  }
 }
 
 spec fn share_an_id(unit: Unit, a: Spot, b: Spot) -> Bool {
@@ -55,4 +65,3 @@ proof fn distinct_ids_count_once(boxes: [Box]) {
 
   prove (boxes.count(box => box.id == last.id) <= 1) == every box in others { box.id != last.id }
 }
-
