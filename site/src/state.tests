@@ -1,5 +1,7 @@
-import test_tabs { open_tab }
-import ./reading { count }
+import json
+import test_tabs { css, open_blank_tab, open_tab }
+import ./reading { count, row }
+import ./rules/sketches { unit_of }
 
 with test_tabs
 
@@ -46,4 +48,77 @@ test "the page says so if what was saved can't be read" {
   tab.store(:local, "plan", "[1")
   tab.reload()
   expect tab.is_visible("Your saved unit couldn't be read, so this is the sample.")
+}
+
+test "a saved plan that breaks a rule isn't shown, and is set aside before it's saved over" {
+  sound = Plan(sample.unit()).saved()
+  broken = each(
+    json.encode(sound).replace(`"id":25`, `"id":24`),
+    json.encode(sound).replace(`"is_heavy":false`, `"is_heavy":true`),
+    json.encode(SavedPlan { ..sound, start: sample.empty_unit() }),
+  )
+  tab = open_blank_tab()
+  tab.store(:local, "plan", broken)
+  tab.visit("/")
+  expect tab.is_visible("Your saved unit couldn't be read, so this is the sample.")
+  tab.click("Star String lights")
+  expect count(tab) == "6" and tab.stored(:local, "plan.unread") == broken
+}
+
+test "a box that's added after another was removed outlasts a reload" {
+  tab = open_tab("/")
+  tab.click("Napkins")
+  tab.click("Remove box")
+  tab.click("Remove")
+  tab.click("Add box to Middle")
+  tab.type("Name", "Urns")
+  tab.click("Save")
+  tab.reload()
+  expect row(tab, "Middle")
+    .ends_with("| Cake table, Gold chargers | Urns, Winter wreaths, Sandbags")
+}
+
+test "so does a row" {
+  tab = open_tab("/")
+  tab.click("Add a row")
+  tab.click("Add a row")
+  tab.click("Edit Row 4")
+  tab.click("Remove row")
+  tab.click("Add a row")
+  tab.reload()
+  expect tab.texts(css(".unit-row h2")) == ["Left wall", "Middle", "Right wall", "Row 5", "Row 6"]
+}
+
+test "an undo and a redo are saved, but there's nothing to undo after a reload" {
+  tab = open_tab("/")
+  tab.click("Star String lights")
+  tab.click("Star Garlands")
+  tab.click("Undo")
+  redoes = each(false, true)
+  if redoes { tab.click("Redo") }
+  tab.reload()
+  expect count(tab) == if redoes { "2" } else { "6" }
+  expect tab.is_disabled("Undo") and tab.is_disabled("Redo")
+}
+
+test "undo reaches back 200 changes" {
+  set_time_limit(120s)
+  tab = open_blank_tab()
+  tab.store(:local, "plan", json.encode(Plan(unit_of("a b")).saved()))
+  tab.visit("/")
+  for _ in 0..201 { tab.press_in("Star b", "enter") }
+  for _ in 0..200 { tab.press("ctrl+z") }
+  expect tab.is_disabled("Undo") and count(tab) == "1"
+}
+
+test "if the browser is full the page says so, and the next save has both changes" {
+  tab = open_tab("/")
+  tab.set_storage_full(true)
+  tab.click("Star String lights")
+  expect count(tab) == "6"
+  expect tab.has_text(css("[role=alert]"), "Your changes couldn't be saved on this device.")
+  tab.set_storage_full(false)
+  tab.click("Star Garlands")
+  tab.reload()
+  expect count(tab) == "2"
 }
