@@ -2,6 +2,7 @@
 import storage
 import extra/undo
 import widgets/toasts
+import ./rules/boxes { Box }
 import ./rules/edits { Edit, IdTaken }
 import ./rules/moves { Move, NoSuchPlace }
 import ./rules/plans { Plan, SavedPlan }
@@ -46,6 +47,16 @@ pub fn apply(change: Edit) -> ignorable Bool {
   }
 
   was_made
+}
+
+// Ids are used again, so while she was being asked, another tab may have given this one to a new
+// box.
+pub fn remove(box: Box) {
+  if @unit.boxes().has(box) {
+    apply(:remove_box(box.id))
+  } else {
+    refuse("Another tab has altered or removed “{box.name}”.")
+  }
 }
 
 pub fn keep_moves() { attempt(now => now = Plan(now.unit)) }

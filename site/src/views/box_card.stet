@@ -79,7 +79,7 @@ action remove(box: Box) {
     accept: "Remove",
     is_destructive: true,
   ) {
-    state.apply(:remove_box(box.id))
+    state.remove(box)
   }
 }
 

@@ -85,3 +85,21 @@ test "saving a form that wasn't touched changes nothing" {
   tab.click("Save")
   expect tab.texts(css("#box-25 .mark")) == ["Heavy", "Fragile"] and tab.is_disabled("Undo")
 }
+
+test "Remove spares a new box that another tab has given the same id" {
+  set_time_limit(120s)
+  tab = open_tab("/")
+  other = open_tab("/")
+  for asking in [tab, other] {
+    asking.click("Gilt mirror")
+    asking.click("Remove box")
+  }
+
+  other.click("Remove")
+  other.click("Add box to Middle")
+  other.type("Name", "Urns")
+  other.click("Save")
+  tab.click("Remove")
+  expect tab.texts(css("#box-25 .name")) == ["Urns"]
+  expect tab.has_text(css(".toast"), "Another tab has altered or removed “Gilt mirror”.")
+}
