@@ -85,3 +85,35 @@ pub fn Box.things_named(self, names: [Text]) -> List<Thing> {
     is_starred: @things.any(it => it.name == name and it.is_starred),
   })
 }
+
+// The box once a form is saved, which was `opened` with one version of it and `filled` in as
+// another. Another tab may have changed the box meanwhile, so only what she changed in the form is
+// taken.
+pub fn Box.revised(self, opened: Box, filled: Box) -> Box {
+  claim result.id == @id and result.is_starred == @is_starred
+  claim if opened == self { result == Box { ..filled, id: @id, is_starred: @is_starred } }
+
+  // A mark or a thing goes only if she saw it, and took it away.
+  claim if @is_heavy and not result.is_heavy { opened.is_heavy and not filled.is_heavy }
+  claim if @is_fragile and not result.is_fragile { opened.is_fragile and not filled.is_fragile }
+  claim every thing in @things {
+    result.holds(thing.name) or (opened.holds(thing.name) and not filled.holds(thing.name))
+  }
+
+  listed = filled.things.filter(thing => @holds(thing.name) or not opened.holds(thing.name))
+  unseen = @things.filter(thing => not opened.holds(thing.name) and not filled.holds(thing.name))
+  Box {
+    ..self,
+    name: if filled.name == opened.name { @name } else { filled.name },
+    kind: if filled.kind == opened.kind { @kind } else { filled.kind },
+    is_heavy: if filled.is_heavy == opened.is_heavy { @is_heavy } else { filled.is_heavy },
+    is_fragile: if filled.is_fragile == opened.is_fragile {
+      @is_fragile
+    } else {
+      filled.is_fragile
+    },
+    things: listed + unseen,
+  }
+}
+
+fn Box.holds(self, name: Str) -> Bool { @things.any(thing => thing.name == name) }

@@ -41,6 +41,7 @@ pub view BoxDialog() {
 }
 
 view BoxForm(box: Box, new_in: Size? = none) {
+  var opened = box
   var name = box.name
   var kind = box.kind
   var is_heavy = box.is_heavy
@@ -68,7 +69,11 @@ view BoxForm(box: Box, new_in: Size? = none) {
     }
 
     was_made = state.apply(
-      if new_in is some(row) { :add_box(filled, landing(row, @depth)) } else { :update_box(filled) }
+      if new_in is some(row) {
+        :add_box(filled, landing(row, @depth))
+      } else {
+        :update_box(box.revised(@opened, filled))
+      }
     )
     if was_made { close() }
   }

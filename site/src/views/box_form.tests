@@ -103,3 +103,35 @@ test "Remove spares a new box that another tab has given the same id" {
   expect tab.texts(css("#box-25 .name")) == ["Urns"]
   expect tab.has_text(css(".toast"), "Another tab has altered or removed “Gilt mirror”.")
 }
+
+test "saving a form keeps the mark and the thing that another tab gave the box meanwhile" {
+  set_time_limit(120s)
+  tab = open_tab("/")
+  other = open_tab("/")
+  for editing in [tab, other] {
+    editing.click("Drapes")
+    editing.click("Edit box")
+  }
+
+  other.click("Fragile")
+  other.type("Things inside", "Hooks,")
+  other.click("Save")
+  tab.type("Name", "Curtains")
+  tab.click("Save")
+  expect tab.texts(css("#box-23 :is(.name, .mark, .thing)"))
+    == ["Curtains", "Fragile", "White chiffon", "Tiebacks", "Hooks"]
+}
+
+test "two tabs can each add a box at the same time" {
+  set_time_limit(120s)
+  tabs = [open_tab("/"), open_tab("/")]
+  for number, tab in tabs {
+    tab.click("Add box to Middle")
+    tab.type("Name", "Urn {number}")
+  }
+
+  for tab in tabs { tab.click("Save") }
+  for tab in tabs {
+    expect row(tab, "Middle").ends_with("| Urn 1, Urn 0, Winter wreaths, Sandbags")
+  }
+}

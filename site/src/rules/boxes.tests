@@ -1,0 +1,14 @@
+fn holding(names: Str) -> Box {
+  Box { id: 1, name: "Drapes", things: names.words().list().map(name => Thing { name }) }
+}
+
+test "a form adds and removes just the things that she did, whatever another tab has done" {
+  expect holding("a c x z").revised(holding("a b c"), holding("a b y z")) == holding("a y z x")
+}
+
+test "a field that she left alone keeps the other tab's value, and one that she changed is hers" {
+  opened = holding("")
+  theirs = Box { ..opened, name: "Swags", kind: :fabric, is_heavy: true }
+  expect theirs.revised(opened, opened) == theirs
+  expect theirs.revised(opened, Box { ..opened, name: "Voile" }) == Box { ..theirs, name: "Voile" }
+}
