@@ -2,6 +2,7 @@ import widgets/dialog
 import widgets/shortcuts { Command }
 import widgets/toasts
 import widgets/tooltips
+import ./rules/plans
 import ./state
 import ./views/box_form { BoxDialog }
 import ./views/outline { Outline }
@@ -10,6 +11,16 @@ import ./views/tally { Tally }
 import ./views/tip { Tip }
 import ./views/toolbar { Toolbar }
 import ./views/tryout { Tryout }
+
+// No handler removes a box, or replaces the whole unit, until she has said yes.
+claim before plans.Plan.apply(_, change) {
+  if change is :remove_box(_) { dialog.confirm returned true }
+}
+
+claim before state.replace_plan(_) { dialog.confirm returned true }
+
+// Nothing but a Plan is saved, and every Plan reads back.
+claim never uses Storage.set except [state.save]
 
 type Shortcut = undo | redo
 
