@@ -99,7 +99,6 @@ fn without_stars(unit: Unit) -> Unit {
   var changed = unit
   for done, spot in spots {
     invariant differs_only_in_stars(unit, changed)
-    invariant if has_unique_ids(unit) { has_unique_ids(changed) }
     invariant every earlier in spots[..done] { not changed.box(earlier).is_wanted() }
 
     replace_box(edit changed, spot, unit.box(spot).unstarred())

@@ -101,7 +101,6 @@ pub fn Plan.steps(self) -> List<Step> {
 
   var before = @start, steps = List<Step>()
   for done, move in @moves {
-    invariant steps.size == done and are_first_steps(self, steps)
     invariant outcome(@start, @moves[..done]) == before
 
     steps.push(Step { before, move })

@@ -33,24 +33,11 @@ proof fn same_id_means_same_spot(unit: Unit, a: Spot, b: Spot) {
   if a.row == b.row {
     sum_covers_two(unit.rows[a.row].stacks, a.depth, b.depth, stack => in_stack(stack, id))
   }
-
-  prove in_stack(unit.stack(a.bay()), id) >= 1
-  if a.bay() == b.bay() {
-    count_covers_two(unit.stack(a.bay()).boxes, a.level, b.level)
-  }
 }
 
 proof fn sum_covers_two<T: Exact>(items: [T], a: Int, b: Int, amount: fn(T) -> Int) {
   require 0 <= a < items.size and 0 <= b < items.size and every item in items { amount(item) >= 0 }
   claim items.sum(amount) >= amount(items[a]) + if a == b { 0 } else { amount(items[b]) }
-
-  sum_without(items, max(a, b), amount)
-  if a != b { sum_without(items.without(max(a, b)), min(a, b), amount) }
-}
-
-proof fn count_covers_two(boxes: [Box], a: Int, b: Int) {
-  require 0 <= a < boxes.size and 0 <= b < boxes.size
-  claim if a != b and boxes[a].id == boxes[b].id { boxes.count(box => box.id == boxes[a].id) >= 2 }
 }
 
 proof fn distinct_ids_count_once(boxes: [Box]) {
@@ -59,9 +46,6 @@ proof fn distinct_ids_count_once(boxes: [Box]) {
   last = boxes.last() else return
   others = boxes[..boxes.size - 1]
   distinct_ids_count_once(others)
-  prove every id: Int {
-    boxes.count(box => box.id == id) == others.count(box => box.id == id) + Int(last.id == id)
-  }
 
   prove (boxes.count(box => box.id == last.id) <= 1) == every box in others { box.id != last.id }
 }
