@@ -17,16 +17,36 @@ An outline of a storage unit that shows how many boxes you'll have to haul into 
 
 ## Its rules
 
-These are proved, of the functions in site/src/rules, for calls that return.
+### Proved
 
-- **A move loses and duplicates nothing.** The unit has the same boxes afterward, each with the same contents. What's moved ends up where it was sent.
-- **No stack ever has a heavy box anywhere above a fragile one,** whether it was moved, edited or read from a file.
-- **A move is refused only if it would break that rule,** or names a place that doesn't exist. A refused move or edit leaves the plan as it was.
-- **The boxes in the way are exactly the unwanted ones above or in front of a wanted box, each listed once.** If a box comes out, then so do the one that rests on it and the stack that stands before it.
-- **Adding, editing or removing one box loses or alters no other,** and nothing that's done to a row loses a box.
-- **A suggested move is allowed, and gives the lower count that it promises.** That one is found at all is only tested, and it may not be the best.
+These are proved of the functions in site/src/rules, for calls that return. No proof covers what a view draws.
 
-The rest is only tested. That includes which move a drag or a button means, the figures, lights and lists that the page draws, the wording of refusals and instructions, that the listed moves lead to the layout that's shown, search, undo, saving and backups.
+| The rule | Where the proof stops, and tests take over |
+|-|-|
+| **A move loses and duplicates nothing.** The unit has the same boxes afterward, each with the same contents. What's moved ends up where it was sent, and the rest keep their order. | Which move a drag or a button means |
+| **No move or edit puts a heavy box anywhere above a fragile one.** | A stack from a file, which is checked as it's read |
+| **A move is refused only if it would break that rule,** or names a place that doesn't exist. The two boxes that it's refused for really would be one above the other. An edit is refused only for the same reasons, or for adding a box whose id is taken. Either leaves the plan as it was. | The wording, and which two boxes an edit's refusal names |
+| **The boxes in the way are exactly the unwanted ones above or in front of a wanted box, each listed once.** If a box comes out, then so do the one that rests on it and the stack that stands before it. Nothing past a row's last wanted box comes out. | Drawing the count, and following a drag with it |
+| **The lights and the lifting order agree with that count.** The order lists each of those boxes and each wanted one once, and none before a box that blocks it. | Drawing them |
+| **Giving or taking a star changes nothing else about a box.** Clearing the stars takes them all, and leaves each box in its place with its name, marks and things. | Which box a click or a search means |
+| **A box that's added or updated is there just as it was given, and one that's removed is gone.** No other box is lost or altered, and nothing that's done to a row loses one. | That the others keep their order after a removal, and which empty row is removed |
+| **Saving a box's form drops a mark or a thing only if you took it away,** whatever another tab has done meanwhile. | Reading the form's fields |
+| **No two boxes share an id, and no two rows.** | The sample, which is checked as it's built |
+| **The listed moves always lead from the start to the layout that's shown,** and both have the same boxes, stars and contents. | That an edit which fits the moves leaves them listed, that two moves of one thing become one, and the buttons that keep or put back |
+| **Every plan that's written reads back as it was,** from the browser or from a backup. | That each change is saved, and that a file is downloaded or opened |
+| **A suggested move is allowed, and gives the lower count that it promises.** | That one is found at all, and its limits on new and tall stacks. It may not be the best |
+
+Claims in site/src/app.stet cover every handler, in Stet's experimental model of a page. None removes a box, or calls `replace_plan`, until a dialog has been answered yes, though what the dialog asks isn't proved. And none writes to the browser's storage except through `state.save`, which takes a plan.
+
+### Checked as the page runs
+
+- A saved plan or a backup is refused as it's read if it has an empty stack, a heavy box above a fragile one, a repeated id, or moves that don't lead to its layout. In place of such a saved plan the page shows the sample and says so, and it keeps the text under "plan.unread" before it saves over it.
+- The sample is checked for crushed boxes and repeated ids each time that it's built.
+- Once you've agreed to remove a box, the page checks that it's still the box that you were asked about.
+
+### Only tested
+
+The table's second column, and also search, undo, the side views, and two tabs at once. On generated units, the count, the lights and the lifting order that the page draws are compared with unloading each row by hand.
 
 ## Where the brief is silent
 
@@ -36,10 +56,11 @@ The rest is only tested. That includes which move a drag or a button means, the 
 - A box can be both heavy and fragile. Adding or marking a box is refused like a move if something would be crushed.
 - A stack goes when its last box does. There's no limit on a row's length or a stack's height, but a tip never starts a new stack, or builds above four boxes unless a stack is that tall already.
 - Stars and edits outlast "Put it all back". If an edit doesn't fit the listed moves, as when a moved box is removed, the layout that's shown is kept and the page says so.
+- If another tab changes a box while its form is open, Save changes only what you changed. If it does so while you're being asked to remove the box, nothing is removed and the page says so. A browser has no lock on its storage, so of two saves within a few milliseconds, one may be lost.
 - The page is sunny in dark mode too.
 
 ## The code
 
-In site/src, rules/ has plain types and functions. state.stet holds the plan and makes every change, boards.stet and carrying.stet follow drags, preview.stet works out what a drop would do, and views/ draws.
+In site/src, rules/ has plain types and functions, with some lemmas in rules/proofs/. A `Plan` always keeps its rules, and a `SavedPlan` is what's stored, which may not. state.stet holds the plan and makes every change, boards.stet and carrying.stet follow drags, preview.stet works out what a drop would do, and views/ draws.
 
 It uses Stet's look, icons, extra/sortable, extra/undo and uploads, and the widgets dialog, toasts, menus, tooltips, shortcuts and combobox. It leaves extra/tree_view, whose movable tree tells of a move only at the drop, so the count couldn't follow a drag, and has no way to say that a row takes stacks but can't itself be moved. The outline is two nested sortable boards instead.
