@@ -40,3 +40,16 @@ test "a layout that's kept is what the next try is compared with" {
   tab.click("Move down")
   expect tab.is_visible("6 → 7 to haul")
 }
+
+test "adding a box doesn't make the page forget where the others really stand" {
+  tab = open_tab("/")
+  before = row(tab, "Left wall")
+  tab.click("Try it")
+  tab.click("Add box to Left wall")
+  tab.type("Name", "Urns")
+  tab.click("Save")
+  tab.reload()
+  expect tab.is_visible("Trying 1 move")
+  tab.click("Put it all back")
+  expect row(tab, "Left wall") == before
+}
