@@ -62,6 +62,9 @@ pub fn Plan.apply(edit self, change: Edit) {
       or (@moves.is_empty() and @start == @unit)
   }
 
+  // No edit loses the record of where the boxes really stand.
+  claim if succeeds { edited(old @start, change) returns changed and changed == @start }
+
   unit = edited(@unit, change)
   start = edited(@start, change) catch _ { unit }
   still_leads_there = start != unit and replayed(start, @moves) == unit
