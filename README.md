@@ -25,14 +25,14 @@ These are proved of the functions in site/src/rules, for calls that return. No p
 |-|-|
 | **A move loses and duplicates nothing.** The unit has the same boxes afterward, each with the same contents. What's moved ends up where it was sent, and the rest keep their order. | Which move a drag or a button means |
 | **No move or edit puts a heavy box anywhere above a fragile one.** | A stack from a file, which is checked as it's read |
-| **A move is refused only if it would break that rule,** or names a place that doesn't exist. The two boxes that it's refused for really would be one above the other. An edit is refused only for the same reasons, or for adding a box whose id is taken. Either leaves the plan as it was. | The wording, and which two boxes an edit's refusal names |
+| **A move is refused only if it would break that rule,** or names a place that doesn't exist. The two boxes that it's refused for really would be one above the other. An edit is refused only for the same reasons, for adding a box whose id is taken, or for not fitting the listed moves. Either leaves the plan as it was. | The wording, and which two boxes an edit's refusal names |
 | **The boxes in the way are exactly the unwanted ones above or in front of a wanted box, each listed once.** If a box comes out, then so do the one that rests on it and the stack that stands before it. Nothing past a row's last wanted box comes out. | Drawing the count, and following a drag with it |
 | **The lights and the lifting order agree with that count.** The order lists each of those boxes and each wanted one once, and none before a box that blocks it. | Drawing them |
 | **Giving or taking a star changes nothing else about a box.** Clearing the stars takes them all, and leaves each box in its place with its name, marks and things. | Which box a click or a search means |
 | **A box that's added or updated is there just as it was given, and one that's removed is gone.** No other box is lost or altered, and nothing that's done to a row loses one. | That the others keep their order after a removal, and which empty row is removed |
 | **Saving a box's form drops a mark or a thing only if you took it away,** whatever another tab has done meanwhile. | Reading the form's fields |
 | **No two boxes share an id, and no two rows.** | The sample, which is checked as it's built |
-| **The listed moves always lead from the start to the layout that's shown,** and both have the same boxes, stars and contents. | That an edit which fits the moves leaves them listed, that two moves of one thing become one, and the buttons that keep or put back |
+| **The listed moves always lead from the start to the layout that's shown,** and both have the same boxes, stars and contents. An edit is made to both. It's refused if the start can't take it, or if the two then differ and the moves no longer lead from one to the other. | Asking to keep the layout for such an edit, that no star or name is one, that two moves of one thing become one, and the buttons that keep or put back |
 | **Every plan that's written reads back as it was,** from the browser or from a backup. | That each change is saved, and that a file is downloaded or opened |
 | **A suggested move is allowed, and gives the lower count that it promises.** | That one is found at all, and its limits on new and tall stacks. It may not be the best |
 
@@ -55,7 +55,7 @@ The table's second column, and also search, undo, the side views, and two tabs a
 - The count is for the layout that's shown, and leaves out the lifting that it takes to rearrange. The cheap time to make the moves is while loading back in.
 - A box can be both heavy and fragile. Adding or marking a box is refused like a move if something would be crushed.
 - A stack goes when its last box does. There's no limit on a row's length or a stack's height, but a tip never starts a new stack, or builds above four boxes unless a stack is that tall already.
-- Stars and edits outlast "Put it all back". If an edit doesn't fit the listed moves, as when a moved box is removed, the layout that's shown is kept and the page says so.
+- Stars and edits outlast "Put it all back". If an edit doesn't fit the listed moves, as when a box is added to a stack that one was taken from, it's made only if you agree to keep the layout that's shown.
 - If another tab changes a box while its form is open, Save changes only what you changed. If it does so while you're being asked to remove the box, nothing is removed and the page says so. A browser has no lock on its storage, so of two saves within a few milliseconds, one may be lost.
 - The page is sunny in dark mode too.
 

@@ -1,11 +1,12 @@
 // The plan that's on the page, kept in the browser, and every way to change it.
 import storage
 import extra/undo
+import widgets/dialog
 import widgets/toasts
 import ./rules/boxes { Box }
 import ./rules/edits { Edit, IdTaken }
 import ./rules/moves { Move, NoSuchPlace }
-import ./rules/plans { Plan, SavedPlan }
+import ./rules/plans { Plan, SavedPlan, UpsetsMoves }
 import ./rules/sample
 import ./rules/stacks { Crush }
 import ./rules/wording
@@ -39,21 +40,35 @@ pub fn show_box(id: Int) {
 pub fn make(move: Move) { attempt(now => now.make(move)) }
 
 // Returns false if the edit was refused.
-pub fn apply(change: Edit) -> ignorable Bool {
-  was_trying = not @plan.moves.is_empty()
-  was_made = attempt(now => now.apply(change))
-  if was_trying and @plan.moves.is_empty() {
-    toasts.show("That didn't fit your list of moves, so this layout has been kept.", duration: 10s)
+pub fn apply(change: Edit) -> ignorable Bool { attempt(now => now.apply(change)) }
+
+// The same for an edit that may upset the moves that are being tried. It can then be made only by
+// taking them as done, which is up to her.
+pub fn apply_or_ask(take change: Edit) -> ignorable Bool {
+  if not @plan.is_upset_by(change) { return apply(change) }
+  asked_about = copy @plan
+  detail = "This change doesn't fit the moves that you're trying. To make it, the page has to "
+    + "take them as done, and forget where the boxes stood before."
+  if not await dialog.confirm("Keep this layout?", detail: detail, accept: "Keep it") {
+    return false
   }
 
-  was_made
+  if @plan != asked_about {
+    refuse("Another tab has changed the unit.")
+    return false
+  }
+
+  attempt(now => {
+    now = Plan(now.unit)
+    now.apply(change)
+  })
 }
 
 // Ids are used again, so while she was being asked, another tab may have given this one to a new
 // box.
 pub fn remove(box: Box) {
   if @unit.boxes().has(box) {
-    apply(:remove_box(box.id))
+    await apply_or_ask(:remove_box(box.id))
   } else {
     refuse("Another tab has altered or removed “{box.name}”.")
   }
@@ -69,7 +84,9 @@ pub fn replace_plan(other: Plan) {
 }
 
 // Every change comes through here. One that's refused changes nothing, and says why.
-fn attempt(change: fn(edit Plan) fails Crush | NoSuchPlace | IdTaken) -> ignorable Bool {
+fn attempt(
+  change: fn(edit Plan) fails Crush | NoSuchPlace | IdTaken | UpsetsMoves,
+) -> ignorable Bool {
   refuse.stop()
   var changed = copy @plan
   change(edit changed) catch problem {
@@ -77,6 +94,7 @@ fn attempt(change: fn(edit Plan) fails Crush | NoSuchPlace | IdTaken) -> ignorab
       Crush(crush) => wording.refusal(crush)
       NoSuchPlace(_) => "That's no longer in the unit."
       IdTaken(_) => "That box is in the unit already."
+      UpsetsMoves(_) => "That doesn't fit the moves that you're trying."
     })
 
     return false

@@ -52,23 +52,41 @@ fn joined(first: Move, second: Move) -> Move? {
   }
 }
 
-// A star or a label is true of the real unit too, so an edit is made to both arrangements. If the
-// moves then no longer lead from one to the other, they're taken as done.
+// The moves that are being tried would no longer lead to the layout that's shown.
+pub data UpsetsMoves {}
+
+// A star or a label is true of the real unit too, so an edit is made to both arrangements.
 pub fn Plan.apply(edit self, change: Edit) {
   claim if fails { identical(self, old self) } else { @unit == edited(old @unit, change) }
-  claim if edited(old @unit, change) succeeds { succeeds }
   claim if succeeds {
-    (@moves == old @moves and edited(old @start, change) returns changed and changed == @start)
-      or (@moves.is_empty() and @start == @unit)
+    @moves == old @moves or (@moves.is_empty() and @start == @unit)
   }
 
   // No edit loses the record of where the boxes really stand.
-  claim if succeeds { edited(old @start, change) returns changed and changed == @start }
+  claim if succeeds {
+    edited(old @start, change) returns changed and changed == @start
+  }
+
+  // One that both arrangements take is made, if the moves still lead from one to the other.
+  claim if edited(old @start, change) returns from and edited(old @unit, change) returns to {
+    succeeds == (from == to or outcome(from, old @moves) == to)
+  }
 
   unit = edited(@unit, change)
-  start = edited(@start, change) catch _ { unit }
-  still_leads_there = start != unit and replayed(start, @moves) == unit
-  self = if still_leads_there { Plan { start, moves: @moves, unit } } else { Plan(unit) }
+  start = edited(@start, change) catch _ { fail UpsetsMoves {} }
+  if start == unit {
+    self = Plan(unit)
+  } else if replayed(start, @moves) == unit {
+    self = Plan { start, moves: @moves, unit }
+  } else {
+    fail UpsetsMoves {}
+  }
+}
+
+pub fn Plan.is_upset_by(self, change: Edit) -> Bool {
+  var trial = copy self
+  trial.apply(change) catch problem { return problem is UpsetsMoves(_) }
+  false
 }
 
 // This is none if any of the moves is refused.

@@ -20,22 +20,27 @@ test "a star goes on both arrangements" {
   expect sketch_of(plan.start) == "a b*" and sketch_of(plan.unit) == "b* a"
 }
 
-test "an edit that the start can't take ends the try, and one that would crush is refused" {
+test "an edit that the start can't take is refused, as is one that would crush" {
   var plan = Plan(unit_of("a b!"))
   expect plan.apply(:update_box(box_of("a#"))) fails Crush { .. }
+  expect not plan.is_upset_by(:update_box(box_of("a#")))
   plan.make(:box(spot(0, 0, 1), :into(spot(0, 0, 0))))
-  plan.apply(:update_box(box_of("a#")))
-  expect plan == Plan(unit_of("b! a#"))
+  expect plan.apply(:update_box(box_of("a#"))) fails UpsetsMoves {}
 }
 
-test "an edit that both arrangements take ends the try too, if the moves no longer add up" {
+test "so is one that both arrangements take, if the moves no longer add up" {
+  var plan = Plan(unit_of("a b c"))
+  plan.make(:box(spot(0, 0, 2), :into(spot(0, 0, 1))))
+  change = each(Edit.remove_box('a'), Edit.add_box(box_of("x"), :into(spot(0, 0, 0))))
+  expect plan.is_upset_by(change)
+  expect plan.apply(change) fails UpsetsMoves {}
+}
+
+test "an edit that leaves the two arrangements alike ends the try" {
   var plan = Plan(unit_of("a b c"))
   plan.make(:box(spot(0, 0, 1), :into(spot(0, 0, 0))))
   plan.apply(:remove_box('a'))
   expect plan == Plan(unit_of("b c"))
-  plan.make(:box(spot(0, 0, 1), :into(spot(0, 0, 0))))
-  plan.apply(:add_box(box_of("x"), :into(spot(0, 0, 0))))
-  expect plan == Plan(unit_of("x c b"))
 }
 
 test "whatever is picked from the menus, the moves lead from the start to the plan" (
@@ -93,6 +98,7 @@ test "among moves and edits, every plan reads back, and no star or label ends a 
   for (deed, which, place) in deeds {
     tried = plan.moves
     if edit_for(plan.unit, deed, which, place) is some(change) {
+      if plan.is_upset_by(change) { plan = Plan(plan.unit) }
       plan.apply(change) catch Crush(_) { continue }
       if deed is :star | :clear_stars | :add_row | :rename_row { expect plan.moves == tried }
     } else {

@@ -79,7 +79,7 @@ action remove(box: Box) {
     accept: "Remove",
     is_destructive: true,
   ) {
-    state.remove(box)
+    await state.remove(box)
   }
 }
 

@@ -68,7 +68,7 @@ view BoxForm(box: Box, new_in: Size? = none) {
       things,
     }
 
-    was_made = state.apply(
+    was_made = await state.apply_or_ask(
       if new_in is some(row) {
         :add_box(filled, landing(row, @depth))
       } else {
@@ -79,7 +79,7 @@ view BoxForm(box: Box, new_in: Size? = none) {
   }
 
   <dialog.AlertDialog aria-label={@title} on.close={close()}>
-    <form on.submit={save()}>
+    <form on.submit={await save()}>
       <h2>{@title}</h2>
       <label>"Name" <input autofocus maxlength="60" value={edit @name}/></label>
       <KindPicker kind={edit @kind}/>

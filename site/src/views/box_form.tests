@@ -61,7 +61,7 @@ test "a removed box comes back with Undo, and so do the moves that it ended" {
   tab.click("Remove box")
   tab.click("Remove")
   expect count(tab) == "9" and tab.count(css(".box")) == 24
-  expect tab.is_visible("That didn't fit your list of moves, so this layout has been kept.")
+  expect not tab.is_visible("Trying 1 move")
   tab.click("Undo")
   expect count(tab) == "12" and tab.is_visible("Trying 1 move")
 }

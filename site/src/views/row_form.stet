@@ -23,6 +23,12 @@ pub view RowEditor(row: Row) {
   </menus.Popover>
 }
 
+action remove(id: Int) {
+  skip if running
+
+  await state.apply_or_ask(:remove_empty_row(id))
+}
+
 view RowForm(row: Row) {
   var name = row.name
 
@@ -39,11 +45,7 @@ view RowForm(row: Row) {
       <small class="muted">"To remove this row, empty it first."</small>
     }
     <footer>
-      <button
-        type="button"
-        disabled={not row.stacks.is_empty()}
-        on.click={state.apply(:remove_empty_row(row.id))}
-      >
+      <button type="button" disabled={not row.stacks.is_empty()} on.click={remove(row.id)}>
         "Remove row"
       </button>
       <button class="primary" disabled={@clean_name.is_empty()}>"Rename"</button>

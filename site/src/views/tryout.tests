@@ -1,5 +1,8 @@
+import json
 import test_tabs { BrowserTab, css, open_tab }
-import ../reading { count, lit, row }
+import ../reading { count, lit, refusals, row }
+import ../rules/plans { Plan }
+import ../rules/sketches { sketch_of, spot, unit_of }
 
 with test_tabs
 
@@ -52,4 +55,56 @@ test "adding a box doesn't make the page forget where the others really stand" {
   expect tab.is_visible("Trying 1 move")
   tab.click("Put it all back")
   expect row(tab, "Left wall") == before
+}
+
+// She's trying "| d c! a b", and has yet to lift anything.
+fn open_mid_try() -> BrowserTab {
+  var plan = Plan(unit_of("d | a b c!"))
+  plan.make(:box(spot(1, 0, 2), :into(spot(1, 0, 0))))
+  plan.make(:box(spot(0, 0, 0), :into(spot(1, 0, 0))))
+  tab = open_tab("/")
+  tab.store(:local, "plan", json.encode(plan.saved()))
+  tab
+}
+
+fn saved_plan(tab: BrowserTab) -> Plan? { Plan.from_text(try tab.stored(:local, "plan")) }
+
+test "an edit that doesn't fit the moves is made only if she keeps the layout, and can be undone" {
+  set_time_limit(120s)
+  tab = open_mid_try()
+  before = saved_plan(tab)
+  (presses, after) = each(
+    ("a,Remove box,Remove", "| d c! b"),
+    ("a,Edit box,Heavy,Save", "| d c! a# b"),
+    ("Edit Row 1,Remove row", "d c! a b"),
+  )
+  for label in presses.split(',') { tab.click(label) }
+  if each(false, true) {
+    tab.click("Keep it")
+    expect saved_plan(tab).map(plan => (sketch_of(plan.start), plan.moves.is_empty()))
+      == (after, true)
+    tab.click("Undo")
+  } else {
+    tab.press("escape")
+  }
+
+  expect saved_plan(tab) == before and tab.is_visible("Trying 2 moves")
+}
+
+test "a new box's form outlasts a no, and a yes doesn't keep moves that another tab made meanwhile" {
+  set_time_limit(120s)
+  tab = open_mid_try()
+  other = open_tab("/")
+  tab.click("Add box to Row 2")
+  tab.type("Name", "x")
+  tab.click("Save")
+  tab.press("escape")
+  tab.click("Save")
+  other.click("b")
+  other.click("Move up")
+  tab.click("Keep it")
+  expect refusals(tab) == 1 and other.is_visible("Trying 3 moves")
+  tab.click("Save")
+  tab.click("Keep it")
+  expect row(other, "Row 2") == "x, d, c, b, a" and tab.count(css("dialog, .tryout")) == 0
 }
