@@ -1,4 +1,4 @@
-import test_tabs { css, open_tab }
+import test_tabs { BrowserTab, css, open_tab }
 import ../reading { count, refusals, row }
 
 with test_tabs
@@ -134,4 +134,20 @@ test "two tabs can each add a box at the same time" {
   for tab in tabs {
     expect row(tab, "Middle").ends_with("| Urn 1, Urn 0, Winter wreaths, Sandbags")
   }
+}
+
+fn correct(tab: BrowserTab, name: Str, to: Str) {
+  tab.click(css("dialog *", text: name))
+  tab.type("Things inside", to)
+  tab.press("enter")
+}
+
+test "a thing keeps its star when its name is corrected" {
+  tab = open_tab("/")
+  tab.click("Garlands")
+  tab.click("Edit box")
+  correct(tab, "Eucalyptus", "Silver eucalyptus")
+  tab.click("Save")
+  expect tab.texts(css("#box-22 .thing[aria-pressed=true]")) == ["Silver eucalyptus"]
+  expect count(tab) == "13"
 }
