@@ -1,5 +1,10 @@
-import test_tabs { BrowserTab, css, open_tab }
+import json
+import test_tabs { BrowserTab, css, open_blank_tab, open_tab }
 import ../reading { count, refusals, row }
+import ../rules/boxes { Thing }
+import ../rules/edits { edited }
+import ../rules/plans { Plan }
+import ../rules/sketches { box_of, unit_of }
 
 with test_tabs
 
@@ -150,4 +155,36 @@ test "a thing keeps its star when its name is corrected" {
   tab.click("Save")
   expect tab.texts(css("#box-22 .thing[aria-pressed=true]")) == ["Silver eucalyptus"]
   expect count(tab) == "13"
+}
+
+type Deed = add | correct | remove
+
+test "however she adds, corrects and removes things, each that's left has the star that it had" {
+  set_time_limit(120s)
+  var things = ["a", "b", "c"].map(name => Thing { name, is_starred: name == "b" })
+  unit = edited(unit_of("x"), :update_box(Box { ..box_of("x"), things }))
+  tab = open_blank_tab()
+  tab.store(:local, "plan", json.encode(Plan(unit).saved()))
+  tab.visit("/")
+  tab.click("x")
+  tab.click("Edit box")
+  at = each(0, 1)
+  for name in ["First", "Second"] {
+    match each(Deed.add, Deed.correct, Deed.remove) {
+      :add => {
+        tab.type("Things inside", "{name},")
+        things.push(Thing { name })
+      }
+      :correct => {
+        correct(tab, things[at].name, name)
+        things[at].name = name
+      }
+      :remove => tab.click("Remove: {things.remove(at).name}")
+    }
+  }
+
+  tab.click("Save")
+  expect tab.texts(css("button.thing")) == things.map(thing => thing.name)
+  expect tab.texts(css(".thing[aria-pressed=true]"))
+    == things.filter(thing => thing.is_starred).map(thing => thing.name)
 }
