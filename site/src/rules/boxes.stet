@@ -73,16 +73,34 @@ pub fn Box.with_thing_toggled(self, index: Size) -> Box {
   box
 }
 
-// The things that have these names. Those that were in the box already keep their stars.
-pub fn Box.things_named(self, names: [Text]) -> List<Thing> {
-  claim result.map(thing => thing.name) == names
-  claim every thing in result {
-    thing.is_starred == @things.has(Thing { ..thing, is_starred: true })
+// A thing as a box's form lists it. `first_name` is what it was called before any correction.
+pub data Entry { name: Text, first_name: Text }
+
+pub fn Entry.new(name: Str) -> Entry { Entry { name, first_name: name } }
+
+// The form's list after one change to its names. A new name that takes the place of one that has
+// gone is a correction of it.
+pub fn relisted(entries: [Entry], names: [Text]) -> List<Entry> {
+  claim result.map(entry => entry.name) == names
+
+  List.filled_by(names.size, at => {
+    name = names[at]
+    if entries.first_where(entry => entry.name == name) is some(kept) { return kept }
+    is_correction = at < entries.size and not names.has(entries[at].name)
+    if is_correction { Entry { ..entries[at], name } } else { Entry(name) }
+  })
+}
+
+// The things that a form lists. Those that were in the box already keep their stars.
+pub fn Box.things_for(self, entries: [Entry]) -> List<Thing> {
+  claim result.size == entries.size and every at, entry in entries {
+    result[at].name == entry.name
+      and result[at].is_starred == @things.has(Thing { name: entry.first_name, is_starred: true })
   }
 
-  names.map(name => Thing {
-    name,
-    is_starred: @things.any(it => it.name == name and it.is_starred),
+  entries.map(entry => Thing {
+    name: entry.name,
+    is_starred: @things.any(it => it.name == entry.first_name and it.is_starred),
   })
 }
 

@@ -2,7 +2,7 @@
 import unicode
 import widgets/combobox { MultiSelect, Option }
 import widgets/dialog
-import ../rules/boxes { Box, Kind }
+import ../rules/boxes { Box, Entry, Kind, relisted }
 import ../rules/moves { Landing }
 import ../rules/units { Bay }
 import ../state
@@ -46,7 +46,7 @@ view BoxForm(box: Box, new_in: Size? = none) {
   var kind = box.kind
   var is_heavy = box.is_heavy
   var is_fragile = box.is_fragile
-  var contents = box.things.map(thing => Option { value: thing.name, label: thing.name })
+  var contents = box.things.map(thing => Entry(thing.name))
   var depth = if new_in is some(row) { max(0, state.unit.rows[row].stacks.size - 1) } else { 0 }
 
   live title = if new_in is some(row) {
@@ -58,7 +58,7 @@ view BoxForm(box: Box, new_in: Size? = none) {
   live clean_name: Text = unicode.trim(@name)
 
   fn save() {
-    things = box.things_named(@contents.map(option => option.label))
+    things = box.things_for(@contents)
     filled = Box {
       ..box,
       name: @clean_name,
@@ -90,8 +90,8 @@ view BoxForm(box: Box, new_in: Size? = none) {
           allows_custom={true}
           options={[]}
           no_options=""
-          chosen={@contents}
-          on.change={@contents = value}
+          chosen={@contents.map(entry => Option { value: entry.name, label: entry.name })}
+          on.change={@contents = relisted(@contents, value.map(option => option.label))}
         />
         <small class="muted">"Put a comma after each one, or paste a list."</small>
       </div>
