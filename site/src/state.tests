@@ -1,5 +1,5 @@
 import json
-import test_tabs { css, open_blank_tab, open_tab }
+import test_tabs { BrowserTab, css, open_blank_tab, open_tab }
 import ./reading { count, row }
 import ./rules/sketches { unit_of }
 
@@ -121,4 +121,19 @@ test "if the browser is full the page says so, and the next save has both change
   tab.click("Star Garlands")
   tab.reload()
   expect count(tab) == "2"
+}
+
+// Another tab renames Drapes, and the browser hasn't yet told this one.
+fn rename_unheard(tab: BrowserTab) {
+  text = tab.stored(:local, "plan") else panic("nothing is saved")
+  tab.store(:local, "plan", text.replace("Drapes", "Swags"), is_heard: false)
+}
+
+test "a star doesn't save over what another tab did, even before this one has heard of it" {
+  tab = open_tab("/")
+  tab.click("Star Napkins")
+  rename_unheard(tab)
+  tab.click("Star Easels")
+  tab.reload()
+  expect row(tab, "Right wall").contains("Swags")
 }
