@@ -137,3 +137,16 @@ test "a star doesn't save over what another tab did, even before this one has he
   tab.reload()
   expect row(tab, "Right wall").contains("Swags")
 }
+
+test "nor does any other kind of change, which is refused and can then be made again" {
+  set_time_limit(120s)
+  tab = open_tab("/")
+  for label in ["Try it", "Star Napkins", "Undo"] { tab.click(label) }
+  rename_unheard(tab)
+  theirs = tab.stored(:local, "plan")
+  tab.click(each("Try it", "Add a row", "Keep this layout", "Put it all back", "Undo", "Redo"))
+  expect tab.stored(:local, "plan") == theirs and row(tab, "Right wall").contains("Swags")
+  expect tab.has_text(css(".toast"), "Another tab has changed the unit.")
+  tab.click("Put it all back")
+  expect count(tab) == "13" and row(tab, "Right wall").contains("Swags")
+}
