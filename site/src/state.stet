@@ -53,11 +53,7 @@ pub fn apply_or_ask(take change: Edit) -> ignorable Bool {
     return false
   }
 
-  if @plan != asked_about {
-    refuse("Another tab has changed the unit.")
-    return false
-  }
-
+  if not check_is_latest(asked_about) { return false }
   attempt(now => {
     now = Plan(now.unit)
     now.apply(change)
@@ -89,6 +85,7 @@ fn attempt(
 ) -> ignorable Bool {
   refuse.stop()
   var changed = copy @plan
+  if not check_is_latest(changed) { return false }
   change(edit changed) catch problem {
     refuse(match problem {
       Crush(crush) => wording.refusal(crush)
@@ -108,12 +105,20 @@ fn attempt(
 
 pub fn step_back() {
   var earlier = copy @plan
-  if @history.undo(edit earlier) { save(earlier) }
+  if check_is_latest(earlier) and @history.undo(edit earlier) { save(earlier) }
 }
 
 pub fn step_forward() {
   var later = copy @plan
-  if @history.redo(edit later) { save(later) }
+  if check_is_latest(later) and @history.redo(edit later) { save(later) }
+}
+
+// A change is meant for the plan that she saw, so it's refused if another tab has saved since. The
+// browser may not have told this tab yet.
+fn check_is_latest(seen: Plan) -> Bool {
+  @saved.read_again()
+  if @plan != seen { refuse("Another tab has changed the unit.") }
+  @plan == seen
 }
 
 fn save(latest: Plan) { @saved.set(latest.saved()) }

@@ -150,3 +150,12 @@ test "nor does any other kind of change, which is refused and can then be made a
   tab.click("Put it all back")
   expect count(tab) == "13" and row(tab, "Right wall").contains("Swags")
 }
+
+test "an older save that a full browser still holds isn't taken for another tab's" {
+  tab = open_tab("/")
+  tab.click("Star Cake table")
+  tab.set_storage_full(true)
+  tab.click("Star String lights")
+  tab.click("Star Garlands")
+  expect count(tab) == "1"
+}
