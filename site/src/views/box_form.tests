@@ -188,3 +188,25 @@ test "however she adds, corrects and removes things, each that's left has the st
   expect tab.texts(css(".thing[aria-pressed=true]"))
     == things.filter(thing => thing.is_starred).map(thing => thing.name)
 }
+
+// She's renaming her only box, which has the id of the sample's Chair sashes.
+fn begin_renaming_urns() -> BrowserTab {
+  unit =
+    edited(unit_of(""), :add_box(Box { id: 1, name: "Urns" }, :floor(Bay { row: 0, depth: 0 })))
+  tab = open_blank_tab()
+  tab.store(:local, "plan", json.encode(Plan(unit).saved()))
+  tab.visit("/")
+  tab.click("Urns")
+  tab.click("Edit box")
+  tab.type("Name", "Stone urns")
+  tab
+}
+
+test "a form isn't saved onto a box of the unit that another tab has loaded" {
+  set_time_limit(120s)
+  tab = begin_renaming_urns()
+  other = open_tab("/")
+  for label in ["My unit", "Load the sample", "Replace"] { other.click(label) }
+  tab.click("Save")
+  expect row(other, "Left wall").starts_with("Chair sashes, ")
+}
