@@ -210,3 +210,21 @@ test "a form isn't saved onto a box of the unit that another tab has loaded" {
   tab.click("Save")
   expect row(other, "Left wall").starts_with("Chair sashes, ")
 }
+
+test "whatever gives a form's id to a box of another name, that box changes only on a yes" {
+  set_time_limit(120s)
+  tab = begin_renaming_urns()
+  theirs = tab.stored(:local, "plan")?.replace("Urns", "Vases")
+  is_heard = each(true, false)
+  tab.store(:local, "plan", theirs, is_heard: is_heard)
+  if not is_heard { tab.click("Save") }
+  tab.click("Save")
+  expect tab.stored(:local, "plan") == theirs
+  if each(true, false) {
+    tab.click("Save to it")
+    expect row(tab, "Row 1") == "Stone urns"
+  } else {
+    tab.press("escape")
+    expect tab.stored(:local, "plan") == theirs and tab.value("Name") == "Stone urns"
+  }
+}
