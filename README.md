@@ -56,7 +56,7 @@ The table's second column, and also search, undo, the side views, and two tabs a
 - A box can be both heavy and fragile. Adding or marking a box is refused like a move if something would be crushed.
 - A stack goes when its last box does. There's no limit on a row's length or a stack's height, but a tip never starts a new stack, or builds above four boxes unless a stack is that tall already.
 - Stars and edits outlast "Put it all back". If an edit doesn't fit the listed moves, as when a box is added to a stack that one was taken from, it's made only if you agree to keep the layout that's shown.
-- If another tab changes a box while its form is open, Save changes only what you changed. If it does so while you're being asked to remove the box, nothing is removed and the page says so. A change is refused if another tab has saved one that this tab hasn't shown yet. But a browser has no lock on its storage, so of two changes made in the same instant, one may be lost.
+- If another tab changes a box while its form is open, Save changes only what you changed, and asks first if the box now has another name, since it may be another box. If it does so while you're being asked to remove the box, nothing is removed and the page says so. A change is refused if another tab has saved one that this tab hasn't shown yet. But a browser has no lock on its storage, so of two changes made in the same instant, one may be lost.
 - The page is sunny in dark mode too.
 
 ## The code

@@ -57,7 +57,22 @@ view BoxForm(box: Box, new_in: Size? = none) {
 
   live clean_name: Text = unicode.trim(@name)
 
+  // Another tab may have given this id to a different box, as by opening a backup.
+  fn confirm_same_box() -> Bool {
+    var agreed = @opened.name
+    while box.name != agreed {
+      agreed = box.name
+      detail = "Another tab has renamed “{@opened.name}”, or put this box in its place."
+      if not await dialog.confirm("Save to “{agreed}”?", detail: detail, accept: "Save to it") {
+        return false
+      }
+    }
+
+    true
+  }
+
   fn save() {
+    if not await confirm_same_box() { return }
     things = box.things_for(@contents)
     filled = Box {
       ..box,
