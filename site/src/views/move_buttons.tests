@@ -75,3 +75,11 @@ test "the menu marks the places where something would be crushed, and picking on
   tab.click(css(".badge", text: "would crush"))
   expect refusals(tab) == 1 and not row(tab, "Middle").contains("Tablecloths")
 }
+
+test "Enter on an arrow goes on moving a box that began at the bottom of its stack" {
+  tab = open_tab("/")
+  tab.click("Drapes")
+  tab.press_in("Move up", "enter")
+  tab.press("enter")
+  expect row(tab, "Right wall").contains("| Drapes, Neon sign, Garlands |")
+}
