@@ -83,3 +83,23 @@ test "Enter on an arrow goes on moving a box that began at the bottom of its sta
   tab.press("enter")
   expect row(tab, "Right wall").contains("| Drapes, Neon sign, Garlands |")
 }
+
+test "each arrow keeps the focus all the way to the end of its travel, and back" {
+  set_time_limit(120s)
+  tab = open_tab("/")
+  tab.click("Send-off kit")
+  before = row(tab, "Middle")
+  arrows = each(
+    ["Move down", "Move up"],
+    ["Move the Send-off kit stack back", "Move the Send-off kit stack toward the door"],
+  )
+  for arrow in arrows {
+    tab.focus(arrow)
+    for _ in 0..3 {
+      tab.press("enter")
+      expect tab.is_focused(arrow)
+    }
+
+    expect (row(tab, "Middle") == before) == (arrow == arrows[1])
+  }
+}
