@@ -12,6 +12,7 @@ import ../state
 pub view BoxButtons(spot: Spot) {
   <StepButton
     move={choices.box_step(state.unit, spot, -1)}
+    id="box-up"
     aria-label="Move up"
     data-tip="Up the stack"
   >
@@ -19,6 +20,7 @@ pub view BoxButtons(spot: Spot) {
   </StepButton>
   <StepButton
     move={choices.box_step(state.unit, spot, 1)}
+    id="box-down"
     aria-label="Move down"
     data-tip="Down the stack"
   >
@@ -37,6 +39,7 @@ pub view BoxButtons(spot: Spot) {
 pub view StackButtons(bay: Bay, id: Int, name: Str) {
   <StepButton
     move={choices.stack_step(state.unit, bay, -1)}
+    id="stack-forward-{id}"
     class="ghost"
     aria-label="Move {name} toward the door"
     data-tip="Toward the door"
@@ -45,6 +48,7 @@ pub view StackButtons(bay: Bay, id: Int, name: Str) {
   </StepButton>
   <StepButton
     move={choices.stack_step(state.unit, bay, 1)}
+    id="stack-back-{id}"
     class="ghost"
     aria-label="Move {name} back"
     data-tip="Further back"
@@ -72,13 +76,14 @@ view Undraggable(children: view()) {
 }
 
 // At the end of its travel this is only marked as disabled, so that it keeps the focus.
-view StepButton(move: Move?, children: view(), ...button) {
-  <button
-    class="small icon"
-    aria-disabled={move is none}
-    on.click={if move is some(step) { state.make(step) }}
-    ...
-  >
+view StepButton(move: Move?, id: HtmlName, children: view(), ...button) {
+  // A stack is drawn afresh when its bottom box changes, and this button with it.
+  fn step() {
+    state.make(move else return)
+    Window.focus(id)
+  }
+
+  <button class="small icon" id={id} aria-disabled={move is none} on.click={step()} ...>
     children()
   </button>
 }
