@@ -117,3 +117,14 @@ test "a slip of the mouse in a box's menu doesn't drag the box" {
   tab.point_at(css("#box-1"), 90.0, 200.0)
   expect tab.count(css(".lifted")) == 0
 }
+
+test "nor does one in a stack's menu drag the stack" {
+  tab = open_tab("/")
+  tab.click("Move the Chair sashes stack to…")
+  tab.point_at(css("[role=menu]"), 60.0, 12.0)
+  tab.pointer_down()
+  tab.point_at(css("#box-1"), 90.0, 200.0)
+  expect tab.count(css(".lifted")) == 0
+  tab.pointer_up()
+  expect tab.is_disabled("Undo")
+}
