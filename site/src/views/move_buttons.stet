@@ -55,17 +55,19 @@ pub view StackButtons(bay: Bay, id: Int, name: Str) {
   >
     <Icon name={icons.arrow_down}/>
   </StepButton>
-  <menus.Menu
-    class="small ghost icon"
-    id="stack-menu-{id}"
-    aria-label="Move {name} to…"
-    data-tip="Move the stack to…"
-  >
-    view label() { <Icon name={icons.arrow_left_right}/> }
-    for index, row in state.unit.rows {
-      <Destinations name={row.name} moves={choices.stack_moves(state.unit, bay, index)}/>
-    }
-  </menus.Menu>
+  <Undraggable>
+    <menus.Menu
+      class="small ghost icon"
+      id="stack-menu-{id}"
+      aria-label="Move {name} to…"
+      data-tip="Move the stack to…"
+    >
+      view label() { <Icon name={icons.arrow_left_right}/> }
+      for index, row in state.unit.rows {
+        <Destinations name={row.name} moves={choices.stack_moves(state.unit, bay, index)}/>
+      }
+    </menus.Menu>
+  </Undraggable>
 }
 
 // A menu is inside the box or the stack that it moves, and a press in it mustn't start a drag.
