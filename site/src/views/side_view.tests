@@ -65,3 +65,13 @@ test "a finger carries a box, and an interrupted touch puts it back" {
   tab.cancel_touch()
   expect count(tab) == "13" and row(tab, "Left wall") == before
 }
+
+test "a box that's let go on the spot where it's drawn stays there, even if held by its edge" {
+  tab = open_tab("/")
+  tab.point_at(block("Silk flowers"), 4.0, 8.0)
+  tab.pointer_down()
+  tab.point_at(block("Silk flowers"), 5.0, 16.0)
+  expect tab.is_visible("🌸 Silk flowers")
+  tab.pointer_up()
+  expect row(tab, "Left wall").contains("| Bud vases, Silk flowers, Pillar candles |")
+}
