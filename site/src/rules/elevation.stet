@@ -6,6 +6,9 @@ import ./units { Bay, Spot, Unit }
 
 pub const box_height = 28
 
+// A box is drawn across this share of its column.
+pub const box_share = 0.92
+
 // This share of a column, at each side, counts as the floor between two stacks.
 const gap_share = 0.15
 

@@ -46,7 +46,7 @@ view Block(box: Box, row: Size) {
     title={box.name}
     data-status={preview.status_of(box).name}
     style.left="{F64(spot.depth) * width}%"
-    style.width="{width * 0.92}%"
+    style.width="{width * elevation.box_share}%"
     style.bottom="{below * elevation.box_height}px"
     style.height="{elevation.box_height - 1}px"
     on.pointerdown={carrying.drag.begin(box.id, event.handle)}
