@@ -21,8 +21,12 @@ pub fn height(unit: Unit) -> Int { max(3, unit.tallest() + 1) * box_height }
 pub fn move_to(unit: Unit, from: Spot, row: Size, across: F64, up: F64) -> Move {
   length = unit.rows[row].stacks.size
   column = across * F64(columns(unit, row))
-  bay = Bay { row, depth: (column + gap_share).floor().to_int_clamped(0, length) }
-  if bay.depth == length or column < F64(bay.depth) + gap_share {
+
+  // The gaps overlap the boxes' edges, but a box that's still over its own stack hasn't left it.
+  is_home = row == from.row and 0.0 <= column - F64(from.depth) <= box_share
+  nearest = Bay { row, depth: (column + gap_share).floor().to_int_clamped(0, length) }
+  bay = if is_home { from.bay() } else { nearest }
+  if not is_home and (bay.depth == length or column < F64(bay.depth) + gap_share) {
     return drops.box_move(unit, from, :floor(bay), 0)
   }
 
