@@ -24,3 +24,9 @@ test "a starred thing is offered for unstarring, and a miss is explained" {
   tab.type(field, "piano")
   expect tab.is_visible("Nothing in the unit has that name.")
 }
+
+test "a thing is found with the curly apostrophe that a phone types" {
+  tab = open_tab("/")
+  tab.type(field, "shepherd’s")
+  expect tab.texts(css(".hit b")) == ["Shepherd's hooks"]
+}
