@@ -8,10 +8,15 @@ pub data Hit { box: Box, thing: Size?, name: Text, place: Text, is_starred: Bool
 
 // Whatever has every word of the query in its name, in the outline's order.
 pub fn find(unit: Unit, query: Str) -> List<Hit> {
-  if query.is_blank() { return [] }
-  lower = unicode.lower(query)
-  words = lower.words().list()
-  everything(unit).filter(hit => words.all(word => unicode.lower(hit.name).contains(word)))
+  typed = folded(query)
+  words = unicode.words(typed)
+  if words.is_empty() { return [] }
+  everything(unit).filter(hit => words.all(word => folded(hit.name).contains(word)))
+}
+
+// A phone types curly quotes where a laptop types straight ones.
+fn folded(text: Str) -> Text {
+  unicode.name_key(text).replace("‘", "'").replace("’", "'").replace("“", `"`).replace("”", `"`)
 }
 
 fn everything(unit: Unit) -> List<Hit> {
