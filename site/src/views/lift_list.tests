@@ -26,3 +26,13 @@ test "it begins with any moves that it takes for granted" {
   )
   expect tab.count(css(".lift")) == 14
 }
+
+test "it's printed without the page behind it, which prints once it's closed" {
+  tab = open_tab("/")
+  tab.click("Lifting order")
+  tab.set_printing(true)
+  parts = [".page > header", ".page > main", ".tally", ".tip"].map(part => css(part))
+  expect parts.filter(part => tab.is_visible(part)) == [] and tab.count(css(".lift")) == 17
+  tab.press("escape")
+  expect parts.all(part => tab.is_visible(part))
+}
