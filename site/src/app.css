@@ -33,3 +33,8 @@ aside {
   .page { display: flex; flex-direction: column; gap: 0.75rem; padding-inline: 0.75rem }
   aside { display: contents }
 }
+
+/* The look only covers the page behind a printed dialog, which would still run to blank sheets. */
+@media print {
+  .page:has(:global(.lift-list)) :is(header, main, :global(.panel)) { display: none }
+}
