@@ -29,8 +29,8 @@ These are proved of the functions in site/src/rules, for calls that return. No p
 | **The boxes in the way are exactly the unwanted ones above or in front of a wanted box, each listed once.** If a box comes out, then so do the one that rests on it and the stack that stands before it. Nothing past a row's last wanted box comes out. | Drawing the count, and following a drag with it |
 | **The lights and the lifting order agree with that count.** The order lists each of those boxes and each wanted one once, and none before a box that blocks it. | Drawing them |
 | **Giving or taking a star changes nothing else about a box.** Clearing the stars takes them all, and leaves each box in its place with its name, marks and things. | Which box a click or a search means |
-| **A box that's added or updated is there just as it was given, and one that's removed is gone.** No other box is lost or altered, and nothing that's done to a row loses one. | That the others keep their order after a removal, and which empty row is removed |
-| **Saving a box's form drops a mark or a thing only if you took it away,** whatever another tab has done meanwhile. | Reading the form's fields, and that a thing keeps its star when its name is corrected |
+| **A box that's added or updated is there just as it was given, and one that's removed is gone.** No other box is lost, altered or put out of order, and nothing that's done to a row loses one. | Which empty row is removed |
+| **Saving a box's form drops a mark or a thing only if you took it away,** whatever another tab has done meanwhile. One that you added is there. | Reading the form's fields, and that a thing keeps its star when its name is corrected |
 | **No two boxes share an id, and no two rows.** | The sample, which is checked as it's built |
 | **The listed moves always lead from the start to the layout that's shown,** and both have the same boxes, stars and contents. An edit is made to both. It's refused if the start can't take it, or if the two then differ and the moves no longer lead from one to the other. | Asking to keep the layout for such an edit, that no star or name is one, that two moves of one thing become one, and the buttons that keep or put back |
 | **Every plan that's written reads back as it was,** from the browser or from a backup. | That each change is saved, and that a file is downloaded or opened |

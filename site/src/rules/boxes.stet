@@ -118,6 +118,11 @@ pub fn Box.revised(self, opened: Box, filled: Box) -> Box {
     result.holds(thing.name) or (opened.holds(thing.name) and not filled.holds(thing.name))
   }
 
+  // A mark or a thing that she added is there, whatever the other tab did.
+  claim if filled.is_heavy and not opened.is_heavy { result.is_heavy }
+  claim if filled.is_fragile and not opened.is_fragile { result.is_fragile }
+  claim every thing in filled.things { opened.holds(thing.name) or result.things.has(thing) }
+
   listed = filled.things.filter(thing => @holds(thing.name) or not opened.holds(thing.name))
   unseen = @things.filter(thing => not opened.holds(thing.name) and not filled.holds(thing.name))
   Box {

@@ -38,18 +38,28 @@ pub fn edited(unit: Unit, change: Edit) -> Unit {
   }
 
   claim if succeeds and change is :add_box(_, to) { without_box(result, to.spot()) == unit }
+  claim if succeeds and change is :add_box(_, to) {
+    (result.height(to.spot().bay()) == 1) == (to is :floor(_))
+  }
 
   // One that's updated takes the old one's place, and every other box stays where it is.
   claim if succeeds and change is :update_box(updated) {
     unit.find(updated.id) is some(spot) and is_replaced(unit, result, spot, updated)
   }
 
-  // One that's removed is gone.
+  // One that's removed is gone, and the rest keep their order.
   claim if succeeds and change is :remove_box(id) {
     unit.find(id) is some(spot) and every box: Box {
       copies(result, box) == copies(unit, box) - Int(box == unit.box(spot))
     }
   }
+
+  claim if succeeds and change is :remove_box(id) {
+    unit.find(id) is some(spot) and result == without_box(unit, spot)
+  }
+
+  // Nothing that's done to the boxes renames a row, or loses an empty one.
+  claim if succeeds and change is :update_box(_) | :clear_stars { has_same_rows(unit, result) }
 
   // Clearing the stars takes all of them, and nothing else.
   claim if succeeds and change is :clear_stars { is_cleared(unit, result) }
@@ -92,13 +102,13 @@ pub fn edited(unit: Unit, change: Edit) -> Unit {
 }
 
 fn without_stars(unit: Unit) -> Unit {
-  claim succeeds and is_cleared(unit, result)
+  claim succeeds and is_cleared(unit, result) and has_same_rows(unit, result)
   claim if succeeds and has_unique_ids(unit) { has_unique_ids(result) }
 
   spots = unit.spots()
   var changed = unit
   for done, spot in spots {
-    invariant differs_only_in_stars(unit, changed)
+    invariant differs_only_in_stars(unit, changed) and has_same_rows(unit, changed)
     invariant every earlier in spots[..done] { not changed.box(earlier).is_wanted() }
 
     replace_box(edit changed, spot, unit.box(spot).unstarred())
@@ -144,6 +154,12 @@ spec fn is_replaced(before: Unit, after: Unit, at: Spot, box: Box) -> Bool {
       and if before.has_box(spot) {
         after.box(spot) == if spot == at { box } else { before.box(spot) }
       }
+  }
+}
+
+spec fn has_same_rows(before: Unit, after: Unit) -> Bool {
+  after.rows.size == before.rows.size and every at, row in before.rows {
+    after.rows[at].id == row.id and after.rows[at].name == row.name
   }
 }
 

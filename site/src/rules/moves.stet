@@ -34,6 +34,11 @@ pub fn moved(unit: Unit, move: Move) -> Unit {
       and without_box(result, to.spot()) == without_box(unit, from)
   }
 
+  // A box that's sent to the floor stands alone, and one that's sent into a stack doesn't.
+  claim if succeeds and move is :box(_, to) {
+    (result.height(to.spot().bay()) == 1) == (to is :floor(_))
+  }
+
   claim if succeeds and move is :stack(from, to) {
     result.has_stack(to)
       and result.stack(to) == unit.stack(from)
