@@ -49,7 +49,12 @@ pub fn apply_or_ask(take change: Edit) -> ignorable Bool {
   asked_about = copy @plan
   detail = "This change doesn't fit the moves that you're trying. To make it, the page has to "
     + "take them as done, and forget where the boxes stood before."
-  if not await dialog.confirm("Keep this layout?", detail: detail, accept: "Keep it") {
+  if not await dialog.confirm(
+    "Keep this layout?",
+    detail: detail,
+    accept: "Keep it",
+    is_destructive: true,
+  ) {
     return false
   }
 

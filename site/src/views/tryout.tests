@@ -108,3 +108,13 @@ test "a new box's form outlasts a no, and a yes doesn't keep moves that another 
   tab.click("Keep it")
   expect row(other, "Row 2") == "x, d, c, b, a" and tab.count(css("dialog, .tryout")) == 0
 }
+
+test "a second Enter after Save doesn't agree to keep the layout" {
+  tab = open_mid_try()
+  tab.click("Add box to Row 2")
+  tab.type("Name", "x")
+  tab.press("enter")
+  expect tab.is_visible("Keep this layout?")
+  tab.press("enter")
+  expect tab.is_visible("Trying 2 moves") and not tab.is_visible("Keep this layout?")
+}
