@@ -108,7 +108,7 @@ view BoxForm(box: Box, new_in: Size? = none) {
           chosen={@contents.map(entry => Option { value: entry.name, label: entry.name })}
           on.change={@contents = relisted(@contents, value.map(option => option.label))}
         />
-        <small class="muted">"Put a comma after each one, or paste a list."</small>
+        <small class="muted">"Press Enter after each one, or paste one on each line."</small>
       </div>
       <div class="row">
         <label><input type="checkbox" checked={edit @is_heavy}/>"Heavy"</label>

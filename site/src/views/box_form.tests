@@ -228,3 +228,14 @@ test "whatever gives a form's id to a box of another name, that box changes only
     expect tab.stored(:local, "plan") == theirs and tab.value("Name") == "Stone urns"
   }
 }
+
+test "things with inch marks stay apart when they're entered as the form says" {
+  tab = open_tab("/")
+  tab.click("Drapes")
+  tab.click("Edit box")
+  tab.type("Things inside", `12" plates`)
+  tab.press("enter")
+  tab.paste("Things inside", "90\" rounds\n120\" rounds")
+  tab.click("Save")
+  expect tab.texts(css("#box-23 .thing"))[2..] == [`12" plates`, `90" rounds`, `120" rounds`]
+}
