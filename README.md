@@ -7,9 +7,18 @@ An outline of a storage unit that shows how many boxes you'll have to haul into 
     stet prove          # proves the claims
     stet release        # writes the site to site/dist
 
+## Open questions for the owner
+
+- **Should she be able to record a heavy box that really is above a fragile one?** The brief refuses only moves. The page refuses adding or marking too, so she can't enter such a stack truthfully. It could take it with a warning.
+- **Should the tried moves outlast any edit?** Adding a box to a stack that one was moved from, for one, makes her choose between keeping the layout and canceling. The page could rewrite the moves, but would have to guess where a new box really stands.
+- **May two boxes have the same name?** They may, and a step can then read "Put Linens on top of Linens". The page could refuse the name, or give each box's place too. A thing that's typed twice in one box is listed once.
+- **Should Escape ask before it drops a filled-in form?** It acts as Cancel, and Undo can't bring the typing back.
+- **Is a backup enough protection?** Stet's guide says that a browser that's killed can lose its last minute of saves. Its `:unsent` storage outlasts that, but saved units would have to be moved there. And a saved unit that can't be read is set aside where only the browser's developer tools reach it.
+- **How large is her unit?** The tip is worked out at every change. With 200 boxes, a third of them starred, that holds the count back by about half a second in a test build. It could wait for a button.
+
 ## Using it
 
-- **Star** a box, or click it and star a thing inside, or find a thing with the search field. Wanted boxes turn green, and whatever is above them or in front of them turns orange.
+- **Star** a box, or click it and star a thing inside, or find a thing with the search field, which lists the first 50 matches. Wanted boxes turn green, and whatever is above them or in front of them turns orange.
 - **Drag** a box or a stack in the outline, or a box in a side view. The count changes before you let go, and Escape cancels. A finger rests on a box to lift it. With the keys, press Space on a handle, and then the arrows.
 - **Or use the buttons** on a stack or an open box. "Move to…" gives the count for each place that it lists, and a tip may suggest a move.
 - **Your moves are listed** until you keep the layout or put it all back. "Lifting order" is a list to print and take along.
@@ -36,7 +45,7 @@ These are proved of the functions in site/src/rules, for calls that return. No p
 | **Every plan that's written reads back as it was,** from the browser or from a backup. | That each change is saved, and that a file is downloaded or opened |
 | **A suggested move is allowed, and gives the lower count that it promises.** | That one is found at all, and its limits on new and tall stacks. It may not be the best |
 
-Claims in site/src/app.stet cover every handler, in Stet's experimental model of a page. None removes a box, or calls `replace_plan`, until a dialog has been answered yes, though what the dialog asks isn't proved. And none writes to the browser's storage except through `state.save`, which takes a plan.
+Claims in site/src/app.stet cover every handler, in Stet's experimental model of a page. None makes the edit that removes a box, or calls `replace_plan`, until a dialog has been answered yes. What the dialog asks isn't proved, and the claims don't cover other code in state.stet that sets the plan, such as Undo and Redo, which can take a box away without asking. And none writes to the browser's storage except through `state.save`, which takes a plan.
 
 ### Checked as the page runs
 

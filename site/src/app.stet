@@ -12,7 +12,7 @@ import ./views/tip { Tip }
 import ./views/toolbar { Toolbar }
 import ./views/tryout { Tryout }
 
-// No handler removes a box, or replaces the whole unit, until she has said yes.
+// No handler asks to remove a box, or to replace the whole unit, until she has said yes.
 claim before plans.Plan.apply(_, change) {
   if change is :remove_box(_) { dialog.confirm returned true }
 }
