@@ -7,15 +7,6 @@ An outline of a storage unit that shows how many boxes you'll have to haul into 
     stet prove          # proves the claims
     stet release        # writes the site to site/dist
 
-## Open questions for the owner
-
-- **Should she be able to record a heavy box that really is above a fragile one?** The brief refuses only moves. The page refuses adding or marking too, so she can't enter such a stack truthfully. It could take it with a warning.
-- **Should the tried moves outlast any edit?** Adding a box to a stack that one was moved from, for one, makes her choose between keeping the layout and canceling. The page could rewrite the moves, but would have to guess where a new box really stands.
-- **May two boxes have the same name?** They may, and a step can then read "Put Linens on top of Linens". The page could refuse the name, or give each box's place too. A thing that's typed twice in one box is listed once.
-- **Should Escape ask before it drops a filled-in form?** It acts as Cancel, and Undo can't bring the typing back.
-- **Is a backup enough protection?** Stet's guide says that a browser that's killed can lose its last minute of saves. Its `:unsent` storage outlasts that, but saved units would have to be moved there. And a saved unit that can't be read is set aside where only the browser's developer tools reach it.
-- **How large is her unit?** The tip is worked out at every change. With 200 boxes, a third of them starred, that holds the count back by about half a second in a test build. It could wait for a button.
-
 ## Using it
 
 - **Star** a box, or click it and star a thing inside, or find a thing with the search field, which lists the first 50 matches. Wanted boxes turn green, and whatever is above them or in front of them turns orange.
@@ -57,14 +48,23 @@ Claims in site/src/app.stet cover every handler, in Stet's experimental model of
 
 The table's second column, and also search, undo, the side views, and two tabs at once. On generated units, the count, the lights and the lifting order that the page draws are compared with unloading each row by hand.
 
+## The owner's rules and limits
+
+- A heavy box above a fragile one is refused when you add or mark a box, just as in a move. If two really stand that way, restack them.
+- If an edit doesn't fit the listed moves, as when a box is added to a stack that one was taken from, it's made only if you agree to keep the layout that's shown.
+- A wanted box isn't in the corridor count, even if it blocks another, since it goes to the van. The line under the count gives the total with those.
+- The count is for the layout that's shown, and leaves out the lifting that it takes to rearrange. The cheap time to make the moves is while loading back in.
+- There's no limit on a row's length or a stack's height, for now.
+- The page is meant for a unit of up to about 200 boxes, of which a job needs about 20. The tip is worked out at every change, which is quick enough for that.
+- A browser that's killed can lose its last minute of saves. A backup is the protection against that.
+
 ## Where the brief is silent
 
-- The count is of boxes, and not of the things in them. A wanted box that blocks another isn't counted, since it goes to the van. The line under the count gives the total with those.
+- The count is of boxes, and not of the things in them.
 - Each row is reached from the door by itself, and every box of a nearer stack comes out, however short that stack is.
-- The count is for the layout that's shown, and leaves out the lifting that it takes to rearrange. The cheap time to make the moves is while loading back in.
-- A box can be both heavy and fragile. Adding or marking a box is refused like a move if something would be crushed.
-- A stack goes when its last box does. There's no limit on a row's length or a stack's height, but a tip never starts a new stack, or builds above four boxes unless a stack is that tall already.
-- Stars and edits outlast "Put it all back". If an edit doesn't fit the listed moves, as when a box is added to a stack that one was taken from, it's made only if you agree to keep the layout that's shown.
+- A box can be both heavy and fragile.
+- A stack goes when its last box does. A tip never starts a new stack, or builds above four boxes unless a stack is that tall already.
+- Stars and edits outlast "Put it all back".
 - If another tab changes a box while its form is open, Save changes only what you changed, and asks first if the box now has another name, since it may be another box. If it does so while you're being asked to remove the box, nothing is removed and the page says so. A change is refused if another tab has saved one that this tab hasn't shown yet. But a browser has no lock on its storage, so of two changes made in the same instant, one may be lost.
 - The page is sunny in dark mode too.
 
