@@ -1,6 +1,7 @@
 // Tests write a unit as a sketch such as "a b*, c | d#". Bars part the rows, commas the stacks,
 // and spaces the boxes. A * marks a starred box, a # a heavy one, and a ! a fragile one.
 import ./boxes { Box }
+import ./edits { edited }
 import ./stacks { Stack }
 import ./units { Bay, Row, Spot, Unit }
 
@@ -28,6 +29,15 @@ pub fn unit_of(sketch: Str) -> Unit {
   }
 
   Unit { rows }
+}
+
+// The unit with these names on its boxes, in the outline's order, for as far as both go.
+pub fn renamed(take unit: Unit, names: [Text]) -> Unit {
+  for at, box in unit.boxes() {
+    unit = edited(unit, :update_box(Box { ..box, name: names.get(at) else break }))
+  }
+
+  unit
 }
 
 fn word_of(box: Box) -> Text {
