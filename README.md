@@ -46,12 +46,14 @@ Claims in site/src/app.stet cover every handler, in Stet's experimental model of
 
 ### Only tested
 
-The table's second column, and also search, undo, the side views, and two tabs at once. On generated units, the count, the lights and the lifting order that the page draws are compared with unloading each row by hand.
+The table's second column, and also search, undo, the side views, and two tabs at once. On generated units, the count, the lights and the lifting order that the page draws are compared with unloading each row by hand. On generated units whose boxes share names, no two moves read the same, and each one's words lead to just what's moved and to its new neighbor.
 
 ## The owner's rules and limits
 
 - A heavy box above a fragile one is refused when you add or mark a box, just as in a move. If two really stand that way, restack them.
 - If an edit doesn't fit the listed moves, as when a box is added to a stack that one was taken from, it's made only if you agree to keep the layout that's shown.
+- Boxes may share a name. A name is shared if any other box in the unit has it, ignoring case, extra spaces and the kind of quote. In the tip and the listed moves, such a box gets its place as it stands just before that move, as in "Linens (Left wall, stack 3, box 2)", and a stack that's named after it reads "the Linens stack (Left wall, stack 2)". Stacks count from the door, and boxes from the top. "Move to…" does the same without the row.
+- Rows that share a name are yours to rename. Until you do, a move doesn't say which of them it means.
 - A wanted box isn't in the corridor count, even if it blocks another, since it goes to the van. The line under the count gives the total with those.
 - The count is for the layout that's shown, and leaves out the lifting that it takes to rearrange. The cheap time to make the moves is while loading back in.
 - There's no limit on a row's length or a stack's height, for now.
@@ -62,7 +64,8 @@ The table's second column, and also search, undo, the side views, and two tabs a
 
 - The count is of boxes, and not of the things in them.
 - Each row is reached from the door by itself, and every box of a nearer stack comes out, however short that stack is.
-- A box can be both heavy and fragile.
+- A box can be both heavy and fragile. A thing that's typed twice in one box is listed once.
+- In a shared name, single and double quotes count as alike, as straight and curly ones do. Accents still tell two names apart.
 - A stack goes when its last box does. A tip never starts a new stack, or builds above four boxes unless a stack is that tall already.
 - Stars and edits outlast "Put it all back".
 - If another tab changes a box while its form is open, Save changes only what you changed, and asks first if the box now has another name, since it may be another box. If it does so while you're being asked to remove the box, nothing is removed and the page says so. A change is refused if another tab has saved one that this tab hasn't shown yet. But a browser has no lock on its storage, so of two changes made in the same instant, one may be lost.

@@ -1,7 +1,11 @@
 // Moves and refusals in words. A place is named by its neighbors, since the stacks' numbers change.
+// Only a box that shares its name is given numbers, which are those from just before the move.
+import unicode
+import ./boxes { Box }
 import ./moves { Move, without_box, without_stack }
+import ./plans { Plan }
 import ./stacks { Crush, Stack }
-import ./units { Bay, Unit }
+import ./units { Bay, Spot, Unit }
 
 pub fn refusal(crush: Crush) -> Text {
   "“{crush.heavy.name}” is heavy, so it can't be above “{crush.fragile.name}”, which is fragile."
@@ -9,29 +13,101 @@ pub fn refusal(crush: Crush) -> Text {
 
 pub fn stack_name(stack: Stack) -> Text { "the {stack.top().name} stack" }
 
-// Where a move goes within its row, such as "on top of Napkins".
-pub fn destination(unit: Unit, move: Move) -> Text {
-  match move {
-    :box(from, :into(to)) => {
-      rest = without_box(unit, from)
-      others = rest.stack(to.bay()).boxes
-      if to.level == 0 { "on top of {others[0].name}" } else { "under {others[to.level - 1].name}" }
-    }
-    :box(from, :floor(to)) => "on the floor {floor_place(without_box(unit, from), to)}"
-    :stack(from, to) => floor_place(without_stack(unit, from), to)
-  }
-}
-
-fn floor_place(rest: Unit, bay: Bay) -> Text {
-  if bay.depth == 0 { return "by the door" }
-  "behind {stack_name(rest.rows[bay.row].stacks[bay.depth - 1])}"
+// Where each move goes within its row, such as "on top of Napkins".
+pub fn destinations(unit: Unit, offered: [Move]) -> List<Text> {
+  scene = Scene { unit, shared: shared_names(unit) }
+  offered.map(move => scene.goal(move).without_row())
 }
 
 pub fn instruction(unit: Unit, move: Move) -> Text {
-  (subject, row) = match move {
-    :box(from, to) => (unit.box(from).name, to.spot().row)
-    :stack(from, to) => (stack_name(unit.stack(from)), to.row)
+  Scene { unit, shared: shared_names(unit) }.instruction(move)
+}
+
+// One for each of the plan's moves. No move changes which names are shared.
+pub fn instructions(plan: Plan) -> List<Text> {
+  shared = shared_names(plan.unit)
+  plan.steps().map(step => Scene { unit: step.before, shared }.instruction(step.move))
+}
+
+// `place` is where to look within a row, if the words alone could mean more than one box.
+data Phrase { words: Text, place: Text? = none }
+
+fn Phrase.after(self, lead: Str) -> Phrase { Phrase { ..self, words: "{lead} {@words}" } }
+
+fn Phrase.without_row(self) -> Text {
+  if @place is some(place) { "{@words} ({place})" } else { @words }
+}
+
+fn Phrase.with_row(self, row: Str) -> Text {
+  if @place is some(place) { "{@words} ({row}, {place})" } else { "{@words} ({row})" }
+}
+
+// The unit just before a move, and the names that its boxes share.
+data Scene { unit: read Unit, shared: read Set<Text> }
+
+fn Scene.instruction(self, move: Move) -> Text {
+  (subject, from_row, to_row) = match move {
+    :box(from, to) => (@box_phrase(@unit.box(from)), from.row, to.spot().row)
+    :stack(from, to) => (@stack_phrase(@unit.stack(from)), from.row, to.row)
   }
 
-  "Put {subject} {destination(unit, move)} ({unit.rows[row].name})."
+  what = if subject.place is none {
+    subject.words
+  } else {
+    subject.with_row(@unit.rows[from_row].name)
+  }
+
+  "Put {what} {@goal(move).with_row(@unit.rows[to_row].name)}."
+}
+
+fn Scene.goal(self, move: Move) -> Phrase {
+  match move {
+    :box(from, :into(to)) => {
+      rest = without_box(@unit, from)
+      others = rest.stack(to.bay()).boxes
+      if to.level == 0 { return @box_phrase(others[0]).after("on top of") }
+      @box_phrase(others[to.level - 1]).after("under")
+    }
+    :box(from, :floor(to)) => @floor_phrase(without_box(@unit, from), to).after("on the floor")
+    :stack(from, to) => @floor_phrase(without_stack(@unit, from), to)
+  }
+}
+
+// The bay is counted in `rest`, which is the unit without what's being moved.
+fn Scene.floor_phrase(self, rest: Unit, bay: Bay) -> Phrase {
+  if bay.depth == 0 { return Phrase { words: "by the door" } }
+  @stack_phrase(rest.rows[bay.row].stacks[bay.depth - 1]).after("behind")
+}
+
+fn Scene.box_phrase(self, box: Box) -> Phrase {
+  place = @spot_if_shared(box).map(spot => "stack {spot.depth + 1}, box {spot.level + 1}")
+  Phrase { words: box.name, place }
+}
+
+fn Scene.stack_phrase(self, stack: Stack) -> Phrase {
+  place = @spot_if_shared(stack.top()).map(spot => "stack {spot.depth + 1}")
+  Phrase { words: stack_name(stack), place }
+}
+
+fn Scene.spot_if_shared(self, box: Box) -> Spot? {
+  if @shared.has(name_key(box.name)) { @unit.find(box.id) } else { none }
+}
+
+// The key of each name that more than one box has.
+fn shared_names(unit: Unit) -> Set<Text> {
+  var seen = Set<Text>(), shared = Set<Text>()
+  for box in unit.boxes() {
+    key = name_key(box.name)
+    if seen.has(key) { shared.add(key) } else { seen.add(key) }
+  }
+
+  shared
+}
+
+const quotes: List<Char> = ['\'', '"', '‘', '’', '“', '”', '„', '«', '»']
+
+// Names have the same key if they differ only in case, extra spaces and the kind of quote.
+fn name_key(name: Str) -> Text {
+  spaced = unicode.words(unicode.name_key(name)).join(" ")
+  unicode.split_where(spaced, c => quotes.has(c)).join("'")
 }

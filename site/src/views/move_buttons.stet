@@ -94,10 +94,10 @@ view Destinations(name: Str, moves: [Move]) {
   if moves.is_empty() { return }
   <menus.Submenu>
     view label() { {name} }
-    for index, move in moves key index {
-      <menus.MenuItem on.click={make_and_follow(move)}>
-        <span class="place">{wording.destination(state.unit, move)}</span>
-        <Outcome move={move}/>
+    for index, place in wording.destinations(state.unit, moves) key index {
+      <menus.MenuItem on.click={make_and_follow(moves[index])}>
+        <span class="place">{place}</span>
+        <Outcome move={moves[index]}/>
       </menus.MenuItem>
     }
   </menus.Submenu>

@@ -26,8 +26,8 @@ pub view Tryout() {
 
 pub view Steps() {
   <ol>
-    for index, step in state.plan.steps() key index {
-      <li>{wording.instruction(step.before, step.move)}</li>
+    for index, instruction in wording.instructions(state.plan) key index {
+      <li>{instruction}</li>
     }
   </ol>
 }
