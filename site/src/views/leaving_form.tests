@@ -1,6 +1,11 @@
 // What Escape and Cancel do to a box's form.
-import test_tabs { BrowserTab, css, open_tab }
+import json
+import test_tabs { BrowserTab, css, open_blank_tab, open_tab }
 import ../reading { row }
+import ../rules/boxes { Box, Thing }
+import ../rules/edits { edited }
+import ../rules/plans { Plan }
+import ../rules/sketches { box_of, unit_of }
 
 with test_tabs
 
@@ -41,4 +46,154 @@ test "Escape doesn't ask about a change that was taken back, and Cancel never as
   expect is_closed(tab) and tab.stored(:local, "plan") is none
   tab.click("Edit box")
   expect not tab.is_checked("Fragile")
+}
+
+// The form for a box that holds Ivy and Ferns, or for a new one.
+fn open_form(is_new: Bool = false) -> BrowserTab {
+  things = ["Ivy", "Ferns"].map(name => Thing { name })
+  unit = edited(unit_of("x, y"), :update_box(Box { ..box_of("x"), things }))
+  tab = open_blank_tab()
+  tab.store(:local, "plan", json.encode(Plan(unit).saved()))
+  tab.visit("/")
+  tab.click("x")
+  tab.click(if is_new { "Add box to Row 1" } else { "Edit box" })
+  tab
+}
+
+type Change =
+  | name
+  | no_name
+  | space
+  | picture
+  | heavy
+  | fragile
+  | place
+  | entered
+  | typed
+  | removed
+  | corrected
+  | half_corrected
+  | erased
+
+fn make(tab: BrowserTab, change: Change) {
+  if change is :corrected | :half_corrected | :erased { tab.click(css("dialog *", text: "Ivy")) }
+  match change {
+    :name => tab.type("Name", "Urns")
+    :no_name => tab.type("Name", "")
+    :space => tab.type("Name", "x ")
+    :picture => tab.click("Flowers")
+    :heavy => tab.click("Heavy")
+    :fragile => tab.click("Fragile")
+    :place => tab.type("Where", "A new stack at the back")
+    :entered | :corrected => tab.type("Things inside", "Moss,")
+    :typed | :half_corrected => tab.type("Things inside", "Mo")
+    :removed => tab.click("Remove: Ivy")
+    :erased => tab.type("Things inside", "")
+  }
+}
+
+// All that the form shows and holds, and where its focus is.
+fn filling(tab: BrowserTab) -> List<Text> {
+  var held = tab.texts(css("dialog :is(.contents, [aria-pressed=true])"))
+  held += ["Heavy", "Fragile"].map(mark => "{tab.is_checked(mark)}")
+  held += ["Name", "Things inside"].map(field => tab.value(field))
+  if tab.count(css("dialog select")) > 0 { held.push(tab.value("Where")) }
+  held + [tab.name_of(css(":focus"))]
+}
+
+test "whatever she has changed, Escape asks, and a no leaves the form as it was" {
+  set_time_limit(120s)
+  change = each(Change.all)
+  tab = open_form(is_new: change == :place)
+  make(tab, change)
+  left = filling(tab)
+  for uses_button in [false, false, true] {
+    tab.press("escape")
+    expect is_asking(tab) and tab.is_focused("Keep editing")
+    if uses_button { tab.click("Keep editing") } else { tab.press("escape") }
+    expect not is_asking(tab) and filling(tab) == left
+  }
+
+  tab.press("escape")
+  tab.click("Discard")
+  expect is_closed(tab) and tab.is_disabled("Undo")
+  expect tab.is_focused(if change == :place { "Add box to Row 1" } else { "Edit box" })
+}
+
+test "a correction goes on after the question, and is saved in the old name's place" {
+  tab = open_form()
+  make(tab, :half_corrected)
+  tab.press("escape")
+  tab.click("Keep editing")
+  expect tab.is_focused("Things inside")
+  for key in ["s", "s", "enter"] { tab.press(key) }
+  tab.click("Save")
+  expect tab.texts(css("button.thing")) == ["Moss", "Ferns"]
+}
+
+test "a thing that's typed but not entered is still saved after the question" {
+  tab = open_form()
+  make(tab, :typed)
+  for _ in 0..2 { tab.press("escape") }
+  tab.click("Save")
+  expect tab.texts(css("button.thing")) == ["Ivy", "Ferns", "Mo"]
+}
+
+test "typing that has come to nothing isn't asked about" {
+  tab = open_form()
+  tab.type("Things inside", "Mo")
+  match each("erased", "removed", "listed already") {
+    "erased" => tab.type("Things inside", "")
+    "removed" => {
+      tab.press("enter")
+      tab.click("Remove: Mo")
+    }
+    else => {
+      tab.type("Things inside", "Ivy")
+      tab.press("enter")
+    }
+  }
+
+  tab.press("escape")
+  expect is_closed(tab)
+}
+
+test "Escape puts back a thing that was clicked but not yet corrected" {
+  tab = open_form()
+  tab.click(css("dialog *", text: "Ivy"))
+  tab.press("escape")
+  expect not is_asking(tab) and tab.is_visible("Remove: Ivy")
+  tab.press("escape")
+  expect is_closed(tab)
+}
+
+test "what another tab does to the unit meanwhile isn't a change to the form" {
+  tab = open_form(is_new: each(false, true))
+  tab.store(:local, "plan", json.encode(Plan(unit_of("x!, y, z")).saved()))
+  tab.press("escape")
+  expect is_closed(tab)
+}
+
+test "holding Escape down drops nothing" {
+  set_time_limit(120s)
+  tab = open_form()
+  make(tab, each(Change.name, Change.half_corrected))
+  left = filling(tab)
+  tab.key_down("escape")
+  for _ in 0..8 { tab.key_repeat("escape") }
+  tab.key_up("escape")
+  if is_asking(tab) { tab.click("Keep editing") }
+  expect filling(tab) == left
+}
+
+test "the question goes with the form if another tab removes the box" {
+  tab = open_form()
+  make(tab, :typed)
+  tab.press("escape")
+  expect is_asking(tab)
+  tab.store(:local, "plan", json.encode(Plan(unit_of("y")).saved()))
+  expect is_closed(tab)
+  tab.click("Add box to Row 1")
+  tab.press("escape")
+  expect is_closed(tab)
 }
