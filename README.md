@@ -46,7 +46,7 @@ Claims in site/src/app.stet cover every handler, in Stet's experimental model of
 
 ### Only tested
 
-The table's second column, and also search, undo, the side views, and two tabs at once. On generated units, the count, the lights and the lifting order that the page draws are compared with unloading each row by hand. On generated units whose boxes share names, no two moves read the same, and each one's words lead to just what's moved and to its new neighbor.
+The table's second column, and also search, undo, what Escape does to a form, the side views, and two tabs at once. On generated units, the count, the lights and the lifting order that the page draws are compared with unloading each row by hand. On generated units whose boxes share names, no two moves read the same, and each one's words lead to just what's moved and to its new neighbor.
 
 ## The owner's rules and limits
 
@@ -54,6 +54,7 @@ The table's second column, and also search, undo, the side views, and two tabs a
 - If an edit doesn't fit the listed moves, as when a box is added to a stack that one was taken from, it's made only if you agree to keep the layout that's shown.
 - Boxes may share a name. A name is shared if any other box in the unit has it, ignoring case, extra spaces and the kind of quote. In the tip and the listed moves, such a box gets its place as it stands just before that move, as in "Linens (Left wall, stack 3, box 2)", and a stack that's named after it reads "the Linens stack (Left wall, stack 2)". Stacks count from the door, and boxes from the top. "Move to…" does the same without the row.
 - Rows that share a name are yours to rename. Until you do, a move doesn't say which of them it means.
+- Escape never drops your changes to a box's form unless you choose Discard. If the form differs from how it opened, even by a thing or a correction that's typed but not yet entered, Escape asks. "Keep editing", or Escape again, returns to the form as you left it. An unchanged form closes at once, and Cancel never asks.
 - A wanted box isn't in the corridor count, even if it blocks another, since it goes to the van. The line under the count gives the total with those.
 - The count is for the layout that's shown, and leaves out the lifting that it takes to rearrange. The cheap time to make the moves is while loading back in.
 - There's no limit on a row's length or a stack's height, for now.
@@ -69,6 +70,7 @@ The table's second column, and also search, undo, the side views, and two tabs a
 - A stack goes when its last box does. A tip never starts a new stack, or builds above four boxes unless a stack is that tall already.
 - Stars and edits outlast "Put it all back".
 - If another tab changes a box while its form is open, Save changes only what you changed, and asks first if the box now has another name, since it may be another box. If it does so while you're being asked to remove the box, nothing is removed and the page says so. A change is refused if another tab has saved one that this tab hasn't shown yet. But a browser has no lock on its storage, so of two changes made in the same instant, one may be lost.
+- If you've clicked a thing in a box's form to correct it, but haven't altered it, Escape only puts it back in the list.
 - The page is sunny in dark mode too.
 
 ## The code

@@ -1,4 +1,5 @@
 // The dialog that adds a box, or changes one.
+import browser
 import unicode
 import widgets/combobox { MultiSelect, Option }
 import widgets/dialog
@@ -48,6 +49,11 @@ view BoxForm(box: Box, new_in: Size? = none) {
   var is_fragile = box.is_fragile
   var contents = box.things.map(thing => Entry(thing.name))
   var depth = if new_in is some(row) { max(0, state.unit.rows[row].stacks.size - 1) } else { 0 }
+  var typing = Typing {}
+  var is_asking = false
+
+  live answers = (@name, @kind, @is_heavy, @is_fragile, @contents.map(entry => entry.name), @depth)
+  var first_answers = @answers
 
   live title = if new_in is some(row) {
     "Add a box to {state.unit.rows[row].name}"
@@ -93,23 +99,45 @@ view BoxForm(box: Box, new_in: Size? = none) {
     if was_made { close() }
   }
 
-  <dialog.AlertDialog aria-label={@title} on.close={close()}>
+  // Undo can't bring back what's in the form.
+  fn leave() {
+    if @answers != @first_answers or @typing.is_unentered() { @is_asking = true } else { close() }
+  }
+
+  task ask_to_discard {
+    run while @is_asking
+
+    if await dialog.confirm(
+      "Discard your changes?",
+      accept: "Discard",
+      decline: "Keep editing",
+      is_destructive: true,
+    ) {
+      close()
+    }
+
+    @is_asking = false
+  }
+
+  // Chromium would send the question's Escape to the form as well, which would ask again.
+  task keep_editing_at_escape {
+    run while @is_asking
+
+    await Window.wait_for_key("Escape")
+    @is_asking = false
+  }
+
+  <dialog.AlertDialog aria-label={@title} on.close={leave()}>
     <form on.submit={await save()}>
       <h2>{@title}</h2>
       <label>"Name" <input autofocus maxlength="60" value={edit @name}/></label>
       <KindPicker kind={edit @kind}/>
-      <div class="contents">
-        <label for="contents">"Things inside"</label>
-        <MultiSelect
-          id="contents"
-          allows_custom={true}
-          options={[]}
-          no_options=""
-          chosen={@contents.map(entry => Option { value: entry.name, label: entry.name })}
-          on.change={@contents = relisted(@contents, value.map(option => option.label))}
-        />
-        <small class="muted">"Press Enter after each one, or paste one on each line."</small>
-      </div>
+      <ThingsField
+        contents={edit @contents}
+        typing={edit @typing}
+        is_paused={@is_asking}
+        on.escape={leave()}
+      />
       <div class="row">
         <label><input type="checkbox" checked={edit @is_heavy}/>"Heavy"</label>
         <label><input type="checkbox" checked={edit @is_fragile}/>"Fragile"</label>
@@ -121,6 +149,51 @@ view BoxForm(box: Box, new_in: Size? = none) {
       </footer>
     </form>
   </dialog.AlertDialog>
+}
+
+// What's in the field for things, and what was there before she typed: nothing, or a name to
+// correct.
+data Typing { text: Text = "", began_as: Text = "" }
+
+fn Typing.is_unentered(self) -> Bool { @text != @began_as }
+
+// `on.escape` is sent for an Escape that would drop her typing. While `is_paused`, losing the focus
+// doesn't enter what's typed.
+view ThingsField(edit contents: List<Entry>, edit typing: Typing, is_paused: Bool, on.escape) {
+  // These hear each event before MultiSelect does, whose own Escape would drop a correction.
+  fn listen(wrapper: HTMLElement) {
+    wrapper.on_input(
+      event => @typing.text = event.target?.as<HTMLInputElement>()?.value else return,
+      capture: true,
+    )
+    wrapper.on_keydown(event => take_escape(event), capture: true)
+  }
+
+  fn take_escape(event: KeyboardEvent) {
+    if event.key != "Escape" or event.is_composing or not @typing.is_unentered() { return }
+    event.stop_propagation()
+    event.prevent_default()
+    on.escape()
+  }
+
+  // Any text that she didn't type was put there by MultiSelect.
+  fn follow(text: Str) {
+    if text != @typing.text { @typing = Typing { text, began_as: text } }
+  }
+
+  <div class="contents" on.mount={listen(element)}>
+    <label for="contents">"Things inside"</label>
+    <MultiSelect
+      id="contents"
+      allows_custom={not is_paused}
+      options={[]}
+      no_options=""
+      chosen={@contents.map(entry => Option { value: entry.name, label: entry.name })}
+      on.search={follow(value)}
+      on.change={@contents = relisted(@contents, value.map(option => option.label))}
+    />
+    <small class="muted">"Press Enter after each one, or paste one on each line."</small>
+  </div>
 }
 
 view KindPicker(edit kind: Kind) {
