@@ -1,5 +1,10 @@
-import test_tabs { BrowserTab, css, open_tab, wait }
+import json
+import test_tabs { BrowserTab, css, open_blank_tab, open_tab, wait }
 import ../reading { count, refusals, row }
+import ../rules/plans { Plan }
+import ../rules/sketches { box_of }
+import ../rules/stacks { Stack }
+import ../rules/units { Unit }
 
 with test_tabs
 
@@ -74,4 +79,32 @@ test "a box that's let go on the spot where it's drawn stays there, even if held
   expect tab.is_visible("🌸 Silk flowers")
   tab.pointer_up()
   expect row(tab, "Left wall").contains("| Bud vases, Silk flowers, Pillar candles |")
+}
+
+fn open_at_width(width: Int) -> BrowserTab {
+  tab = open_blank_tab()
+  tab.resize(width, 900)
+  tab.set_reduced_motion(true)
+  tab.visit("/")
+  tab
+}
+
+// One row, each of whose stacks has a box for each of these signs from a sketch.
+fn show_row(tab: BrowserTab, length: Size, signs: [Str]) {
+  stacks = List.filled_by(length, depth => Stack(List.filled_by(signs.size, level => Box {
+    ..box_of("a{signs[level]}"),
+    id: depth * signs.size + level,
+  })))
+
+  unit = Unit { rows: [Row { id: 0, name: "Long", stacks }] }
+  tab.store(:local, "plan", json.encode(Plan(unit).saved()))
+}
+
+test "at twelve stacks, each box shows both of its marks, with nothing on them" {
+  tab = open_at_width(each(1280, 390))
+  show_row(tab, 12, ["*#!"])
+  expect tab.count(css(".block .marks svg")) == 24
+  drawn = tab.bounding_boxes(css(".block svg"))
+  for at, icon in drawn { expect not drawn[..at].any(other => other.overlaps(icon)) }
+  expect tab.texts(css(".block")).all(picture => picture.is_empty())
 }
