@@ -53,7 +53,7 @@ view Block(box: Box, row: Size) {
     on.click={state.show_box(box.id)}
   >
     if box.is_wanted() { <span class="star"><Icon name={icons.star}/></span> }
-    {box.kind.emoji}
+    <span class="picture">{box.kind.emoji}</span>
     <span class="marks">
       if box.is_heavy { <Icon name={icons.weight}/> }
       if box.is_fragile { <span class="fragile"><Icon name={icons.wine}/></span> }

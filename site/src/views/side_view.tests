@@ -1,5 +1,5 @@
 import json
-import test_tabs { BrowserTab, css, open_blank_tab, open_tab, wait }
+import test_tabs { BoundingBox, BrowserTab, css, open_blank_tab, open_tab, wait }
 import ../reading { count, refusals, row }
 import ../rules/plans { Plan }
 import ../rules/sketches { box_of }
@@ -107,4 +107,42 @@ test "at twelve stacks, each box shows both of its marks, with nothing on them" 
   drawn = tab.bounding_boxes(css(".block svg"))
   for at, icon in drawn { expect not drawn[..at].any(other => other.overlaps(icon)) }
   expect tab.texts(css(".block")).all(picture => picture.is_empty())
+}
+
+fn areas(tab: BrowserTab, selector: Str) -> List<BoundingBox> {
+  if tab.is_visible(css(selector)) { tab.bounding_boxes(css(selector)) } else { [] }
+}
+
+fn inside(outer: BoundingBox, parts: [BoundingBox]) -> List<BoundingBox> {
+  parts.filter(
+    part => outer.x <= part.x <= outer.x + outer.width - part.width
+      and outer.y <= part.y <= outer.y + outer.height - part.height
+  )
+}
+
+test "in a row of any length up to twelve, a box shows all that fits, and none of it overlaps" {
+  set_time_limit(120s)
+
+  // A row is at its narrowest in a window of 940 pixels.
+  tab = open_at_width(each(320, 390, 700, 940, 1280, 1920))
+  signs = ["", "*", "!", "*!", "*#!", "#", "*#"]
+  for length in 1..=12 {
+    show_row(tab, length, signs)
+    drawn = [".block .picture", ".block .star svg", ".block .marks svg"].map(it => areas(tab, it))
+    blocks = areas(tab, ".block")
+    expect blocks.size == length * signs.size
+    for id, outline in blocks {
+      box = box_of("a{signs[id % signs.size]}")
+      [picture, star, marks] = drawn.map(parts => inside(outline, parts)) else panic("three kinds")
+      parts = picture + star + marks
+      for at, part in parts { expect not parts[..at].any(other => other.overlaps(part)) }
+      expect marks.size == Int(box.is_heavy) + Int(box.is_fragile)
+
+      // The picture goes first. It needs 20 pixels, a star or the marks 14, and the border 3.
+      lacks_star = box.is_starred and star.is_empty()
+      spare = outline.width - F64(14 * (Int(box.is_starred) + Int(marks.size > 0)) + 3)
+      if picture.is_empty() { expect spare < 20.0 }
+      if lacks_star { expect picture.is_empty() and spare < 0.0 }
+    }
+  }
 }
