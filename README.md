@@ -55,6 +55,7 @@ The table's second column, and also search, undo, what Escape does to a form, th
 - Boxes may share a name. A name is shared if any other box in the unit has it, ignoring case, extra spaces and the kind of quote. In the tip and the listed moves, such a box gets its place as it stands just before that move, as in "Linens (Left wall, stack 3, box 2)", and a stack that's named after it reads "the Linens stack (Left wall, stack 2)". Stacks count from the door, and boxes from the top. "Move to…" does the same without the row.
 - Rows that share a name are yours to rename. Until you do, a move doesn't say which of them it means.
 - Escape never drops your changes to a box's form unless you choose Discard. If the form differs from how it opened, even by a thing or a correction that's typed but not yet entered, Escape asks. "Keep editing", or Escape again, returns to the form as you left it. An unchanged form closes at once, and Cancel never asks.
+- In the side view of a row of up to twelve stacks, on a desk or a phone, a box's picture, star and marks don't overlap. A box that's too narrow for them all loses its picture first, and then its star.
 - A wanted box isn't in the corridor count, even if it blocks another, since it goes to the van. The line under the count gives the total with those.
 - The count is for the layout that's shown, and leaves out the lifting that it takes to rearrange. The cheap time to make the moves is while loading back in.
 - There's no limit on a row's length or a stack's height, for now.

@@ -28,7 +28,9 @@
 
 .block {
   position: absolute;
-  display: flex;
+  container-type: inline-size;
+  display: grid;
+  grid-template: "star picture marks" 100% / 1fr auto 1fr;
   align-items: center;
   justify-content: center;
   overflow: hidden;
@@ -43,11 +45,25 @@
 .block.refused { z-index: 1; outline: 3px solid var(--destructive) }
 .away { opacity: 0; pointer-events: none }
 .block :global(svg) { display: block; width: 0.7rem; height: 0.7rem }
-.star { position: absolute; left: 2px }
+.picture { grid-area: picture; display: flex; justify-content: center; width: 1.25em; font-size: min(1em, 80cqw); line-height: 1 }
+.star { grid-area: star; justify-self: start; margin-left: 2px }
 .star :global(svg) { fill: var(--sun) }
-.marks { position: absolute; right: 2px }
+.marks { grid-area: marks; justify-self: end; margin-right: 2px }
 .marks :global(svg) { fill: var(--ink) }
 .fragile :global(svg) { fill: #fff; color: #8d0f3d }
+
+/* A box that's too narrow for all three loses its picture, and then its star, as green says as much. */
+@container (width < calc(2.6rem + 4px)) {
+  .star + .picture:has(+ .marks) { display: none }
+}
+
+@container (width < calc(1.9rem + 2px)) {
+  .picture:not(:only-child) { display: none }
+}
+
+@container (width < calc(1.4rem + 4px)) {
+  .star:has(~ .marks) { display: none }
+}
 
 .tag {
   position: fixed;

@@ -54,10 +54,12 @@ view Block(box: Box, row: Size) {
   >
     if box.is_wanted() { <span class="star"><Icon name={icons.star}/></span> }
     <span class="picture">{box.kind.emoji}</span>
-    <span class="marks">
-      if box.is_heavy { <Icon name={icons.weight}/> }
-      if box.is_fragile { <span class="fragile"><Icon name={icons.wine}/></span> }
-    </span>
+    if box.is_heavy or box.is_fragile {
+      <span class="marks">
+        if box.is_heavy { <Icon name={icons.weight}/> }
+        if box.is_fragile { <span class="fragile"><Icon name={icons.wine}/></span> }
+      </span>
+    }
   </div>
 }
 
