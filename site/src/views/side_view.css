@@ -46,22 +46,22 @@
 .away { opacity: 0; pointer-events: none }
 .block :global(svg) { display: block; width: 0.7rem; height: 0.7rem }
 .picture { grid-area: picture; display: flex; justify-content: center; width: 1.25em; font-size: min(1em, 80cqw); line-height: 1 }
-.star { grid-area: star; justify-self: start; margin-left: 2px }
+.star { grid-area: star; justify-self: start; margin-left: 0.125rem }
 .star :global(svg) { fill: var(--sun) }
-.marks { grid-area: marks; justify-self: end; margin-right: 2px }
+.marks { grid-area: marks; justify-self: end; margin-right: 0.125rem }
 .marks :global(svg) { fill: var(--ink) }
 .fragile :global(svg) { fill: #fff; color: #8d0f3d }
 
 /* A box that's too narrow for all three loses its picture, and then its star, as green says as much. */
-@container (width < calc(2.6rem + 4px)) {
+@container (width < 2.85rem) {
   .star + .picture:has(+ .marks) { display: none }
 }
 
-@container (width < calc(1.9rem + 2px)) {
+@container (width < 2.03rem) {
   .picture:not(:only-child) { display: none }
 }
 
-@container (width < calc(1.4rem + 4px)) {
+@container (width < 1.65rem) {
   .star:has(~ .marks) { display: none }
 }
 
