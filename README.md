@@ -40,13 +40,13 @@ Claims in site/src/app.stet cover every handler, in Stet's experimental model of
 
 ### Checked as the page runs
 
-- A saved plan or a backup is refused as it's read if it has an empty stack, a heavy box above a fragile one, a repeated id, or moves that don't lead to its layout. In place of such a saved plan the page shows the sample and says so, and it keeps the text under "plan.unread" before it saves over it.
+- A saved plan or a backup is refused as it's read if it has an empty stack, a heavy box above a fragile one, a repeated id, or moves that don't lead to its layout. In place of such a saved plan the page shows the sample and says so, and it sets the text aside before it saves over it.
 - The sample is checked for crushed boxes and repeated ids each time that it's built.
 - Once you've agreed to remove a box, the page checks that it's still the box that you were asked about.
 
 ### Only tested
 
-The table's second column, and also search, undo, what Escape does to a form, the side views, and two tabs at once. On generated units, the count, the lights and the lifting order that the page draws are compared with unloading each row by hand. On generated units whose boxes share names, no two moves read the same, and each one's words lead to just what's moved and to its new neighbor.
+The table's second column, and also search, undo, what Escape does to a form, the side views, downloading an unreadable save, and two tabs at once. On generated units, the count, the lights and the lifting order that the page draws are compared with unloading each row by hand. On generated units whose boxes share names, no two moves read the same, and each one's words lead to just what's moved and to its new neighbor.
 
 ## The owner's rules and limits
 
@@ -60,6 +60,7 @@ The table's second column, and also search, undo, what Escape does to a form, th
 - The count is for the layout that's shown, and leaves out the lifting that it takes to rearrange. The cheap time to make the moves is while loading back in.
 - There's no limit on a row's length or a stack's height, for now.
 - The page is meant for a unit of up to about 200 boxes, of which a job needs about 20. The tip is worked out at every change, which is quick enough for that.
+- If a saved unit can't be read, "My unit" offers "Download the unreadable save", which gives its text exactly as it was, before and after the page saves over it.
 - A browser that's killed can lose its last minute of saves. A backup is the protection against that.
 
 ## Where the brief is silent
@@ -72,6 +73,7 @@ The table's second column, and also search, undo, what Escape does to a form, th
 - Stars and edits outlast "Put it all back".
 - If another tab changes a box while its form is open, Save changes only what you changed, and asks first if the box now has another name, since it may be another box. If it does so while you're being asked to remove the box, nothing is removed and the page says so. A change is refused if another tab has saved one that this tab hasn't shown yet. But a browser has no lock on its storage, so of two changes made in the same instant, one may be lost.
 - If you've clicked a thing in a box's form to correct it, but haven't altered it, Escape only puts it back in the list.
+- If more than one save has been unreadable, "Download the unreadable save" gives the latest, and each earlier one has a button of its own. A text that comes a second time is set aside only once. The page never removes one.
 - The page is sunny in dark mode too.
 
 ## The code

@@ -14,7 +14,7 @@ hgroup { flex: 99 1 14rem }
 h1 { font-size: 1.7rem; font-weight: 800; line-height: 1.1 }
 hgroup p { margin: 0.1rem 0 0; color: var(--soft-ink) }
 main { grid-area: outline; min-width: 0 }
-.alert { margin-bottom: 0.75rem }
+.alert { display: block; margin-bottom: 0.75rem }
 
 /* The count stays in sight however far down the outline someone is working. */
 aside {

@@ -51,7 +51,10 @@ view Page() {
     <aside aria-label="What to lift"><Tally/><Tip/><Tryout/></aside>
     <main>
       if state.is_unreadable {
-        <p class="alert warning">"Your saved unit couldn't be read, so this is the sample."</p>
+        <div class="alert warning">
+          <p>"Your saved unit couldn't be read, so this is the sample."</p>
+          <p>"To get what was saved, open “My unit” and choose “Download the unreadable save”."</p>
+        </div>
       }
       <Outline/>
     </main>

@@ -131,6 +131,19 @@ fn save(latest: Plan) { @saved.set(latest.saved()) }
 // The slot keeps a copy of any text that this refuses, before it saves over it.
 fn read_if_sound(text: Str) -> SavedPlan? { Plan.from_text(text)?.saved() }
 
+// Each saved text that couldn't be read, the latest first. The slot numbers its copies, as
+// "plan.unread", "plan.unread.2" and so on.
+pub fn unreadable_saves() -> List<Text> {
+  keys = Storage.keys(:local).filter(key => key.starts_with("plan.unread"))
+  copies = keys
+    .sorted_by(key => (key.size, key[..]))
+    .filter_map(key => Storage.get(:local, key))
+    .reversed()
+  current = Storage.get(:local, "plan") else return copies
+  if read_if_sound(current) is not none { return copies }
+  [current].list() + copies.filter(text => text != current)
+}
+
 // Only the latest refusal shows.
 action refuse(reason: Text) {
   restart if running

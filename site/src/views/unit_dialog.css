@@ -1,2 +1,2 @@
 .choices { display: grid; grid-template-columns: repeat(auto-fit, minmax(10rem, 1fr)); gap: 0.6rem }
-h2, p, .primary { grid-column: 1 / -1; margin: 0 }
+h2, p, .primary, .unreadable { grid-column: 1 / -1; margin: 0 }

@@ -1,6 +1,7 @@
 // Backups, and starting over.
 import browser
 import json
+import storage
 import uploads
 import widgets/dialog
 import ../rules/plans { Plan }
@@ -50,12 +51,29 @@ pub view UnitDialog(on.close) {
       <button on.click={replace_with(Plan(sample.unit()), "Load the sample?")}>
         "Load the sample"
       </button>
+      <UnreadableSaves/>
       if @is_bad_file {
         <p class="alert danger" role="alert">"That file isn't a backup of a unit."</p>
       }
       <button class="primary" autofocus on.click={on.close()}>"Done"</button>
     </div>
   </dialog.Dialog>
+}
+
+view UnreadableSaves() {
+  var texts = state.unreadable_saves()
+
+  live other_tabs = storage.watch("plan", on.outside_change: @texts = state.unreadable_saves())
+
+  for age, text in @texts key age {
+    <button class="unreadable" on.click={Files.download(File([text], "unreadable-save.txt"))}>
+      if age == 0 {
+        "Download the unreadable save"
+      } else {
+        "Download earlier unreadable save {age}"
+      }
+    </button>
+  }
 }
 
 fn contents() -> Text {

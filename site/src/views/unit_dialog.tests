@@ -1,4 +1,4 @@
-import test_tabs { BrowserTab, css, open_tab }
+import test_tabs { BrowserTab, css, open_blank_tab, open_tab, wait }
 import ../reading { count, row }
 
 with test_tabs
@@ -45,4 +45,62 @@ test "a wrong file, or a change of mind, leaves the unit alone" {
   tab.click("Cancel")
   tab.click("Done")
   expect count(tab) == "13" and tab.is_disabled("Undo")
+}
+
+const download = "Download the unreadable save"
+const cut_short = `{"start":{"rows":[{"name":"Left wa`
+
+fn open_with_saved(text: Str) -> BrowserTab {
+  tab = open_blank_tab()
+  tab.store(:local, "plan", text)
+  tab.visit("/")
+  tab
+}
+
+fn downloaded(tab: BrowserTab, button: Str = download) -> Text? {
+  for label in ["My unit", button, "Done"] { tab.click(label) }
+  tab.downloads().last()?.text()
+}
+
+test "an unreadable save is given as it was, before and after it's saved over" {
+  set_time_limit(120s)
+  text = each(cut_short, "", "\u{feff} “Décor” 🎀\r\n\n")
+  tab = open_with_saved(text)
+  expect count(tab) == "13" and tab.has_text(css(".alert"), "“My unit” and choose “{download}”")
+  expect downloaded(tab) == text
+  tab.click("Star Easels")
+  expect downloaded(tab) == text
+  tab.reload()
+  expect downloaded(tab) == text and tab.downloads().size == 3
+}
+
+test "so is one that a full browser had no room to set aside" {
+  tab = open_with_saved(cut_short)
+  tab.set_storage_full(true)
+  tab.click("Star Easels")
+  expect downloaded(tab) == cut_short
+}
+
+test "there's no such button until there's such a text" {
+  tab = open_tab("/")
+  if each(false, true) { tab.click("Star Easels") }
+  tab.click("My unit")
+  expect not tab.is_visible(download)
+  tab.store(:local, "plan", cut_short)
+  expect tab.is_visible(download)
+}
+
+test "the button gives the latest unreadable save, and the earlier ones can still be had" {
+  set_time_limit(120s)
+  tab = open_tab("/")
+  for number in 1..=11 {
+    tab.store(:local, "plan", "broken {number}")
+    expect downloaded(tab) == "broken {number}"
+    tab.click("Star Easels")
+    expect downloaded(tab) == "broken {number}"
+    wait(1s)  // A browser starts only so many downloads a second.
+  }
+
+  expect downloaded(tab, button: "Download earlier unreadable save 1") == "broken 10"
+  expect downloaded(tab, button: "Download earlier unreadable save 10") == "broken 1"
 }
