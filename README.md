@@ -63,6 +63,25 @@ The table's second column, and also search, undo, what Escape does to a form, th
 - If a saved unit can't be read, "My unit" offers "Download the unreadable save", which gives its text exactly as it was, before and after the page saves over it.
 - A browser that's killed can lose its last minute of saves. A backup is the protection against that.
 
+### Jobs
+
+- Jobs are a list, in order. A new one goes last, and is chosen. A job is removed only after a question, and never if it's the only one. Removing the chosen job chooses the first.
+- A job's name can't be blank, or shared with another job, as that's judged for boxes.
+- Each job has its own stars, on boxes and on things, and nothing that's done to one job changes another's. The stars, search, lights, count, tip, "Lifting order" and "Clear the stars" are the chosen job's. There's one layout, and one list of tried moves, for all jobs.
+- The list shows every job's count, and all of them follow a drag. On a phone it doesn't bury the outline, however many jobs there are.
+- Every job's stars follow a box that's moved or renamed, and a thing that's corrected. What's removed leaves every job, and what's added is in none.
+- Jobs are saved, backed up, undone and safe in two tabs, and outlast "Put it all back". The choice of job outlasts a reload.
+- A save or a backup from before there were jobs opens with one, "Next job", which has its stars. An empty unit starts with that job too.
+
+### Loading back
+
+- "Load back" gives a place to each box that comes out for the chosen job, to the van or the corridor. Within each row, those boxes refill the places that they left. No other box moves, and nothing is lost, duplicated or crushed.
+- It lowers the sum of two counts: the chosen job's, for when the van returns, and the next job's, which is the first of the other jobs. The sum never rises. It may not be the lowest possible, but no allowed swap of two of those boxes within a row lowers it. A row whose sum doesn't fall goes back as it was. The same unit and jobs always give the same sheet.
+- Each row is listed in carrying order: the furthest stack first, from the bottom up. A box with a shared name also says where it came from.
+- "I've loaded it this way" makes that the real layout, with just the counts that the sheet gave and no moves listed, as one step of Undo. If nothing would change, the sheet says "Put everything back as it was." instead.
+- While moves are being tried, the sheet starts from the layout that's shown, and lists those moves first. Its button then asks "Keep this layout?".
+- With 200 boxes and 20 in each job, the sheet opens within about two seconds. Nothing of it is worked out while it's closed.
+
 ## Where the brief is silent
 
 - The count is of boxes, and not of the things in them.
