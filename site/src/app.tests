@@ -2,8 +2,9 @@ import json
 import test_tabs { BrowserTab, css, open_blank_tab, open_tab, role, wait }
 import ./reading { count, lit }
 import ./rules/boxes { Box, Thing }
+import ./rules/jobs { first_job }
 import ./rules/plans { Plan }
-import ./rules/sketches { Layout, laid_out }
+import ./rules/sketches { Layout, laid_out, stars_of }
 import ./rules/stacks { Stack }
 import ./rules/units { Row, Unit }
 
@@ -28,7 +29,7 @@ fn unloaded(unit: Unit) -> List<Box> {
   var lifted = List<Box>()
   for row in unit.rows {
     var left = row.stacks.flat_map(stack => stack.boxes)
-    while left.any(box => box.is_starred) { lifted.push(left.remove(0)) }
+    while left.any(box => box.stars.has(first_job)) { lifted.push(left.remove(0)) }
   }
 
   lifted
@@ -41,9 +42,9 @@ test "the count, the lights and the lifting order match unloading by hand" (layo
   tab.store(:local, "plan", json.encode(Plan(unit).saved()))
   tab.visit("/")
   lifted = unloaded(unit)
-  hauled = lifted.filter(box => not box.is_starred).map(box => box.name)
+  hauled = lifted.filter(box => not box.stars.has(first_job)).map(box => box.name)
   expect count(tab) == "{hauled.size}" and lit(tab, "in_the_way") == hauled
-  expect lit(tab, "wanted") == lifted.filter(box => box.is_starred).map(box => box.name)
+  expect lit(tab, "wanted") == lifted.filter(box => box.stars.has(first_job)).map(box => box.name)
   expect tab.count(css(".block[data-status=in_the_way]")) == hauled.size
   expect tab.is_disabled("Lifting order") == lifted.is_empty()
   if lifted.is_empty() { return }
@@ -51,13 +52,14 @@ test "the count, the lights and the lifting order match unloading by hand" (layo
   expect tab.texts(css(".lift .what")) == lifted.map(box => box.name)
   expect tab.texts(css(".lift[data-status=in_the_way] .what")) == hauled
   expect tab.texts(css(".lift .where")).map(place => place == "Van")
-    == lifted.map(box => box.is_starred)
+    == lifted.map(box => box.stars.has(first_job))
 }
 
 // Five rows of ten stacks of four boxes, of which every thirteenth is starred.
 fn open_full_unit() -> BrowserTab {
   things = List.filled_by(5, n => Thing { name: "Thing {n}" })
-  boxes = List.filled_by(200, id => Box { id, name: "Box {id}", is_starred: id % 13 == 0, things })
+  boxes =
+    List.filled_by(200, id => Box { id, name: "Box {id}", stars: stars_of(id % 13 == 0), things })
   stacks = List.filled_by(50, n => Stack(boxes.chunk(n, 4)))
   rows = List.filled_by(5, id => Row { id, name: "Row {id}", stacks: stacks.chunk(id, 10) })
   tab = open_blank_tab()

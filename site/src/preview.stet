@@ -15,7 +15,7 @@ live prospect = prospect_of(boards.planned else carrying.planned)
 pub live unit = if @prospect is :allowed(after) { after } else { state.unit }
 pub live crush: Crush? = if @prospect is :refused(reason) { reason } else { none }
 
-live statuses = reach.statuses(@unit)
+live statuses = reach.statuses(@unit, state.job)
 live spots = Map.of(@unit.spots(), spot => (@unit.box(spot).id, spot))
 
 pub fn spot_of(box: Box) -> Spot? { @spots.get(box.id) }

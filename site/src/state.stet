@@ -5,6 +5,7 @@ import widgets/dialog
 import widgets/toasts
 import ./rules/boxes { Box }
 import ./rules/edits { Edit, IdTaken }
+import ./rules/jobs
 import ./rules/moves { Move, NoSuchPlace }
 import ./rules/plans { Plan, SavedPlan, UpsetsMoves }
 import ./rules/sample
@@ -24,6 +25,9 @@ live saved = storage.slot(
 pub live is_unreadable = @saved.is_unreadable
 pub live plan = Plan.from_saved(@saved.value) else panic("an unsound plan was saved")
 pub live unit = @plan.unit
+
+// The id of the job whose stars are shown.
+pub live job = jobs.first_job
 
 // The id of the box whose contents and buttons are showing.
 pub var open_box: Int? = none

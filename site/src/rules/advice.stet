@@ -11,33 +11,33 @@ const comfortable_height = 4
 
 pub data Suggestion { move: Move, count: Size }
 
-pub fn suggest(unit: Unit) -> Suggestion? {
+pub fn suggest(unit: Unit, job: Int) -> Suggestion? {
   // The move is allowed, and gives the count that it promises, which is lower.
   claim if result is some(found) {
-    reach.in_the_way(moved(unit, found.move)).size == found.count
+    reach.in_the_way(moved(unit, found.move), job).size == found.count
   }
 
-  claim if result is some(found) { found.count < reach.in_the_way(unit).size }
+  claim if result is some(found) { found.count < reach.in_the_way(unit, job).size }
 
-  best_of(unit, bold_moves(unit)) else best_of(unit, tidying_moves(unit))
+  best_of(unit, job, bold_moves(unit, job)) else best_of(unit, job, tidying_moves(unit, job))
 }
 
 // This is none if the move would be refused.
-pub fn count_after(unit: Unit, move: Move) -> Size? {
-  reach.in_the_way(moved(unit, move) catch _ { return none }).size
+pub fn count_after(unit: Unit, job: Int, move: Move) -> Size? {
+  reach.in_the_way(moved(unit, move) catch _ { return none }, job).size
 }
 
-fn best_of(unit: Unit, candidates: [Move]) -> Suggestion? {
-  now = reach.in_the_way(unit).size
+fn best_of(unit: Unit, job: Int, candidates: [Move]) -> Suggestion? {
+  now = reach.in_the_way(unit, job).size
   var best: Suggestion? = none
   var lowest = now
   for move in candidates {
     invariant lowest <= now
     invariant if best is some(found) {
-      count_after(unit, found.move) == found.count and found.count < now
+      count_after(unit, job, found.move) == found.count and found.count < now
     }
 
-    count = count_after(unit, move) else continue
+    count = count_after(unit, job, move) else continue
     if count >= lowest { continue }
     best = Suggestion { move, count }
     lowest = count
@@ -47,17 +47,17 @@ fn best_of(unit: Unit, candidates: [Move]) -> Suggestion? {
 }
 
 // A wanted box goes to the front, with its stack or alone.
-fn bold_moves(unit: Unit) -> List<Move> {
+fn bold_moves(unit: Unit, job: Int) -> List<Move> {
   fronts = stacks_with_room(unit).filter_map(bays => bays.first())
-  reach.wanted(unit).flat_map(
+  reach.wanted(unit, job).flat_map(
     from => choices.stack_moves(unit, from.bay(), from.row) + moves_into(unit, from, fronts)
   )
 }
 
 // A box that's in the way goes to the back.
-fn tidying_moves(unit: Unit) -> List<Move> {
+fn tidying_moves(unit: Unit, job: Int) -> List<Move> {
   backs = stacks_with_room(unit).filter_map(bays => bays.last())
-  reach.in_the_way(unit).flat_map(from => moves_into(unit, from, backs))
+  reach.in_the_way(unit, job).flat_map(from => moves_into(unit, from, backs))
 }
 
 // To the top or the bottom of the box's own stack, or of one of these.

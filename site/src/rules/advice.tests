@@ -1,8 +1,9 @@
+import ./jobs { first_job }
 import ./sketches { Layout, laid_out, sketch_of, unit_of }
 
 fn advised(sketch: Str) -> Text? {
   unit = unit_of(sketch)
-  sketch_of(moved(unit, (try suggest(unit)).move))
+  sketch_of(moved(unit, (try suggest(unit, first_job)).move))
 }
 
 test "the suggestion is the move that saves the most" {
@@ -24,7 +25,7 @@ fn heights(unit: Unit) -> List<Int> {
 
 test "a suggestion never starts a stack, or builds above four or the tallest" (layout: Layout) {
   unit = laid_out(layout)
-  found = suggest(unit) else return
+  found = suggest(unit, first_job) else return
   (before, after) = (heights(unit), heights(moved(unit, found.move)))
   expect after.size <= before.size
   expect after.all(height => height <= 4 or before.any(other => other >= height))

@@ -1,5 +1,6 @@
 // A box, and the things that it holds.
 import json { Json }
+import ./jobs { first_job }
 
 // A box's kind only chooses its picture.
 pub table Kind | label: Str      | emoji: Str {
@@ -16,10 +17,46 @@ pub table Kind | label: Str      | emoji: Str {
   hardware     | "Hardware"      | "🔨"
 }
 
-pub data Thing { name: Text, is_starred: Bool = false }
+// A star is the id of the job that gave it.
+pub data Thing { name: Text, stars: List<Int> = [] }
 
 pub data Box {
   key id: Int,
+  name: Text,
+  kind: Kind = :other,
+  is_heavy: Bool = false,
+  is_fragile: Bool = false,
+  stars: List<Int> = [],
+  things: List<Thing> = [],
+}
+
+// What was saved before there were jobs gives its stars to the first.
+pub Box is Json {
+  version = 2
+  fn upgrade(take old: BoxV1) -> Box {
+    Box {
+      id: old.id,
+      name: old.name,
+      kind: old.kind,
+      is_heavy: old.is_heavy,
+      is_fragile: old.is_fragile,
+      stars: if old.is_starred { [first_job] } else { [] },
+      things: old.things,
+    }
+  }
+}
+
+pub Thing is Json {
+  version = 2
+  fn upgrade(take old: ThingV1) -> Thing {
+    Thing { name: old.name, stars: if old.is_starred { [first_job] } else { [] } }
+  }
+}
+
+data ThingV1 { name: Text, is_starred: Bool = false }
+
+data BoxV1 {
+  id: Int,
   name: Text,
   kind: Kind = :other,
   is_heavy: Bool = false,
@@ -28,48 +65,61 @@ pub data Box {
   things: List<Thing> = [],
 }
 
-pub Box is Json
+pub ThingV1 is Json
+pub BoxV1 is Json
 
-// The next job needs a box if it has a star, or if anything in it has.
-pub fn Box.is_wanted(self) -> Bool {
-  claim result == (@is_starred or any thing in @things { thing.is_starred })
+pub fn Thing.is_starred(self, job: Int) -> Bool { @stars.has(job) }
 
-  @is_starred or @things.any(thing => thing.is_starred)
+// A job needs a box if it has starred it, or anything in it.
+pub fn Box.is_wanted(self, job: Int) -> Bool {
+  claim result == (@stars.has(job) or any thing in @things { thing.stars.has(job) })
+
+  @stars.has(job) or @things.any(thing => thing.is_starred(job))
 }
 
-// Whether two boxes differ in nothing but stars: they have the same label, marks and things.
-pub spec fn is_same_but_for_stars(a: Box, b: Box) -> Bool {
-  a == Box { ..b, is_starred: a.is_starred, things: a.things }
+// Whether two boxes differ in nothing but one job's stars. They have the same label, marks and
+// things, and the same stars from every other job.
+pub spec fn is_same_but_for_stars(a: Box, b: Box, job: Int) -> Bool {
+  a == Box { ..b, stars: a.stars, things: a.things }
+    and others_agree(a.stars, b.stars, job)
     and a.things.size == b.things.size
     and every index, thing in a.things {
-      thing == Thing { ..b.things[index], is_starred: thing.is_starred }
+      thing == Thing { ..b.things[index], stars: thing.stars }
+        and others_agree(thing.stars, b.things[index].stars, job)
     }
 }
 
+spec fn others_agree(a: [Int], b: [Int], job: Int) -> Bool {
+  every other: Int { other == job or a.has(other) == b.has(other) }
+}
+
+fn without_star(stars: [Int], job: Int) -> List<Int> { stars.filter(other => other != job) }
+
 // Taking a box's star away takes those of its things too, or it would still be wanted.
-pub fn Box.unstarred(self) -> Box {
-  claim not result.is_wanted()
-  claim is_same_but_for_stars(result, self)
+pub fn Box.unstarred(self, job: Int) -> Box {
+  claim not result.is_wanted(job)
+  claim is_same_but_for_stars(result, self, job)
 
-  things = @things.map(thing => Thing { ..thing, is_starred: false })
-  Box { ..self, is_starred: false, things }
+  things = @things.map(thing => Thing { ..thing, stars: without_star(thing.stars, job) })
+  Box { ..self, stars: without_star(@stars, job), things }
 }
 
-pub fn Box.with_star_toggled(self) -> Box {
-  claim result.is_wanted() != @is_wanted()
-  claim is_same_but_for_stars(result, self)
+pub fn Box.with_star_toggled(self, job: Int) -> Box {
+  claim result.is_wanted(job) != @is_wanted(job)
+  claim is_same_but_for_stars(result, self, job)
 
-  if @is_wanted() { @unstarred() } else { Box { ..self, is_starred: true } }
+  if @is_wanted(job) { @unstarred(job) } else { Box { ..self, stars: @stars + [job] } }
 }
 
-pub fn Box.with_thing_toggled(self, index: Size) -> Box {
-  claim is_same_but_for_stars(result, self) and result.is_starred == @is_starred
+pub fn Box.with_thing_toggled(self, index: Size, job: Int) -> Box {
+  claim is_same_but_for_stars(result, self, job) and result.stars == @stars
   claim every at, thing in @things {
-    (result.things[at].is_starred != thing.is_starred) == (at == index)
+    (result.things[at].is_starred(job) != thing.is_starred(job)) == (at == index)
   }
 
+  stars = @things[index].stars
   var box = self
-  box.things[index].is_starred = not @things[index].is_starred
+  box.things[index].stars = if stars.has(job) { without_star(stars, job) } else { stars + [job] }
   box
 }
 
@@ -94,13 +144,15 @@ pub fn relisted(entries: [Entry], names: [Text]) -> List<Entry> {
 // The things that a form lists. Those that were in the box already keep their stars.
 pub fn Box.things_for(self, entries: [Entry]) -> List<Thing> {
   claim result.size == entries.size and every at, entry in entries {
-    result[at].name == entry.name
-      and result[at].is_starred == @things.has(Thing { name: entry.first_name, is_starred: true })
+    result[at].name == entry.name and every job: Int {
+      result[at].is_starred(job)
+        == any thing in @things { thing.name == entry.first_name and thing.is_starred(job) }
+    }
   }
 
   entries.map(entry => Thing {
     name: entry.name,
-    is_starred: @things.any(it => it.name == entry.first_name and it.is_starred),
+    stars: @things.filter(it => it.name == entry.first_name).flat_map(it => it.stars),
   })
 }
 
@@ -108,8 +160,8 @@ pub fn Box.things_for(self, entries: [Entry]) -> List<Thing> {
 // another. Another tab may have changed the box meanwhile, so only what she changed in the form is
 // taken.
 pub fn Box.revised(self, opened: Box, filled: Box) -> Box {
-  claim result.id == @id and result.is_starred == @is_starred
-  claim if opened == self { result == Box { ..filled, id: @id, is_starred: @is_starred } }
+  claim result.id == @id and result.stars == @stars
+  claim if opened == self { result == Box { ..filled, id: @id, stars: @stars } }
 
   // A mark or a thing goes only if she saw it, and took it away.
   claim if @is_heavy and not result.is_heavy { opened.is_heavy and not filled.is_heavy }

@@ -6,7 +6,7 @@ import ./units { Row, Spot, Unit, boxes_with_id, copies, has_unique_ids }
 
 pub type Edit =
   | update_box(Box)  // It takes the place of the box that has its id.
-  | clear_stars
+  | clear_stars(job: Int)
   | add_box(Box, Landing)
   | remove_box(id: Int)
   | add_row
@@ -59,10 +59,10 @@ pub fn edited(unit: Unit, change: Edit) -> Unit {
   }
 
   // Nothing that's done to the boxes renames a row, or loses an empty one.
-  claim if succeeds and change is :update_box(_) | :clear_stars { has_same_rows(unit, result) }
+  claim if succeeds and change is :update_box(_) | :clear_stars(_) { has_same_rows(unit, result) }
 
-  // Clearing the stars takes all of them, and nothing else.
-  claim if succeeds and change is :clear_stars { is_cleared(unit, result) }
+  // Clearing a job's stars takes all of them, and nothing else.
+  claim if succeeds and change is :clear_stars(job) { is_cleared(unit, result, job) }
 
   // A new row is empty and comes last, and a row that's renamed changes in no other way.
   claim if succeeds and change is :add_row {
@@ -81,13 +81,13 @@ pub fn edited(unit: Unit, change: Edit) -> Unit {
     :add_box(box, to) => boxes_with_id(unit, box.id) == 0 and fits(unit, box, to)
     :remove_box(id) => unit.find(id) is not none
     :rename_row(id, _) => unit.find_row(id) is not none
-    :clear_stars | :add_row | :remove_empty_row(_) => true
+    :clear_stars(_) | :add_row | :remove_empty_row(_) => true
   }
 
   var changed = unit
   match change {
     :update_box(box) => replace_box(edit changed, spot_of(unit, box.id), box)
-    :clear_stars => changed = without_stars(unit)
+    :clear_stars(job) => changed = without_stars(unit, job)
     :add_box(box, to) => {
       if unit.boxes().any(other => other.id == box.id) { fail IdTaken {} }
       changed = with_box(unit, box, to)
@@ -101,17 +101,17 @@ pub fn edited(unit: Unit, change: Edit) -> Unit {
   changed
 }
 
-fn without_stars(unit: Unit) -> Unit {
-  claim succeeds and is_cleared(unit, result) and has_same_rows(unit, result)
+fn without_stars(unit: Unit, job: Int) -> Unit {
+  claim succeeds and is_cleared(unit, result, job) and has_same_rows(unit, result)
   claim if succeeds and has_unique_ids(unit) { has_unique_ids(result) }
 
   spots = unit.spots()
   var changed = unit
   for done, spot in spots {
-    invariant differs_only_in_stars(unit, changed) and has_same_rows(unit, changed)
-    invariant every earlier in spots[..done] { not changed.box(earlier).is_wanted() }
+    invariant differs_only_in_stars(unit, changed, job) and has_same_rows(unit, changed)
+    invariant every earlier in spots[..done] { not changed.box(earlier).is_wanted(job) }
 
-    replace_box(edit changed, spot, unit.box(spot).unstarred())
+    replace_box(edit changed, spot, unit.box(spot).unstarred(job))
   }
 
   changed
@@ -163,15 +163,17 @@ spec fn has_same_rows(before: Unit, after: Unit) -> Bool {
   }
 }
 
-spec fn differs_only_in_stars(before: Unit, after: Unit) -> Bool {
+spec fn differs_only_in_stars(before: Unit, after: Unit, job: Int) -> Bool {
   every spot: Spot {
     after.has_box(spot) == before.has_box(spot)
-      and if before.has_box(spot) { is_same_but_for_stars(after.box(spot), before.box(spot)) }
+      and if before.has_box(spot) {
+        is_same_but_for_stars(after.box(spot), before.box(spot), job)
+      }
   }
 }
 
-spec fn is_cleared(before: Unit, after: Unit) -> Bool {
-  differs_only_in_stars(before, after) and every spot: Spot {
-    if after.has_box(spot) { not after.box(spot).is_wanted() }
+spec fn is_cleared(before: Unit, after: Unit, job: Int) -> Bool {
+  differs_only_in_stars(before, after, job) and every spot: Spot {
+    if after.has_box(spot) { not after.box(spot).is_wanted(job) }
   }
 }

@@ -1,4 +1,5 @@
-import ./sketches { bay, box_of, sketch_of, spot, unit_of }
+import ./jobs { first_job }
+import ./sketches { bay, box_of, second_job, sketch_of, spot, unit_of }
 
 fn after(sketch: Str, change: Edit) -> Text { sketch_of(edited(unit_of(sketch), change)) }
 
@@ -11,7 +12,12 @@ test "a box is added, updated or removed, and the others keep their order" {
 }
 
 test "clearing the stars keeps the marks" {
-  expect after("a!* b#*, c | d*", :clear_stars) == "a! b#, c | d"
+  expect after("a!* b#*, c | d*", :clear_stars(first_job)) == "a! b#, c | d"
+}
+
+test "clearing one job's stars keeps another's" {
+  expect after("a*+ b*, c+", :clear_stars(first_job)) == "a+ b, c+"
+  expect after("a*+ b*, c+", :clear_stars(second_job)) == "a* b*, c"
 }
 
 test "only the row that's named is removed, and only if it's empty" {

@@ -21,7 +21,7 @@ test "a stack moves whole" {
 }
 
 test "a box takes its things along" {
-  packed = Box { ..box_of("p"), things: [Thing { name: "Ribbon", is_starred: true }] }
+  packed = Box { ..box_of("p"), things: [Thing { name: "Ribbon", stars: [1] }] }
   unit = with_box(unit_of("a | b"), packed, :into(spot(0, 0, 1)))
   expect moved(unit, :box(spot(0, 0, 1), :into(spot(1, 0, 0)))).box(spot(1, 0, 0)) == packed
 }

@@ -13,7 +13,7 @@ pub type Plan { pub readonly start: Unit, pub readonly moves: List<Move>, pub re
 // What's written to the browser and to backups. One that's read may break any rule.
 pub data SavedPlan { start: Unit, moves: List<Move>, unit: Unit }
 
-pub SavedPlan is Json
+pub SavedPlan is Json { is_saved = true }
 
 // A move, with the unit that it's made in.
 pub data Step { before: Unit, move: Move }

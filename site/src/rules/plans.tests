@@ -1,5 +1,6 @@
 import ./boxes { Thing }
 import ./choices
+import ./jobs { first_job }
 import ./sketches { bay, box_of, sketch_of, spot, unit_of }
 import ./stacks { Crush }
 
@@ -69,12 +70,12 @@ fn edit_for(unit: Unit, deed: Deed, which: Int, place: Int) -> Edit? {
   row = pick(unit.rows, place)
   match deed {
     :move => none
-    :star => :update_box((try box).with_star_toggled())
+    :star => :update_box((try box).with_star_toggled(first_job))
     :weigh => box.map(it => Edit.update_box(Box { ..it, is_heavy: not it.is_heavy }))
     :add =>
       :add_box(Box { id: unit.unused_box_id(), name: "x" }, :into(try pick(unit.spots(), which)))
     :remove => :remove_box((try box).id)
-    :clear_stars => :clear_stars
+    :clear_stars => :clear_stars(first_job)
     :add_row => :add_row
     :rename_row => :rename_row((try row).id, "Loft")
     :remove_row => :remove_empty_row((try row).id)
@@ -123,7 +124,7 @@ const first_backup: [u8] = embed "first_backup.json"
 
 fn first_plan() -> Plan {
   var plan = Plan(unit_of("a! b#, c |"))
-  things = [Thing { name: "Ribbon", is_starred: true }].list()
+  things = [Thing { name: "Ribbon", stars: [first_job] }].list()
   plan.apply(:update_box(Box { ..box_of("c"), kind: :fabric, things }))
   plan.make(:box(spot(0, 0, 0), :floor(bay(1, 0))))
   plan.make(:stack(bay(0, 1), bay(0, 0)))
@@ -133,4 +134,9 @@ fn first_plan() -> Plan {
 
 test "a plan that the first version saved still reads" {
   expect Plan.from_text(first_backup.utf8_lossy()) == first_plan()
+}
+
+test "a box's own star that was saved before there were jobs is the first job's" {
+  text = first_backup.utf8_lossy().replace(`"is_starred":false`, `"is_starred":true`)
+  expect Plan.from_text(text)?.unit.boxes().map(box => box.stars) == [[1], [1], [1]]
 }

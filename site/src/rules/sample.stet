@@ -1,5 +1,6 @@
 // The unit that a first visit shows: a decorator's stock, starred for a garden wedding.
 import ./boxes { Box, Kind, Thing }
+import ./jobs { first_job }
 import ./stacks { Stack }
 import ./units { Row, Unit, has_unique_ids }
 
@@ -74,7 +75,11 @@ fn right_wall() -> Row {
 
 // A thing whose name begins with * is starred.
 fn box(id: Int, name: Str, kind: Kind, contents: [Str]) -> Box {
-  things = contents.map(it => Thing { name: it.replace("*", ""), is_starred: it.has('*') })
+  things = contents.map(it => Thing {
+    name: it.replace("*", ""),
+    stars: if it.has('*') { [first_job] } else { [] },
+  })
+
   Box { id, name, kind, things }
 }
 

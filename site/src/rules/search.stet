@@ -7,11 +7,11 @@ import ./units { Unit }
 pub data Hit { box: Box, thing: Size?, name: Text, place: Text, is_starred: Bool }
 
 // Whatever has every word of the query in its name, in the outline's order.
-pub fn find(unit: Unit, query: Str) -> List<Hit> {
+pub fn find(unit: Unit, job: Int, query: Str) -> List<Hit> {
   typed = folded(query)
   words = unicode.words(typed)
   if words.is_empty() { return [] }
-  everything(unit).filter(hit => words.all(word => folded(hit.name).contains(word)))
+  everything(unit, job).filter(hit => words.all(word => folded(hit.name).contains(word)))
 }
 
 // A phone types curly quotes where a laptop types straight ones.
@@ -19,12 +19,12 @@ fn folded(text: Str) -> Text {
   unicode.name_key(text).replace("‘", "'").replace("’", "'").replace("“", `"`).replace("”", `"`)
 }
 
-fn everything(unit: Unit) -> List<Hit> {
+fn everything(unit: Unit, job: Int) -> List<Hit> {
   var hits = List<Hit>()
   for spot in unit.spots() {
     box = unit.box(spot)
     place = "{unit.rows[spot.row].name}, stack {spot.depth + 1}"
-    hits.push(Hit { box, thing: none, name: box.name, place, is_starred: box.is_wanted() })
+    hits.push(Hit { box, thing: none, name: box.name, place, is_starred: box.is_wanted(job) })
     for index, thing in box.things {
       inside = "In {box.name} · {place}"
       hits.push(Hit {
@@ -32,7 +32,7 @@ fn everything(unit: Unit) -> List<Hit> {
         thing: index,
         name: thing.name,
         place: inside,
-        is_starred: thing.is_starred,
+        is_starred: thing.is_starred(job),
       })
     }
   }
@@ -40,7 +40,11 @@ fn everything(unit: Unit) -> List<Hit> {
   hits
 }
 
-// The box, once this has gained or lost its star.
-pub fn Hit.toggled(self) -> Box {
-  if @thing is some(index) { @box.with_thing_toggled(index) } else { @box.with_star_toggled() }
+// The box, once this has gained or lost the job's star.
+pub fn Hit.toggled(self, job: Int) -> Box {
+  if @thing is some(index) {
+    @box.with_thing_toggled(index, job)
+  } else {
+    @box.with_star_toggled(job)
+  }
 }

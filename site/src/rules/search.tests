@@ -1,4 +1,5 @@
 import ./edits { edited }
+import ./jobs { first_job }
 import ./sketches { box_of, unit_of }
 
 test "a name is found whichever keyboard typed it, and whichever types the search" {
@@ -10,10 +11,12 @@ test "a name is found whichever keyboard typed it, and whichever types the searc
   )
   for name in spellings {
     unit = edited(unit_of("a b"), :update_box(Box { ..box_of("a"), name }))
-    for query in spellings { expect find(unit, query).map(hit => hit.name) == [name] }
+    for query in spellings {
+      expect find(unit, first_job, query).map(hit => hit.name) == [name]
+    }
   }
 }
 
 test "a blank search finds nothing" {
-  expect find(unit_of("a b"), each("", " ", "\u{a0}")).is_empty()
+  expect find(unit_of("a b"), first_job, each("", " ", "\u{a0}")).is_empty()
 }

@@ -1,9 +1,17 @@
 // Tests write a unit as a sketch such as "a b*, c | d#". Bars part the rows, commas the stacks,
-// and spaces the boxes. A * marks a starred box, a # a heavy one, and a ! a fragile one.
+// and spaces the boxes. A * marks a box that the first job has starred, and a + one that the second
+// has. A # marks a heavy one, and a ! a fragile one.
 import ./boxes { Box }
 import ./edits { edited }
+import ./jobs { first_job }
 import ./stacks { Stack }
 import ./units { Bay, Row, Spot, Unit }
+
+pub const second_job = 2
+
+pub fn stars_of(for_first: Bool, for_second: Bool = false) -> List<Int> {
+  [first_job, second_job].filter(job => if job == first_job { for_first } else { for_second })
+}
 
 pub fn spot(row: Size, depth: Size, level: Size) -> Spot { Spot { row, depth, level } }
 
@@ -14,7 +22,7 @@ pub fn box_of(word: Str) -> Box {
   Box {
     id: Int(word[0]),
     name: word.first_bytes(1),
-    is_starred: word.has('*'),
+    stars: stars_of(word.has('*'), for_second: word.has('+')),
     is_heavy: word.has('#'),
     is_fragile: word.has('!'),
   }
@@ -44,7 +52,8 @@ fn word_of(box: Box) -> Text {
   var word = box.name
   if box.is_heavy { word += "#" }
   if box.is_fragile { word += "!" }
-  if box.is_wanted() { word += "*" }
+  if box.is_wanted(first_job) { word += "*" }
+  if box.is_wanted(second_job) { word += "+" }
   word
 }
 
@@ -55,7 +64,7 @@ pub fn sketch_of(unit: Unit) -> Text {
 }
 
 // Generated tests draw a Layout, which has a pile of boxes for each stack of each row.
-pub data Marks { is_heavy: Bool, is_fragile: Bool, is_starred: Bool }
+pub data Marks { is_heavy: Bool, is_fragile: Bool, for_first: Bool, for_second: Bool }
 pub type Pile = List<Marks> where 1 <= it.size <= 5
 pub type Piles = List<Pile> where it.size <= 4
 pub type Layout = List<Piles> where 1 <= it.size <= 3
@@ -67,7 +76,7 @@ pub fn laid_out(layout: Layout) -> Unit {
     var stacks = List<Stack>()
     for pile in piles {
       var stacked = List<Box>()
-      for Marks { is_heavy, is_fragile, is_starred } in pile {
+      for Marks { is_heavy, is_fragile, for_first, for_second } in pile {
         id += 1
         is_safe = not stacked.any(box => box.is_heavy)
         stacked.push(Box {
@@ -75,7 +84,7 @@ pub fn laid_out(layout: Layout) -> Unit {
           name: "{id}",
           is_heavy,
           is_fragile: is_fragile and is_safe,
-          is_starred,
+          stars: stars_of(for_first, for_second: for_second),
         })
       }
 

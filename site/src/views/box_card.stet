@@ -35,8 +35,8 @@ pub view BoxCard(box: Box) {
     <button
       class="plain star"
       aria-label="Star {box.name}"
-      aria-pressed={box.is_wanted()}
-      on.click={state.apply(:update_box(box.with_star_toggled()))}
+      aria-pressed={box.is_wanted(state.job)}
+      on.click={state.apply(:update_box(box.with_star_toggled(state.job)))}
     >
       <Icon name={icons.star}/>
     </button>
@@ -85,16 +85,16 @@ action remove(box: Box) {
 
 // A closed box still shows its starred things, since they're why it's wanted.
 view Things(box: Box, is_open: Bool) {
-  if not is_open and not box.things.any(thing => thing.is_starred) { return }
+  if not is_open and not box.things.any(thing => thing.is_starred(state.job)) { return }
   <ul class="things" aria-label="In {box.name}">
     for index, thing in box.things key index {
-      if not is_open and not thing.is_starred { continue }
+      if not is_open and not thing.is_starred(state.job) { continue }
       <li>
         <button
           class="plain thing"
           aria-label="Star {thing.name}"
-          aria-pressed={thing.is_starred}
-          on.click={state.apply(:update_box(box.with_thing_toggled(index)))}
+          aria-pressed={thing.is_starred(state.job)}
+          on.click={state.apply(:update_box(box.with_thing_toggled(index, state.job)))}
         >
           <Icon name={icons.star}/>{thing.name}
         </button>

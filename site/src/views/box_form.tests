@@ -3,8 +3,9 @@ import test_tabs { BrowserTab, css, open_blank_tab, open_tab }
 import ../reading { count, refusals, row }
 import ../rules/boxes { Thing }
 import ../rules/edits { edited }
+import ../rules/jobs { first_job }
 import ../rules/plans { Plan }
-import ../rules/sketches { box_of, unit_of }
+import ../rules/sketches { box_of, stars_of, unit_of }
 
 with test_tabs
 
@@ -161,7 +162,7 @@ type Deed = add | correct | remove
 
 test "however she adds, corrects and removes things, each that's left has the star that it had" {
   set_time_limit(120s)
-  var things = ["a", "b", "c"].map(name => Thing { name, is_starred: name == "b" })
+  var things = ["a", "b", "c"].map(name => Thing { name, stars: stars_of(name == "b") })
   unit = edited(unit_of("x"), :update_box(Box { ..box_of("x"), things }))
   tab = open_blank_tab()
   tab.store(:local, "plan", json.encode(Plan(unit).saved()))
@@ -186,7 +187,7 @@ test "however she adds, corrects and removes things, each that's left has the st
   tab.click("Save")
   expect tab.texts(css("button.thing")) == things.map(thing => thing.name)
   expect tab.texts(css(".thing[aria-pressed=true]"))
-    == things.filter(thing => thing.is_starred).map(thing => thing.name)
+    == things.filter(thing => thing.is_starred(first_job)).map(thing => thing.name)
 }
 
 // She's renaming her only box, which has the id of the sample's Chair sashes.

@@ -9,10 +9,10 @@ const most_hits = 50
 pub view Finder() {
   var query = ""
 
-  live hits = search.find(state.unit, @query)
+  live hits = search.find(state.unit, state.job, @query)
 
   fn pick(hit: Hit) {
-    state.apply(:update_box(hit.toggled()))
+    state.apply(:update_box(hit.toggled(state.job)))
     @query = ""
   }
 

@@ -25,7 +25,7 @@ pub view LiftList(on.close) {
 }
 
 view Lifts(row: Row, index: Size) {
-  lifted = reach.lifting_order(state.unit, index).map(spot => state.unit.box(spot))
+  lifted = reach.lifting_order(state.unit, state.job, index).map(spot => state.unit.box(spot))
 
   if lifted.is_empty() { return }
   <section>
@@ -37,7 +37,7 @@ view Lifts(row: Row, index: Size) {
 }
 
 view Lift(box: Box) {
-  needed = box.things.filter(thing => thing.is_starred).map(thing => thing.name)
+  needed = box.things.filter(thing => thing.is_starred(state.job)).map(thing => thing.name)
 
   <div class="lift" data-status={preview.status_of(box).name}>
     <span class="what">
@@ -46,7 +46,7 @@ view Lift(box: Box) {
     </span>
     <Marks box={box}/>
     <span class="where">
-      if box.is_wanted() { "Van" } else { "Corridor" }
+      if box.is_wanted(state.job) { "Van" } else { "Corridor" }
     </span>
   </div>
 }

@@ -104,8 +104,8 @@ view Destinations(name: Str, moves: [Move]) {
 }
 
 view Outcome(move: Move) {
-  if advice.count_after(state.unit, move) is some(count) {
-    now = reach.in_the_way(state.unit).size
+  if advice.count_after(state.unit, state.job, move) is some(count) {
+    now = reach.in_the_way(state.unit, state.job).size
     <span class="badge" class.success={count < now} class.warning={count > now}>
       "{count} to haul"
     </span>

@@ -52,7 +52,7 @@ view Block(box: Box, row: Size) {
     on.pointerdown={carrying.drag.begin(box.id, event.handle)}
     on.click={state.show_box(box.id)}
   >
-    if box.is_wanted() { <span class="star"><Icon name={icons.star}/></span> }
+    if box.is_wanted(state.job) { <span class="star"><Icon name={icons.star}/></span> }
     <span class="picture">{box.kind.emoji}</span>
     if box.is_heavy or box.is_fragile {
       <span class="marks">

@@ -1,6 +1,7 @@
 import json
 import test_tabs { BoundingBox, BrowserTab, css, open_blank_tab, open_tab, wait }
 import ../reading { count, refusals, row }
+import ../rules/jobs { first_job }
 import ../rules/plans { Plan }
 import ../rules/sketches { box_of }
 import ../rules/stacks { Stack }
@@ -139,8 +140,8 @@ test "in a row of any length up to twelve, a box shows all that fits, and none o
       expect marks.size == Int(box.is_heavy) + Int(box.is_fragile)
 
       // The picture goes first. It needs 20 pixels, a star or the marks 14, and the border 3.
-      lacks_star = box.is_starred and star.is_empty()
-      spare = outline.width - F64(14 * (Int(box.is_starred) + Int(marks.size > 0)) + 3)
+      lacks_star = box.is_wanted(first_job) and star.is_empty()
+      spare = outline.width - F64(14 * (Int(box.is_wanted(first_job)) + Int(marks.size > 0)) + 3)
       if picture.is_empty() { expect spare < 20.0 }
       if lacks_star { expect picture.is_empty() and spare < 0.0 }
     }

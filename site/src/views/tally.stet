@@ -10,8 +10,8 @@ const largest_heap = 28
 pub view Tally() {
   var shows_list = false
 
-  live hauled = reach.in_the_way(preview.unit).map(spot => preview.unit.box(spot))
-  live wanted_count = reach.wanted(preview.unit).size
+  live hauled = reach.in_the_way(preview.unit, state.job).map(spot => preview.unit.box(spot))
+  live wanted_count = reach.wanted(preview.unit, state.job).size
 
   <section class="panel tally" class.is-clear={@hauled.is_empty()}>
     <p class="headline" role="status">
@@ -37,7 +37,11 @@ pub view Tally() {
       <button class="small" disabled={@wanted_count == 0} on.click={@shows_list = true}>
         "Lifting order"
       </button>
-      <button class="small" disabled={@wanted_count == 0} on.click={state.apply(:clear_stars)}>
+      <button
+        class="small"
+        disabled={@wanted_count == 0}
+        on.click={state.apply(:clear_stars(state.job))}
+      >
         "Clear the stars"
       </button>
     </footer>

@@ -4,7 +4,7 @@ import ../rules/wording
 import ../state
 
 pub view Tip() {
-  live suggestion = advice.suggest(state.unit)
+  live suggestion = advice.suggest(state.unit, state.job)
 
   found = @suggestion else return
 

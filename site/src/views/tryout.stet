@@ -6,8 +6,8 @@ import ../state
 pub view Tryout() {
   if state.plan.moves.is_empty() { return }
 
-  before = reach.in_the_way(state.plan.start).size
-  now = reach.in_the_way(state.plan.unit).size
+  before = reach.in_the_way(state.plan.start, state.job).size
+  now = reach.in_the_way(state.plan.unit, state.job).size
 
   <section class="panel tryout">
     <header>

@@ -1,0 +1,30 @@
+// What the page saved before there were jobs.
+import test_tabs { BrowserTab, css, open_blank_tab }
+import ./reading { count }
+
+with test_tabs
+
+// That page wrote this for its sample, with the tip's move being tried.
+const old_save: [u8] = embed "rules/save_before_jobs.json"
+
+fn open_old(is_backup: Bool) -> BrowserTab {
+  tab = open_blank_tab()
+  if not is_backup { tab.store(:local, "plan", old_save.utf8_lossy()) }
+  tab.visit("/")
+  if is_backup {
+    tab.add_file("unit.json", "application/json", old_save)
+    tab.click("My unit")
+    tab.type("Open a backup", "unit.json")
+    tab.click("Replace")
+  }
+
+  tab
+}
+
+test "an old save or backup opens with its stars and its move" {
+  tab = open_old(each(false, true))
+  expect tab.count(css(".alert")) == 0 and count(tab) == "6"
+  expect tab.texts(css(".thing[aria-pressed=true]"))
+    == ["Fairy lights", "Extension cords", "Table numbers", "Glass cake stand", "Eucalyptus"]
+  expect tab.texts(css(".tryout li")) == ["Put String lights on top of Chair sashes (Left wall)."]
+}
