@@ -64,7 +64,7 @@ pub fn apply_or_ask(take change: Edit) -> ignorable Bool {
 
   if not check_is_latest(asked_about) { return false }
   attempt(now => {
-    now = Plan(now.unit)
+    now.keep_moves()
     now.apply(change)
   })
 }
@@ -79,9 +79,9 @@ pub fn remove(box: Box) {
   }
 }
 
-pub fn keep_moves() { attempt(now => now = Plan(now.unit)) }
+pub fn keep_moves() { attempt(now => now.keep_moves()) }
 
-pub fn put_back() { attempt(now => now = Plan(now.start)) }
+pub fn put_back() { attempt(now => now.put_back()) }
 
 pub fn replace_plan(other: Plan) {
   @open_box = none

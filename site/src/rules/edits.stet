@@ -172,7 +172,7 @@ spec fn differs_only_in_stars(before: Unit, after: Unit, job: Int) -> Bool {
   }
 }
 
-spec fn is_cleared(before: Unit, after: Unit, job: Int) -> Bool {
+pub spec fn is_cleared(before: Unit, after: Unit, job: Int) -> Bool {
   differs_only_in_stars(before, after, job) and every spot: Spot {
     if after.has_box(spot) { not after.box(spot).is_wanted(job) }
   }

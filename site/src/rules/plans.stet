@@ -1,34 +1,53 @@
-// An arrangement that's being tried, beside the one that the real unit still has.
+// An arrangement that's being tried, beside the one that the real unit still has, and the jobs.
 import json { Json }
 import ./boxes { Box }
-import ./edits { Edit, edited }
+import ./edits { Edit, edited, is_cleared }
+import ./jobs { Job, JobEdit, Jobs }
 import ./moves { Move, moved }
 import ./units { Unit, copies, has_unique_ids }
 
-pub type Plan { pub readonly start: Unit, pub readonly moves: List<Move>, pub readonly unit: Unit }
+pub type Plan {
+  pub readonly start: Unit,
+  pub readonly moves: List<Move>,
+  pub readonly unit: Unit,
+  pub readonly jobs: Jobs,
+}
   // Making `moves` in `start` gives `unit`.
   claim outcome(@start, @moves) == @unit
   claim has_unique_ids(@start) and has_unique_ids(@unit)
 
 // What's written to the browser and to backups. One that's read may break any rule.
-pub data SavedPlan { start: Unit, moves: List<Move>, unit: Unit }
+pub data SavedPlan { start: Unit, moves: List<Move>, unit: Unit, jobs: List<Job> = Jobs().list }
 
 pub SavedPlan is Json { is_saved = true }
 
 // A move, with the unit that it's made in.
 pub data Step { before: Unit, move: Move }
 
-pub fn Plan.new(take unit: Unit) -> Plan {
+pub fn Plan.new(take unit: Unit, take jobs: Jobs = Jobs()) -> Plan {
   proved require has_unique_ids(unit)
   claim result.start == unit and result.unit == unit and result.moves.is_empty()
+  claim result.jobs == jobs
 
-  Plan { start: copy unit, moves: [], unit }
+  Plan { start: copy unit, moves: [], unit, jobs }
+}
+
+pub fn Plan.keep_moves(edit self) {
+  claim self == Plan(old @unit, jobs: old @jobs)
+
+  self = Plan(@unit, jobs: @jobs)
+}
+
+pub fn Plan.put_back(edit self) {
+  claim self == Plan(old @start, jobs: old @jobs)
+
+  self = Plan(@start, jobs: @jobs)
 }
 
 pub fn Plan.make(edit self, move: Move) {
   claim if fails { identical(self, old self) } else { @unit == moved(old @unit, move) }
   claim every box: Box { copies(@unit, box) == copies(old @unit, box) }
-  claim @start == old @start
+  claim @start == old @start and @jobs == old @jobs
   claim if moved(old @unit, move) succeeds { succeeds }
 
   after = moved(@unit, move)
@@ -62,6 +81,8 @@ pub fn Plan.apply(edit self, change: Edit) {
     @moves == old @moves or (@moves.is_empty() and @start == @unit)
   }
 
+  claim @jobs == old @jobs
+
   // No edit loses the record of where the boxes really stand.
   claim if succeeds {
     edited(old @start, change) returns changed and changed == @start
@@ -75,11 +96,43 @@ pub fn Plan.apply(edit self, change: Edit) {
   unit = edited(@unit, change)
   start = edited(@start, change) catch _ { fail UpsetsMoves {} }
   if start == unit {
-    self = Plan(unit)
+    self = Plan(unit, jobs: @jobs)
   } else if replayed(start, @moves) == unit {
-    self = Plan { start, moves: @moves, unit }
+    self = Plan { start, moves: @moves, unit, jobs: @jobs }
   } else {
     fail UpsetsMoves {}
+  }
+}
+
+pub fn Plan.edit_jobs(edit self, change: JobEdit) {
+  claim if fails { identical(self, old self) } else { @jobs == (old @jobs).edited(change) }
+
+  // A new job has no stars, and one that's removed leaves none. No other job's stars change, and no
+  // box moves.
+  claim if succeeds {
+    if starless_after(old @jobs, change) is some(id) {
+      is_cleared(old @unit, @unit, id) and is_cleared(old @start, @start, id)
+    } else {
+      identical(self, Plan { ..old self, jobs: @jobs })
+    }
+  }
+
+  jobs = @jobs.edited(change)
+  match change {
+    // A file that was written by hand may have stars with the new job's id.
+    :add(_) => @apply(:clear_stars(@jobs.unused_id()))
+    :remove(job) => @apply(:clear_stars(job.id))
+    else => {}
+  }
+
+  @jobs = jobs
+}
+
+spec fn starless_after(jobs: Jobs, change: JobEdit) -> Int? {
+  match change {
+    :add(_) => jobs.unused_id()
+    :remove(job) => job.id
+    else => none
   }
 }
 
@@ -137,13 +190,15 @@ spec fn are_first_steps(plan: Plan, steps: [Step]) -> Bool {
   }
 }
 
-pub fn Plan.saved(self) -> SavedPlan { SavedPlan { start: @start, moves: @moves, unit: @unit } }
+pub fn Plan.saved(self) -> SavedPlan {
+  SavedPlan { start: @start, moves: @moves, unit: @unit, jobs: @jobs.list }
+}
 
 // Stacks check their own rule as they're read, and this checks the rest.
 pub fn Plan.from_saved(take saved: SavedPlan) -> Plan? {
-  SavedPlan { start, moves: made, unit } = take saved
+  SavedPlan { start, moves: made, unit, jobs: listed } = take saved
   if unit.repeats_an_id() or replayed(start, made) != unit { return none }
-  Plan { start, moves: made, unit }
+  Plan { start, moves: made, unit, jobs: try Jobs.from_list(listed) }
 }
 
 pub fn Plan.from_text(text: Str) -> Plan? { Plan.from_saved(try json.try_decode<SavedPlan>(text)) }

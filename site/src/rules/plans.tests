@@ -99,7 +99,7 @@ test "among moves and edits, every plan reads back, and no star or label ends a 
   for (deed, which, place) in deeds {
     tried = plan.moves
     if edit_for(plan.unit, deed, which, place) is some(change) {
-      if plan.is_upset_by(change) { plan = Plan(plan.unit) }
+      if plan.is_upset_by(change) { plan.keep_moves() }
       plan.apply(change) catch Crush(_) { continue }
       if deed is :star | :clear_stars | :add_row | :rename_row { expect plan.moves == tried }
     } else {
@@ -139,4 +139,26 @@ test "a plan that the first version saved still reads" {
 test "a box's own star that was saved before there were jobs is the first job's" {
   text = first_backup.utf8_lossy().replace(`"is_starred":false`, `"is_starred":true`)
   expect Plan.from_text(text)?.unit.boxes().map(box => box.stars) == [[1], [1], [1]]
+}
+
+test "a saved plan has to have a job, and no two with one id" {
+  job = Job { id: 7, name: "Gala" }
+  sound = SavedPlan { ..Plan(unit_of("a")).saved(), jobs: [job] }
+  expect Plan.from_text(json.encode(sound))?.jobs.list == [job]
+  expect Plan.from_text(json.encode(SavedPlan { ..sound, jobs: [] })) is none
+  expect Plan.from_text(json.encode(SavedPlan { ..sound, jobs: [job, job] })) is none
+}
+
+test "a job comes and goes without the other's stars, or the moves, being touched" {
+  // The second job isn't listed, so its star is a stray one.
+  var plan = Plan(unit_of("a*+ b, c"))
+  plan.make(:stack(bay(0, 1), bay(0, 0)))
+  plan.edit_jobs(:add("Gala"))
+  expect sketch_of(plan.unit) == "c, a* b"
+  plan.apply(:update_box(box_of("b+")))
+  plan.edit_jobs(:remove(plan.jobs.list[0]))
+  expect sketch_of(plan.start) == "a b+, c" and sketch_of(plan.unit) == "c, a b+"
+  expect plan.moves.size == 1 and Plan.from_text(json.encode(plan.saved())) == plan
+  if each(false, true) { plan.put_back() } else { plan.keep_moves() }
+  expect plan.jobs.list == [Job { id: 2, name: "Gala" }]
 }

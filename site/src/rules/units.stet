@@ -82,7 +82,7 @@ pub fn Unit.unused_row_id(self) -> Int {
 }
 
 // One more than the highest. If a backup has used the very last Int, this looks for a gap.
-fn unused_id(ids: [Int], first: Int) -> Int {
+pub fn unused_id(ids: [Int], first: Int) -> Int {
   var id = ids.max()?.checked_add(1) else first
   while ids.has(id) { id += 1 }
   id
@@ -107,7 +107,7 @@ pub fn Unit.repeats_an_id(self) -> Bool {
   has_repeats(@rows.map(row => row.id)) or has_repeats(boxes.map(box => box.id))
 }
 
-fn has_repeats(ids: [Int]) -> Bool {
+pub fn has_repeats(ids: [Int]) -> Bool {
   claim result == not ids.all_distinct(id => id)
 
   Set.of(ids).size < ids.size

@@ -1,8 +1,8 @@
 // Moves and refusals in words. A place is named by its neighbors, since the stacks' numbers change.
 // Only a box that shares its name is given numbers, which are those from just before the move.
-import unicode
 import ./boxes { Box }
 import ./moves { Move, without_box, without_stack }
+import ./names { name_key }
 import ./plans { Plan }
 import ./stacks { Crush, Stack }
 import ./units { Bay, Spot, Unit }
@@ -102,12 +102,4 @@ fn shared_names(unit: Unit) -> Set<Text> {
   }
 
   shared
-}
-
-const quotes: List<Char> = ['\'', '"', '‘', '’', '“', '”', '„', '«', '»']
-
-// Names have the same key if they differ only in case, extra spaces and the kind of quote.
-fn name_key(name: Str) -> Text {
-  spaced = unicode.words(unicode.name_key(name)).join(" ")
-  unicode.split_where(spaced, c => quotes.has(c)).join("'")
 }
