@@ -5,6 +5,7 @@ import widgets/tooltips
 import ./rules/plans
 import ./state
 import ./views/box_form { BoxDialog }
+import ./views/job_list { JobList }
 import ./views/outline { Outline }
 import ./views/side_view { CarriedTag }
 import ./views/tally { Tally }
@@ -19,8 +20,8 @@ claim before plans.Plan.apply(_, change) {
 
 claim before state.replace_plan(_) { dialog.confirm returned true }
 
-// Nothing but a Plan is saved, and every Plan reads back.
-claim never uses Storage.set except [state.save]
+// Nothing is saved but a Plan and the choice of job, and every Plan reads back.
+claim never uses Storage.set except [state.save, state.save_choice]
 
 type Shortcut = undo | redo
 
@@ -44,11 +45,11 @@ view Page() {
       <img src="/icon.svg" alt="" width="52" height="52"/>
       <hgroup>
         <h1>"What's in the Way"</h1>
-        <p>"Star what the next job needs. Then drag boxes until there's less to lift."</p>
+        <p>"Star what a job needs. Then drag boxes until there's less to lift."</p>
       </hgroup>
       <Toolbar/>
     </header>
-    <aside aria-label="What to lift"><Tally/><Tip/><Tryout/></aside>
+    <aside aria-label="What to lift"><Tally/><JobList/><Tip/><Tryout/></aside>
     <main>
       if state.is_unreadable {
         <div class="alert warning">

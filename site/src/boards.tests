@@ -1,5 +1,5 @@
 import test_tabs { BrowserTab, css, open_tab, wait }
-import ./reading { count, lit, refusals, row }
+import ./reading { count, jobs, lit, refusals, row }
 
 with test_tabs
 
@@ -24,6 +24,21 @@ test "the count and the lights change while a box is still in the air" {
   tab.pointer_up()
   expect count(tab) == "6" and row(tab, "Middle").starts_with("String lights, Send-off kit, ")
   expect tab.count(css(".box")) == 25
+}
+
+test "so does every job's count in the list" {
+  tab = open_tab("/")
+  pick_up(tab, "#box-8")
+  hold_over(tab, "#box-10")
+  expect jobs(tab) == "Garden wedding 6, Barn dance 14"
+  tab.press("escape")
+  tab.pointer_up()
+  pick_up(tab, "#box-12")
+  hold_over(tab, "#box-10")
+  expect jobs(tab) == "Garden wedding 13, Barn dance 12"
+  tab.press("escape")
+  tab.pointer_up()
+  expect jobs(tab) == "Garden wedding 13, Barn dance 14"
 }
 
 test "Escape puts a dragged box back" {

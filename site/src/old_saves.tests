@@ -1,6 +1,6 @@
 // What the page saved before there were jobs.
 import test_tabs { BrowserTab, css, open_blank_tab }
-import ./reading { count }
+import ./reading { count, jobs, starred_things }
 
 with test_tabs
 
@@ -21,10 +21,10 @@ fn open_old(is_backup: Bool) -> BrowserTab {
   tab
 }
 
-test "an old save or backup opens with its stars and its move" {
+test "an old save or backup opens with one job, which has its stars, and with its move" {
   tab = open_old(each(false, true))
-  expect tab.count(css(".alert")) == 0 and count(tab) == "6"
-  expect tab.texts(css(".thing[aria-pressed=true]"))
+  expect tab.count(css(".alert")) == 0 and count(tab) == "6" and jobs(tab) == "Next job 6"
+  expect starred_things(tab)
     == ["Fairy lights", "Extension cords", "Table numbers", "Glass cake stand", "Eucalyptus"]
   expect tab.texts(css(".tryout li")) == ["Put String lights on top of Chair sashes (Left wall)."]
 }

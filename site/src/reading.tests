@@ -16,3 +16,14 @@ pub fn row(tab: BrowserTab, name: Str) -> Text {
 }
 
 pub fn refusals(tab: BrowserTab) -> Int { tab.count(css(".toast[data-kind=error]")) }
+
+// Each job with its count, as "Gala 2, Fair 0".
+pub fn jobs(tab: BrowserTab) -> Text {
+  tab.texts(css(".job-name, .job-count b")).chunks(2).map(pair => pair.join(" ")).join(", ")
+}
+
+pub fn chosen_job(tab: BrowserTab) -> Text {
+  tab.texts(css(".job[aria-pressed=true] .job-name")).join(", ")
+}
+
+pub fn starred_things(tab: BrowserTab) -> List<Text> { tab.texts(css(".thing[aria-pressed=true]")) }

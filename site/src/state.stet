@@ -5,7 +5,6 @@ import widgets/dialog
 import widgets/toasts
 import ./rules/boxes { Box }
 import ./rules/edits { Edit, IdTaken }
-import ./rules/jobs
 import ./rules/moves { Move, NoSuchPlace }
 import ./rules/plans { Plan, SavedPlan, UpsetsMoves }
 import ./rules/sample
@@ -17,7 +16,7 @@ pub var history = undo.History<Plan>.new(max_steps: 200)
 // Undoing past another tab's change would erase its work.
 live saved = storage.slot(
   "plan",
-  Plan(sample.unit()).saved(),
+  sample.plan().saved(),
   from_text: read_if_sound,
   on.outside_change: @history.clear(),
 )
@@ -26,8 +25,27 @@ pub live is_unreadable = @saved.is_unreadable
 pub live plan = Plan.from_saved(@saved.value) else panic("an unsound plan was saved")
 pub live unit = @plan.unit
 
-// The id of the job whose stars are shown.
-pub live job = jobs.first_job
+// Each tab has its own choice of job, and a new tab starts with the latest.
+var choice = (Storage.get(:session, "job") else Storage.get(:local, "job"))?.to_int()
+
+// The job whose stars are shown, and its id.
+pub live chosen = @plan.jobs.list.first_where(it => it.id == @choice) else @plan.jobs.list[0]
+pub live job = @chosen.id
+
+pub fn choose(id: Int) { @choice = id }
+
+// The first job takes the place of one that has gone, and stays chosen if it's then moved.
+task keep_choice {
+  restart on @job, @choice
+
+  @choice = @job
+  save_choice(@job)
+}
+
+fn save_choice(id: Int) {
+  _ = Storage.set(:session, "job", "{id}")
+  _ = Storage.set(:local, "job", "{id}")
+}
 
 // The id of the box whose contents and buttons are showing.
 pub var open_box: Int? = none
@@ -85,7 +103,7 @@ pub fn put_back() { attempt(now => now.put_back()) }
 
 pub fn replace_plan(other: Plan) {
   @open_box = none
-  attempt(now => now = other)
+  if attempt(now => now = other) { choose(other.jobs.list[0].id) }
 }
 
 // Every change comes through here. One that's refused changes nothing, and says why.

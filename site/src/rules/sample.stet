@@ -1,8 +1,19 @@
-// The unit that a first visit shows: a decorator's stock, starred for a garden wedding.
+// The unit that a first visit shows: a decorator's stock, starred for two jobs.
 import ./boxes { Box, Kind, Thing }
-import ./jobs { first_job }
+import ./jobs { Job, Jobs, first_job }
+import ./plans { Plan }
 import ./stacks { Stack }
 import ./units { Row, Unit, has_unique_ids }
+
+const barn_dance = 2
+
+pub fn plan() -> Plan {
+  listed = [
+    Job { id: first_job, name: "Garden wedding" },
+    Job { id: barn_dance, name: "Barn dance" },
+  ]
+  Plan(unit(), jobs: Jobs.from_list(listed) else panic("the sample repeats a job's id"))
+}
 
 pub fn unit() -> Unit {
   claim has_unique_ids(result)
@@ -30,8 +41,8 @@ fn left_wall() -> Row {
     heavy(box(6, "Pillar candles", :candles, ["Ivory pillars", "Tea lights"])),
   ])
   back = stack([
-    box(7, "Brass lanterns", :candles, ["Tall lanterns", "Shepherd's hooks"]),
-    box(8, "String lights", :lights, ["*Fairy lights", "Festoon bulbs", "*Extension cords"]),
+    box(7, "+Brass lanterns", :candles, ["Tall lanterns", "Shepherd's hooks"]),
+    box(8, "String lights", :lights, ["*Fairy lights", "+Festoon bulbs", "*Extension cords"]),
     heavy(box(9, "Arch bases", :hardware, ["Steel plates", "Wing nuts"])),
   ])
   Row { id: 0, name: "Left wall", stacks: [front, second, back] }
@@ -41,7 +52,7 @@ fn middle() -> Row {
   front = stack([
     box(10, "Send-off kit", :party, ["Confetti cones", "Bubble wands"]),
     box(11, "Table signs", :signs, ["*Table numbers", "Place card holders"]),
-    box(12, "Easels", :signs, ["Gold easel", "Chalkboard"]),
+    box(12, "Easels", :signs, ["Gold easel", "+Chalkboard"]),
   ])
   second = stack([
     fragile(box(13, "Cake table", :tableware, ["*Glass cake stand", "Cake knife"])),
@@ -67,20 +78,22 @@ fn right_wall() -> Row {
     box(23, "Drapes", :fabric, ["White chiffon", "Tiebacks"]),
   ])
   back = stack([
-    fragile(box(24, "Disco balls", :party, ["Mirror balls", "Motor"])),
+    fragile(box(24, "Disco balls", :party, ["+Mirror balls", "Motor"])),
     heavy(fragile(box(25, "Gilt mirror", :signs, ["Seating chart mirror", "Paint pens"]))),
   ])
   Row { id: 2, name: "Right wall", stacks: [front, second, back] }
 }
 
-// A thing whose name begins with * is starred.
+// A name that begins with * is starred for the wedding, and one with + for the dance.
 fn box(id: Int, name: Str, kind: Kind, contents: [Str]) -> Box {
-  things = contents.map(it => Thing {
-    name: it.replace("*", ""),
-    stars: if it.has('*') { [first_job] } else { [] },
-  })
+  things = contents.map(it => Thing { name: unmarked(it), stars: stars(it) })
+  Box { id, name: unmarked(name), kind, stars: stars(name), things }
+}
 
-  Box { id, name, kind, things }
+fn unmarked(name: Str) -> Text { name.replace("*", "").replace("+", "") }
+
+fn stars(name: Str) -> List<Int> {
+  if name.has('*') { [first_job] } else if name.has('+') { [barn_dance] } else { [] }
 }
 
 fn heavy(take plain: Box) -> Box { Box { ..plain, is_heavy: true } }

@@ -48,9 +48,7 @@ pub view UnitDialog(on.close) {
       <button on.click={replace_with(Plan(sample.empty_unit()), "Start an empty unit?")}>
         "Start empty"
       </button>
-      <button on.click={replace_with(Plan(sample.unit()), "Load the sample?")}>
-        "Load the sample"
-      </button>
+      <button on.click={replace_with(sample.plan(), "Load the sample?")}>"Load the sample"</button>
       <UnreadableSaves/>
       if @is_bad_file {
         <p class="alert danger" role="alert">"That file isn't a backup of a unit."</p>

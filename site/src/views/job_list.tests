@@ -1,0 +1,59 @@
+import test_tabs { css, open_tab }
+import ../reading { chosen_job, count, jobs, lit, starred_things }
+
+with test_tabs
+
+test "the sample has two jobs, each with its own stars, and the choice outlasts a reload" {
+  tab = open_tab("/")
+  expect jobs(tab) == "Garden wedding 13, Barn dance 14" and chosen_job(tab) == "Garden wedding"
+  tab.click("Barn dance")
+  expect count(tab) == "14"
+    and starred_things(tab) == ["Festoon bulbs", "Chalkboard", "Mirror balls"]
+  expect lit(tab, "wanted") == ["Brass lanterns", "String lights", "Easels", "Disco balls"]
+  expect tab.texts(css("#box-8 .thing")) == ["Festoon bulbs"]
+  expect lit(tab, "in_the_way").has("Table signs") and tab.is_disabled("Undo")
+  tab.reload()
+  expect chosen_job(tab) == "Barn dance"
+  tab.click("Clear the stars")
+  expect jobs(tab) == "Garden wedding 13, Barn dance 0"
+}
+
+test "the search, the tip, the listed moves and the lifting order are the chosen job's" {
+  tab = open_tab("/")
+  tab.click("Barn dance")
+  tab.click("Lifting order")
+  expect tab.texts(css(".lifts[aria-label=Middle] .what"))
+    == ["Send-off kit", "Table signs", "Easels for Chalkboard"]
+  expect tab.texts(css(".lifts[aria-label=Middle] .where")) == ["Corridor", "Corridor", "Van"]
+  tab.click("Done")
+  expect tab.is_visible("Get it down to 8")
+  tab.click("Try it")
+  expect count(tab) == "8" and tab.is_visible("14 → 8 to haul")
+  tab.click("Put it all back")
+  tab.type("Find a thing to star", "table numbers")
+  expect tab.texts(css(".hit b")) == ["Table numbers"]
+  tab.press("enter")
+  expect jobs(tab) == "Garden wedding 13, Barn dance 13"
+}
+
+test "taking a star from a box that two jobs want leaves the other job's" {
+  tab = open_tab("/")
+  tab.click("Star String lights")
+  expect jobs(tab) == "Garden wedding 6, Barn dance 14"
+  tab.click("Barn dance")
+  expect tab.texts(css("#box-8 .thing")) == ["Festoon bulbs"]
+}
+
+test "each tab has its own choice, and a new one starts with the latest" {
+  set_time_limit(120s)
+  tabs = [open_tab("/"), open_tab("/")]
+  tabs[1].click("Barn dance")
+  expect chosen_job(open_tab("/")) == "Barn dance"
+  for tab in tabs { tab.click("Star Send-off kit") }
+  for tab in tabs {
+    tab.reload()
+    expect jobs(tab) == "Garden wedding 12, Barn dance 13"
+  }
+
+  expect tabs.map(tab => chosen_job(tab)) == ["Garden wedding", "Barn dance"]
+}
