@@ -5,13 +5,17 @@ import widgets/dialog
 import widgets/toasts
 import ./rules/boxes { Box }
 import ./rules/edits { Edit, IdTaken }
+import ./rules/jobs { Job, JobEdit, JobRefusal }
 import ./rules/moves { Move, NoSuchPlace }
 import ./rules/plans { Plan, SavedPlan, UpsetsMoves }
 import ./rules/sample
 import ./rules/stacks { Crush }
 import ./rules/wording
 
-pub var history = undo.History<Plan>.new(max_steps: 200)
+// A plan as it was, with the job that was chosen then.
+pub data Version { plan: Plan, job: Int }
+
+pub var history = undo.History<Version>.new(max_steps: 200)
 
 // Undoing past another tab's change would erase its work.
 live saved = storage.slot(
@@ -97,6 +101,31 @@ pub fn remove(box: Box) {
   }
 }
 
+pub fn add_job(name: Str) -> Bool {
+  id = @plan.jobs.unused_id()
+  was_added = edit_jobs(:add(name))
+  if was_added { choose(id) }
+  was_added
+}
+
+pub fn edit_jobs(change: JobEdit) -> ignorable Bool { attempt(now => now.edit_jobs(change)) }
+
+// Another tab may give the job more stars while she's being asked, and a yes isn't for those.
+pub action remove_job(doomed: Job) {
+  skip if running
+
+  asked_about = copy @plan
+  detail = "Its stars go too, but no box does. Undo brings it back."
+  if await dialog.confirm(
+    "Remove {doomed.name}?",
+    detail: detail,
+    accept: "Remove",
+    is_destructive: true,
+  ) and check_is_latest(asked_about) {
+    edit_jobs(:remove(doomed))
+  }
+}
+
 pub fn keep_moves() { attempt(now => now.keep_moves()) }
 
 pub fn put_back() { attempt(now => now.put_back()) }
@@ -108,7 +137,7 @@ pub fn replace_plan(other: Plan) {
 
 // Every change comes through here. One that's refused changes nothing, and says why.
 fn attempt(
-  change: fn(edit Plan) fails Crush | NoSuchPlace | IdTaken | UpsetsMoves,
+  change: fn(edit Plan) fails Crush | NoSuchPlace | IdTaken | UpsetsMoves | JobRefusal,
 ) -> ignorable Bool {
   refuse.stop()
   var changed = copy @plan
@@ -119,25 +148,34 @@ fn attempt(
       NoSuchPlace(_) => "That's no longer in the unit."
       IdTaken(_) => "That box is in the unit already."
       UpsetsMoves(_) => "That doesn't fit the moves that you're trying."
+      JobRefusal(reason) => wording.job_refusal(reason)
     })
 
     return false
   }
 
   if changed == @plan { return true }
-  @history.record(@plan)
+  @history.record(version_now())
   save(changed)
   true
 }
 
+fn version_now() -> Version { Version { plan: @plan, job: @job } }
+
 pub fn step_back() {
-  var earlier = copy @plan
-  if check_is_latest(earlier) and @history.undo(edit earlier) { save(earlier) }
+  var earlier = version_now()
+  if check_is_latest(earlier.plan) and @history.undo(edit earlier) { restore(earlier) }
 }
 
 pub fn step_forward() {
-  var later = copy @plan
-  if check_is_latest(later) and @history.redo(edit later) { save(later) }
+  var later = version_now()
+  if check_is_latest(later.plan) and @history.redo(edit later) { restore(later) }
+}
+
+// Choosing a job isn't a step of Undo, but a change to the list may have chosen another.
+fn restore(version: Version) {
+  if version.plan.jobs != @plan.jobs { choose(version.job) }
+  save(version.plan)
 }
 
 // A change is meant for the plan that she saw, so it's refused if another tab has saved since. The

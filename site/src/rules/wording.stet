@@ -1,6 +1,7 @@
 // Moves and refusals in words. A place is named by its neighbors, since the stacks' numbers change.
 // Only a box that shares its name is given numbers, which are those from just before the move.
 import ./boxes { Box }
+import ./jobs { JobRefusal }
 import ./moves { Move, without_box, without_stack }
 import ./names { name_key }
 import ./plans { Plan }
@@ -9,6 +10,15 @@ import ./units { Bay, Spot, Unit }
 
 pub fn refusal(crush: Crush) -> Text {
   "“{crush.heavy.name}” is heavy, so it can't be above “{crush.fragile.name}”, which is fragile."
+}
+
+pub fn job_refusal(reason: JobRefusal) -> Text {
+  match reason {
+    :blank_name => "A job needs a name."
+    :name_taken(other) => "There's already a job called “{other.name}”."
+    :only_job => "The only job can't be removed."
+    :no_such_job => "Another tab has renamed or removed that job."
+  }
 }
 
 pub fn stack_name(stack: Stack) -> Text { "the {stack.top().name} stack" }

@@ -1,21 +1,37 @@
 // The jobs in their order, each with its count.
+import icons { Icon }
+import widgets/menus
 import ../preview
 import ../rules/jobs { Job }
 import ../rules/reach
 import ../state
+import ./job_form { JobForm }
 
 pub view JobList() {
+  var is_adding = false
+  var renaming: Job? = none
+
   <section class="panel jobs" aria-label="Jobs">
-    <header><h2>"Jobs"</h2></header>
+    <header>
+      <h2>"Jobs"</h2>
+      <button class="small ghost" aria-label="Add a job" on.click={@is_adding = true}>
+        <Icon name={icons.plus}/><span class="wide-only">"Add a job"</span>
+      </button>
+    </header>
     <ol>
-      for job in state.plan.jobs.list { <JobItem job={job}/> }
+      for job in state.plan.jobs.list { <JobItem job={job} on.rename={@renaming = job}/> }
     </ol>
   </section>
+  if @is_adding { <JobForm on.close={@is_adding = false}/> }
+  if @renaming is some(job) {
+    <JobForm key={job.id} job={job} on.close={@renaming = none}/>
+  }
 }
 
-view JobItem(job: Job) {
+view JobItem(job: Job, on.rename) {
   live count = reach.in_the_way(preview.unit, job.id).size
   live is_chosen = job.id == state.job
+  live list = state.plan.jobs.list
 
   <li class.chosen={@is_chosen}>
     <button
@@ -30,5 +46,25 @@ view JobItem(job: Job) {
         <b>"{@count}"</b><span class="wide-only">" to haul"</span>
       </span>
     </button>
+    <menus.Menu
+      class="small ghost icon"
+      aria-label="Edit the job {job.name}"
+      data-tip="Rename, move or remove"
+    >
+      view label() { <Icon name={icons.pencil}/> }
+      <menus.MenuItem on.click={on.rename()}>"Rename…"</menus.MenuItem>
+      <menus.MenuItem
+        disabled={@list.first() == job}
+        on.click={state.edit_jobs(:move_earlier(job))}
+      >
+        "Move earlier"
+      </menus.MenuItem>
+      <menus.MenuItem disabled={@list.last() == job} on.click={state.edit_jobs(:move_later(job))}>
+        "Move later"
+      </menus.MenuItem>
+      <menus.MenuItem disabled={@list.size == 1} on.click={state.remove_job(job)}>
+        "Remove…"
+      </menus.MenuItem>
+    </menus.Menu>
   </li>
 }
