@@ -123,10 +123,13 @@ pub fn Box.with_thing_toggled(self, index: Size, job: Int) -> Box {
   box
 }
 
-// A thing as a box's form lists it. `first_name` is what it was called before any correction.
-pub data Entry { name: Text, first_name: Text }
+// A thing as a box's form lists it. `first_names` are the things that it stands for, as they were
+// called when the form opened. One that she has added has none.
+pub data Entry { name: Text, first_names: List<Text> = [] }
 
-pub fn Entry.new(name: Str) -> Entry { Entry { name, first_name: name } }
+pub fn Box.entries(self) -> List<Entry> {
+  @things.map(thing => Entry { name: thing.name, first_names: [thing.name] })
+}
 
 // The form's list after one change to its names. A new name that takes the place of one that has
 // gone is a correction of it.
@@ -137,23 +140,37 @@ pub fn relisted(entries: [Entry], names: [Text]) -> List<Entry> {
     name = names[at]
     if entries.first_where(entry => entry.name == name) is some(kept) { return kept }
     is_correction = at < entries.size and not names.has(entries[at].name)
-    if is_correction { Entry { ..entries[at], name } } else { Entry(name) }
+    if is_correction { Entry { ..entries[at], name } } else { Entry { name } }
   })
 }
 
-// The things that a form lists. Those that were in the box already keep their stars.
-pub fn Box.things_for(self, entries: [Entry]) -> List<Thing> {
+// A thing that's corrected to the name of another is listed once, and stands for both.
+pub fn merge(edit entries: List<Entry>, corrected: Str, to: Str) {
+  gone = entries.find_where(entry => entry.name == corrected) else return
+  kept = entries.find_where(entry => entry.name == to and entry.name != corrected) else return
+  entries[kept].first_names += copy entries[gone].first_names
+  entries.remove(gone)
+}
+
+// The things that a form lists, which was `opened` with an earlier version of this box. Each has
+// every job's stars from the things that it stands for, and no others.
+pub fn Box.things_for(self, opened: Box, entries: [Entry]) -> List<Thing> {
   claim result.size == entries.size and every at, entry in entries {
     result[at].name == entry.name and every job: Int {
       result[at].is_starred(job)
-        == any thing in @things { thing.name == entry.first_name and thing.is_starred(job) }
+        == any thing in @things { entry.stands_for(thing, opened) and thing.is_starred(job) }
     }
   }
 
   entries.map(entry => Thing {
     name: entry.name,
-    stars: @things.filter(it => it.name == entry.first_name).flat_map(it => it.stars),
+    stars: @things.filter(it => entry.stands_for(it, opened)).flat_map(it => it.stars),
   })
+}
+
+// Another tab may have added a thing of the same name since the form opened.
+fn Entry.stands_for(self, thing: Thing, opened: Box) -> Bool {
+  @first_names.has(thing.name) or (thing.name == @name and not opened.holds(@name))
 }
 
 // The box once a form is saved, which was `opened` with one version of it and `filled` in as

@@ -3,7 +3,7 @@ import browser
 import unicode
 import widgets/combobox { MultiSelect, Option }
 import widgets/dialog
-import ../rules/boxes { Box, Entry, Kind, relisted }
+import ../rules/boxes { Box, Entry, Kind, merge, relisted }
 import ../rules/moves { Landing }
 import ../rules/units { Bay }
 import ../state
@@ -47,7 +47,7 @@ view BoxForm(box: Box, new_in: Size? = none) {
   var kind = box.kind
   var is_heavy = box.is_heavy
   var is_fragile = box.is_fragile
-  var contents = box.things.map(thing => Entry(thing.name))
+  var contents = box.entries()
   var depth = if new_in is some(row) { max(0, state.unit.rows[row].stacks.size - 1) } else { 0 }
   var typing = Typing {}
   var is_asking = false
@@ -79,7 +79,7 @@ view BoxForm(box: Box, new_in: Size? = none) {
 
   fn save() {
     if not await confirm_same_box() { return }
-    things = box.things_for(@contents)
+    things = box.things_for(@opened, @contents)
     filled = Box {
       ..box,
       name: @clean_name,
@@ -157,9 +157,15 @@ data Typing { text: Text = "", began_as: Text = "" }
 
 fn Typing.is_unentered(self) -> Bool { @text != @began_as }
 
+// What she typed, without the comma or the semicolon that may have ended it.
+fn Typing.name(self) -> Text { unicode.trim(@text.cut(',').0.cut(';').0) }
+
 // `on.escape` is sent for an Escape that would drop her typing. While `is_paused`, losing the focus
 // doesn't enter what's typed.
 view ThingsField(edit contents: List<Entry>, edit typing: Typing, is_paused: Bool, on.escape) {
+  // MultiSelect empties the field just before it tells of what was entered.
+  var entered = Typing {}
+
   // These hear each event before MultiSelect does, whose own Escape would drop a correction.
   fn listen(wrapper: HTMLElement) {
     wrapper.on_input(
@@ -178,7 +184,17 @@ view ThingsField(edit contents: List<Entry>, edit typing: Typing, is_paused: Boo
 
   // Any text that she didn't type was put there by MultiSelect.
   fn follow(text: Str) {
-    if text != @typing.text { @typing = Typing { text, began_as: text } }
+    if text == @typing.text { return }
+    @entered = replace(edit @typing, Typing { text, began_as: text })
+  }
+
+  fn relist(names: [Text]) {
+    if not names.has(@entered.began_as) {
+      merge(edit @contents, @entered.began_as, @entered.name())
+    }
+
+    @contents = relisted(@contents, names)
+    @entered = Typing {}
   }
 
   <div class="contents" on.mount={listen(element)}>
@@ -190,7 +206,7 @@ view ThingsField(edit contents: List<Entry>, edit typing: Typing, is_paused: Boo
       no_options=""
       chosen={@contents.map(entry => Option { value: entry.name, label: entry.name })}
       on.search={follow(value)}
-      on.change={@contents = relisted(@contents, value.map(option => option.label))}
+      on.change={relist(value.map(option => option.label))}
     />
     <small class="muted">"Press Enter after each one, or paste one on each line."</small>
   </div>
