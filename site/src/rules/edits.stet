@@ -157,7 +157,7 @@ spec fn is_replaced(before: Unit, after: Unit, at: Spot, box: Box) -> Bool {
   }
 }
 
-spec fn has_same_rows(before: Unit, after: Unit) -> Bool {
+pub spec fn has_same_rows(before: Unit, after: Unit) -> Bool {
   after.rows.size == before.rows.size and every at, row in before.rows {
     after.rows[at].id == row.id and after.rows[at].name == row.name
   }
