@@ -47,6 +47,7 @@ test "the count, the lights and the lifting order match unloading by hand" (layo
   expect lit(tab, "wanted") == lifted.filter(box => box.stars.has(first_job)).map(box => box.name)
   expect tab.count(css(".block[data-status=in_the_way]")) == hauled.size
   expect tab.is_disabled("Lifting order") == lifted.is_empty()
+  expect tab.is_disabled("Load back") == lifted.is_empty()
   if lifted.is_empty() { return }
   tab.click("Lifting order")
   expect tab.texts(css(".lift .what")) == lifted.map(box => box.name)

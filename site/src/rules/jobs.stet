@@ -21,7 +21,8 @@ pub fn Jobs.from_list(take list: List<Job>) -> Jobs? {
   Jobs { list }
 }
 
-pub fn Jobs.find(self, id: Int) -> Job? { @list.first_where(job => job.id == id) }
+// The job to load back for. It's the first of the others, even if that's earlier in the list.
+pub fn Jobs.next_after(self, id: Int) -> Job? { @list.first_where(job => job.id != id) }
 
 pub fn Jobs.unused_id(self) -> Int {
   claim every job in @list { job.id != result }

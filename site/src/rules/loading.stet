@@ -11,6 +11,17 @@ pub fn hauls(unit: Unit, job: Int, next: Int?) -> Int {
   in_the_way(unit, job).size + if next is some(id) { in_the_way(unit, id).size } else { 0 }
 }
 
+// A box, with the place that it came out of and the one that it goes back to.
+pub data Placing { box: Box, from: Spot, to: Spot }
+
+// What goes back into a row, in carrying order: the furthest stack first, from the bottom up.
+pub fn placings(before: Unit, after: Unit, job: Int, row: Size) -> List<Placing> {
+  lifting_order(before, job, row).reversed().map(to => {
+    box = after.box(to)
+    Placing { box, from: before.find(box.id) else panic("a box has come from nowhere"), to }
+  })
+}
+
 // Nothing is crushed, since no Stack can be.
 pub fn loaded(unit: Unit, job: Int, next: Int?) -> Unit {
   claim holds_the_same(unit, result) and is_refill(unit, result, job)

@@ -3,6 +3,7 @@ import json { Json }
 import ./boxes { Box }
 import ./edits { Edit, edited, is_cleared }
 import ./jobs { Job, JobEdit, Jobs }
+import ./loading
 import ./moves { Move, moved }
 import ./units { Unit, copies, has_unique_ids }
 
@@ -135,6 +136,9 @@ spec fn starless_after(jobs: Jobs, change: JobEdit) -> Int? {
     else => none
   }
 }
+
+// The layout that's shown, once the boxes that come out for this job have been loaded back.
+pub fn Plan.loaded(self, job: Int) -> Unit { loading.loaded(@unit, job, @jobs.next_after(job)?.id) }
 
 pub fn Plan.is_upset_by(self, change: Edit) -> Bool {
   var trial = copy self

@@ -2,6 +2,7 @@
 // Only a box that shares its name is given numbers, which are those from just before the move.
 import ./boxes { Box }
 import ./jobs { JobRefusal }
+import ./loading { Placing }
 import ./moves { Move, without_box, without_stack }
 import ./names { name_key }
 import ./plans { Plan }
@@ -38,6 +39,17 @@ pub fn instructions(plan: Plan) -> List<Text> {
   shared = shared_names(plan.unit)
   plan.steps().map(step => Scene { unit: step.before, shared }.instruction(step.move))
 }
+
+// What to call each box on the sheet for loading back.
+pub fn placed_names(unit: Unit, placings: [Placing]) -> List<Text> {
+  shared = shared_names(unit)
+  placings.map(it => {
+    name = it.box.name
+    if shared.has(name_key(name)) { "{name} (from {spot_name(it.from)})" } else { name }
+  })
+}
+
+pub fn spot_name(spot: Spot) -> Text { "stack {spot.depth + 1}, box {spot.level + 1}" }
 
 // `place` is where to look within a row, if the words alone could mean more than one box.
 data Phrase { words: Text, place: Text? = none }
@@ -90,7 +102,7 @@ fn Scene.floor_phrase(self, rest: Unit, bay: Bay) -> Phrase {
 }
 
 fn Scene.box_phrase(self, box: Box) -> Phrase {
-  place = @spot_if_shared(box).map(spot => "stack {spot.depth + 1}, box {spot.level + 1}")
+  place = @spot_if_shared(box).map(spot_name)
   Phrase { words: box.name, place }
 }
 

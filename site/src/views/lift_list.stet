@@ -9,17 +9,24 @@ import ./box_card { Marks }
 import ./tryout { Steps }
 
 pub view LiftList(on.close) {
-  <dialog.Dialog aria-label="Lifting order" on.close={on.close()}>
+  <Sheet title="Lifting order" on.close={on.close()}>
+    for index, row in state.unit.rows { <Lifts row={row} index={index}/> }
+  </Sheet>
+}
+
+// A sheet to print. It's for the layout that's shown, so it begins with any moves that lead there.
+pub view Sheet(title: Str, children: view(), on.close) {
+  <dialog.Dialog aria-label={title} on.close={on.close()}>
     <div class="lift-list">
       <header>
-        <h2>"Lifting order"</h2>
+        <hgroup><h2>{title}</h2><p>"For {state.chosen.name}"</p></hgroup>
         <button on.click={Window.print()}>"Print"</button>
         <button class="primary" autofocus on.click={on.close()}>"Done"</button>
       </header>
       if not state.plan.moves.is_empty() {
         <section><h3>"Once these moves have been made"</h3><Steps/></section>
       }
-      for index, row in state.unit.rows { <Lifts row={row} index={index}/> }
+      children()
     </div>
   </dialog.Dialog>
 }
@@ -28,25 +35,33 @@ view Lifts(row: Row, index: Size) {
   lifted = reach.lifting_order(state.unit, state.job, index).map(spot => state.unit.box(spot))
 
   if lifted.is_empty() { return }
+  <RowList name={row.name}>
+    for box in lifted {
+      needed = box.things.filter(thing => thing.is_starred(state.job)).map(thing => thing.name)
+      <Lift box={box}>
+        <b>{box.name}</b>
+        if not needed.is_empty() { " for {needed.join(", ")}" }
+      </Lift>
+    }
+  </RowList>
+}
+
+pub view RowList(name: Str, children: view()) {
   <section>
-    <h3>{row.name}</h3>
-    <ol class="lifts" aria-label={row.name}>
-      for box in lifted { <li><Lift box={box}/></li> }
-    </ol>
+    <h3>{name}</h3>
+    <ol class="lifts" aria-label={name}>children()</ol>
   </section>
 }
 
-view Lift(box: Box) {
-  needed = box.things.filter(thing => thing.is_starred(state.job)).map(thing => thing.name)
-
-  <div class="lift" data-status={preview.status_of(box).name}>
-    <span class="what">
-      <b>{box.name}</b>
-      if not needed.is_empty() { " for {needed.join(", ")}" }
-    </span>
-    <Marks box={box}/>
-    <span class="where">
-      if box.is_wanted(state.job) { "Van" } else { "Corridor" }
-    </span>
-  </div>
+// A box's line, which begins with `children`.
+pub view Lift(box: Box, children: view()) {
+  <li>
+    <div class="lift" data-status={preview.status_of(box).name}>
+      <span class="what">children()</span>
+      <Marks box={box}/>
+      <span class="where">
+        if box.is_wanted(state.job) { "Van" } else { "Corridor" }
+      </span>
+    </div>
+  </li>
 }

@@ -2,12 +2,14 @@
   display: flex;
   gap: 0.3rem;
   overflow: hidden;
-  border-bottom: 6px solid var(--row-color);
+  border-bottom: 6px solid var(--row-color, var(--soft-ink));
   border-radius: 13px 13px 6px 6px;
   /* Sunlight falls in through the door. */
   background: linear-gradient(35deg, #ffe27a 0, #fff0b3 52%, transparent 52.3%), var(--paper);
   user-select: none;
   -webkit-user-select: none;
+  print-color-adjust: exact;
+  break-inside: avoid;
 }
 
 .door {
@@ -38,10 +40,10 @@
   border-radius: 5px;
   background: linear-gradient(#ffffff59 0 4px, transparent 4px) var(--fill);
   font-size: 0.95rem;
-  cursor: grab;
 }
 
-.block:hover, .open, .held { z-index: 1; outline: 2px solid var(--ink) }
+.movable { cursor: grab }
+.movable:hover, .open, .held { z-index: 1; outline: 2px solid var(--ink) }
 .block.refused { z-index: 1; outline: 3px solid var(--destructive) }
 .away { opacity: 0; pointer-events: none }
 .block :global(svg) { display: block; width: 0.7rem; height: 0.7rem }

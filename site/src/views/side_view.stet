@@ -5,7 +5,8 @@ import ../carrying
 import ../preview
 import ../rules/boxes { Box }
 import ../rules/elevation
-import ../rules/units { Row }
+import ../rules/reach { Status }
+import ../rules/units { Row, Spot, Unit }
 import ../state
 
 pub view SideView(row: Row, index: Size) {
@@ -13,16 +14,38 @@ pub view SideView(row: Row, index: Size) {
   // touched. Keeping the boxes in one order lets them glide.
   live boxes = with_arrivals(row.boxes(), preview.unit.rows.get(index)?.boxes() else [])
 
-  <div
-    class="room"
-    role="img"
+  <Room
+    unit={state.unit}
+    id="side-view-{index}"
     aria-label="Side view of {row.name}"
     on.touchmove={if carrying.drag.is_lifted { event.prevent_default() }}
   >
+    for box in @boxes { <MovableBlock box={box} row={index}/> }
+  </Room>
+}
+
+// A row of some other layout, which is only to look at.
+pub view StillView(unit: Unit, index: Size, label: Str) {
+  live statuses = reach.statuses(unit, state.job)
+
+  <Room unit={unit} aria-label={label}>
+    for spot in unit.spots().filter(spot => spot.row == index) key spot {
+      box = unit.box(spot)
+      <Block
+        box={box}
+        spot={spot}
+        height={unit.height(spot.bay())}
+        columns={elevation.columns(unit, index)}
+        status={@statuses.get(box.id) else :clear}
+      />
+    }
+  </Room>
+}
+
+view Room(unit: Unit, id: HtmlName? = none, children: view(), ...div) {
+  <div class="room" role="img" ...>
     <span class="door">"Door"</span>
-    <div class="space" id="side-view-{index}" style.height="{elevation.height(state.unit)}px">
-      for box in @boxes { <Block box={box} row={index}/> }
-    </div>
+    <div class="space" id={id} style.height="{elevation.height(unit)}px">children()</div>
   </div>
 }
 
@@ -30,27 +53,39 @@ fn with_arrivals(here: List<Box>, previewed: [Box]) -> List<Box> {
   (here + previewed.filter(box => not here.any(it => it.id == box.id))).sorted_by(box => box.id)
 }
 
-view Block(box: Box, row: Size) {
+view MovableBlock(box: Box, row: Size) {
   spot = preview.spot_of(box) else return
-  width = 100.0 / F64(elevation.columns(state.unit, spot.row))
-  below = preview.unit.height(spot.bay()) - 1 - spot.level
-  is_held = carrying.held == box.id
+
+  <Block
+    box={box}
+    spot={spot}
+    height={preview.unit.height(spot.bay())}
+    columns={elevation.columns(state.unit, spot.row)}
+    status={preview.status_of(box)}
+    class="movable"
+    class.away={spot.row != row}
+    class.held={carrying.held == box.id}
+    class.refused={preview.is_in_crush(box)}
+    class.open={state.open_box == box.id}
+    on.pointerdown={carrying.drag.begin(box.id, event.handle)}
+    on.click={state.show_box(box.id)}
+  />
+}
+
+view Block(box: Box, spot: Spot, height: Size, columns: Int, status: Status, ...div) {
+  width = 100.0 / F64(columns)
+  below = height - 1 - spot.level
 
   <div
     class="block"
     role="presentation"
-    class.away={spot.row != row}
-    class.held={is_held}
-    class.refused={preview.is_in_crush(box)}
-    class.open={state.open_box == box.id}
     title={box.name}
-    data-status={preview.status_of(box).name}
+    data-status={status.name}
     style.left="{F64(spot.depth) * width}%"
     style.width="{width * elevation.box_share}%"
     style.bottom="{below * elevation.box_height}px"
     style.height="{elevation.box_height - 1}px"
-    on.pointerdown={carrying.drag.begin(box.id, event.handle)}
-    on.click={state.show_box(box.id)}
+    ...
   >
     if box.is_wanted(state.job) { <span class="star"><Icon name={icons.star}/></span> }
     <span class="picture">{box.kind.emoji}</span>

@@ -4,11 +4,13 @@ import ../rules/reach
 import ../rules/wording
 import ../state
 import ./lift_list { LiftList }
+import ./load_back { LoadBack }
 
 const largest_heap = 28
 
 pub view Tally() {
   var shows_list = false
+  var shows_loading = false
 
   live hauled = reach.in_the_way(preview.unit, state.job).map(spot => preview.unit.box(spot))
   live wanted_count = reach.wanted(preview.unit, state.job).size
@@ -37,6 +39,9 @@ pub view Tally() {
       <button class="small" disabled={@wanted_count == 0} on.click={@shows_list = true}>
         "Lifting order"
       </button>
+      <button class="small" disabled={@wanted_count == 0} on.click={@shows_loading = true}>
+        "Load back"
+      </button>
       <button
         class="small"
         disabled={@wanted_count == 0}
@@ -47,6 +52,7 @@ pub view Tally() {
     </footer>
   </section>
   if @shows_list { <LiftList on.close={@shows_list = false}/> }
+  if @shows_loading { <LoadBack on.close={@shows_loading = false}/> }
 }
 
 fn summary(wanted: Int, hauled: Int, heavy: Int) -> Text {

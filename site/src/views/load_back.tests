@@ -1,0 +1,121 @@
+import json
+import test_tabs { BrowserTab, css, open_blank_tab, open_tab }
+import ../rules/jobs { Jobs }
+import ../rules/plans { Plan }
+import ../rules/sketches { renamed, unit_of }
+
+with test_tabs
+
+// With `has_next`, the second job is Barn dance.
+fn open_sheet(sketch: Str, names: Str, has_next: Bool = true) -> BrowserTab {
+  listed = if has_next { Jobs().edited(:add("Barn dance")) } else { Jobs() }
+  unit = renamed(unit_of(sketch), names.words().list().map(name => "{name}"))
+  tab = open_blank_tab()
+  tab.store(:local, "plan", json.encode(Plan(unit, jobs: listed).saved()))
+  tab.visit("/")
+  tab.click("Load back")
+  tab
+}
+
+fn promises(tab: BrowserTab) -> List<Text> { tab.texts(css(".promises p")) }
+
+fn lines(tab: BrowserTab) -> List<Text> {
+  tab.texts(css(".lift :is(.what, .where)")).chunks(2).map(line => "{line[0]} ({line[1]})")
+}
+
+fn open_three_stacks() -> BrowserTab {
+  open_sheet("s d+, l*+ u, w", "Sashes Drapes Lights Urns Wreaths")
+}
+
+test "the sheet gives both counts, and each box's place in carrying order" {
+  tab = open_three_stacks()
+  expect promises(tab) == ["When the van returns: 2 → 0", "Barn dance: 1 → 0"]
+  expect lines(tab) == [
+    "Sashes to stack 2, box 1 (Corridor)",
+    "Drapes to stack 1, box 2 (Corridor)",
+    "Lights to stack 1, box 1 (Van)",
+  ]
+  saved = tab.stored(:local, "plan")
+  tab.click("Done")
+  expect tab.stored(:local, "plan") == saved and tab.is_disabled("Undo")
+}
+
+test "its side view is of the result" {
+  tab = open_three_stacks()
+  [lights, drapes, sashes] = ["Lights", "Drapes", "Sashes"].map(
+    name => tab.bounding_box(css("dialog .block[title={name}]"))
+  ) else panic("three boxes")
+  expect lights.x == drapes.x
+    and lights.y < drapes.y
+    and sashes.x > lights.x
+    and sashes.y == lights.y
+  expect tab.count(css("dialog .block")) == 5
+  expect ["wanted", "in_the_way"].map(it => tab.count(css("dialog .block[data-status={it}]")))
+    == [1, 0]
+}
+
+test "it keeps a heavy box off a fragile one, and gives the marks" {
+  tab = open_sheet("w# s+, l*+ v!", "Weights Sashes Lights Vases")
+  expect promises(tab) == ["When the van returns: 2 → 0", "Barn dance: 1 → 1"]
+  expect lines(tab) == [
+    "Sashes to stack 2, box 1 (Corridor)",
+    "Weights to stack 1, box 2 (Corridor)",
+    "Lights to stack 1, box 1 (Van)",
+  ]
+  expect tab.texts(css(".lifts li:nth-child(2) .mark")) == ["Heavy"]
+}
+
+test "if nothing would change it says so, and one job has one count" {
+  tab = open_sheet("v! w#*", "Vases Weights", has_next: false)
+  expect promises(tab) == ["When the van returns: 1 → 1"]
+  expect lines(tab) == ["Weights to stack 1, box 2 (Van)", "Vases to stack 1, box 1 (Corridor)"]
+  expect tab.is_visible("Put everything back as it was.")
+}
+
+test "a box with a shared name says where it came from" {
+  tab = open_sheet("a, b*", "Linens Linens", has_next: false)
+  expect promises(tab) == ["When the van returns: 1 → 0"]
+  expect lines(tab) == [
+    "Linens (from stack 1, box 1) to stack 2, box 1 (Corridor)",
+    "Linens (from stack 2, box 1) to stack 1, box 1 (Van)",
+  ]
+}
+
+test "so does one whose namesake stays in another row, which isn't on the sheet" {
+  tab = open_sheet("a* | b", "Linens linens", has_next: false)
+  expect lines(tab) == ["Linens (from stack 1, box 1) to stack 1, box 1 (Van)"]
+  expect tab.texts(css("dialog h3")) == ["Row 1"]
+}
+
+test "the sample's sheet starts from the layout that's shown, and lists the moves first" {
+  set_time_limit(120s)
+  tab = open_tab("/")
+  tab.click("Load back")
+  expect lines(tab).size == 17 and tab.is_visible("For Garden wedding")
+  expect promises(tab) == ["When the van returns: 13 → 1", "Barn dance: 14 → 6"]
+  for label in ["Done", "Try it", "Load back"] { tab.click(label) }
+  expect tab.texts(css(".lift-list li"))[0]
+    == "Put String lights on top of Chair sashes (Left wall)."
+  expect lines(tab).size == 10
+  expect promises(tab) == ["When the van returns: 6 → 1", "Barn dance: 14 → 12"]
+}
+
+test "the next job is the first of the others, wherever the chosen one is" {
+  set_time_limit(120s)
+  tab = open_tab("/")
+  tab.click("Add a job")
+  tab.type("Job name", "Gala")
+  for label in ["Save", "Barn dance", "Load back"] { tab.click(label) }
+
+  // The wedding still hauls two to reach Cake table, which stays in, and Disco balls for Garlands.
+  expect promises(tab) == ["When the van returns: 14 → 0", "Garden wedding: 13 → 3"]
+}
+
+test "it's printed without the page behind it" {
+  tab = open_tab("/")
+  tab.click("Load back")
+  tab.set_printing(true)
+  parts = [".page > header", ".page > main", ".tally", ".jobs", ".tip"].map(part => css(part))
+  expect parts.filter(part => tab.is_visible(part)) == [] and not tab.is_visible("Print")
+  expect tab.count(css(".lift")) == 17 and tab.count(css("dialog .room")) == 3
+}
