@@ -1,5 +1,5 @@
 import test_tabs { BrowserTab, css, open_tab, wait }
-import ./reading { count, jobs, lit, refusals, row }
+import ./reading { count, job_counts, lit, refusals, row }
 
 with test_tabs
 
@@ -30,15 +30,15 @@ test "so does every job's count in the list" {
   tab = open_tab("/")
   pick_up(tab, "#box-8")
   hold_over(tab, "#box-10")
-  expect jobs(tab) == "Garden wedding 6, Barn dance 14"
+  expect job_counts(tab) == "Garden wedding 6, Barn dance 14"
   tab.press("escape")
   tab.pointer_up()
   pick_up(tab, "#box-12")
   hold_over(tab, "#box-10")
-  expect jobs(tab) == "Garden wedding 13, Barn dance 12"
+  expect job_counts(tab) == "Garden wedding 13, Barn dance 12"
   tab.press("escape")
   tab.pointer_up()
-  expect jobs(tab) == "Garden wedding 13, Barn dance 14"
+  expect job_counts(tab) == "Garden wedding 13, Barn dance 14"
 }
 
 test "Escape puts a dragged box back" {

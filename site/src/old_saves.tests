@@ -1,6 +1,6 @@
 // What the page saved before there were jobs.
 import test_tabs { BrowserTab, css, open_blank_tab }
-import ./reading { count, jobs, starred_things }
+import ./reading { count, job_counts, starred_things }
 
 with test_tabs
 
@@ -24,14 +24,14 @@ fn open_old(is_backup: Bool) -> BrowserTab {
 test "an old save or backup opens with one job, which has its stars, and with its move" {
   set_time_limit(120s)
   tab = open_old(each(false, true))
-  expect tab.count(css(".alert")) == 0 and count(tab) == "6" and jobs(tab) == "Next job 6"
+  expect tab.count(css(".alert")) == 0 and count(tab) == "6" and job_counts(tab) == "Next job 6"
   expect starred_things(tab)
     == ["Fairy lights", "Extension cords", "Table numbers", "Glass cake stand", "Eucalyptus"]
   expect tab.texts(css(".tryout li")) == ["Put String lights on top of Chair sashes (Left wall)."]
   tab.click("Add a job")
   tab.type("Job name", "Gala")
   for label in ["Save", "Star Easels"] { tab.click(label) }
-  expect jobs(tab) == "Next job 6, Gala 2"
+  expect job_counts(tab) == "Next job 6, Gala 2"
   tab.click("Put it all back")
-  expect jobs(tab) == "Next job 13, Gala 2"
+  expect job_counts(tab) == "Next job 13, Gala 2"
 }

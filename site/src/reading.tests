@@ -18,7 +18,7 @@ pub fn row(tab: BrowserTab, name: Str) -> Text {
 pub fn refusals(tab: BrowserTab) -> Int { tab.count(css(".toast[data-kind=error]")) }
 
 // Each job with its count, as "Gala 2, Fair 0".
-pub fn jobs(tab: BrowserTab) -> Text {
+pub fn job_counts(tab: BrowserTab) -> Text {
   tab.texts(css(".job-name, .job-count b")).chunks(2).map(pair => pair.join(" ")).join(", ")
 }
 

@@ -72,23 +72,34 @@ pub fn apply(change: Edit) -> ignorable Bool { attempt(now => now.apply(change))
 // taking them as done, which is up to her.
 pub fn apply_or_ask(take change: Edit) -> ignorable Bool {
   if not @plan.is_upset_by(change) { return apply(change) }
-  asked_about = copy @plan
   detail = "This change doesn't fit the moves that you're trying. To make it, the page has to "
     + "take them as done, and forget where the boxes stood before."
-  if not await dialog.confirm(
-    "Keep this layout?",
-    detail: detail,
-    accept: "Keep it",
-    is_destructive: true,
-  ) {
-    return false
-  }
-
-  if not check_is_latest(asked_about) { return false }
+  if not await ask_to_keep(detail) { return false }
   attempt(now => {
     now.keep_moves()
     now.apply(change)
   })
+}
+
+// Returns false if she declines, or if it's refused.
+pub fn load_back() -> Bool {
+  loaded_for = @job
+  detail = "The sheet starts from the moves that you're trying, so the page has to take them as "
+    + "done, and forget where the boxes stood before."
+  if not @plan.moves.is_empty() and not await ask_to_keep(detail) { return false }
+  attempt(now => now.load_back(loaded_for))
+}
+
+// A yes is only for the plan that she was asked about.
+fn ask_to_keep(detail: Str) -> Bool {
+  asked_about = copy @plan
+  is_agreed = await dialog.confirm(
+    "Keep this layout?",
+    detail: detail,
+    accept: "Keep it",
+    is_destructive: true,
+  )
+  is_agreed and check_is_latest(asked_about)
 }
 
 // Ids are used again, so while she was being asked, another tab may have given this one to a new

@@ -3,7 +3,7 @@ import json { Json }
 import ./boxes { Box }
 import ./edits { Edit, edited, is_cleared }
 import ./jobs { Job, JobEdit, Jobs }
-import ./loading
+import ./loading { hauls, holds_the_same, is_refill }
 import ./moves { Move, moved }
 import ./units { Unit, copies, has_unique_ids }
 
@@ -139,6 +139,19 @@ spec fn starless_after(jobs: Jobs, change: JobEdit) -> Int? {
 
 // The layout that's shown, once the boxes that come out for this job have been loaded back.
 pub fn Plan.loaded(self, job: Int) -> Unit { loading.loaded(@unit, job, @jobs.next_after(job)?.id) }
+
+// She has loaded it that way, so it's the real layout.
+pub fn Plan.load_back(edit self, job: Int) {
+  // It's the very layout that the sheet showed, and so has the counts that it promised.
+  claim @unit == (old self).loaded(job) and @start == @unit and @moves.is_empty()
+  claim @jobs == old @jobs
+  claim holds_the_same(old @unit, @unit) and is_refill(old @unit, @unit, job)
+
+  spec next = (old @jobs).next_after(job)?.id
+  claim hauls(@unit, job, next) <= hauls(old @unit, job, next)
+
+  self = Plan(@loaded(job), jobs: @jobs)
+}
 
 pub fn Plan.is_upset_by(self, change: Edit) -> Bool {
   var trial = copy self

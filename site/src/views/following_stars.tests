@@ -1,6 +1,6 @@
 // Every job's stars follow what's corrected, leave with what's removed, and skip what's added.
 import test_tabs { BrowserTab, css, open_tab }
-import ../reading { jobs, starred_things }
+import ../reading { job_counts, starred_things }
 
 with test_tabs
 
@@ -22,17 +22,17 @@ test "another job's stars follow a correction, go with a box, and don't pass to 
   correct(tab, "Chalkboard", "Slate")
   for label in ["Save", "Barn dance"] { tab.click(label) }
   expect starred_things(tab) == ["Festoon bulbs", "Slate", "Mirror balls"]
-  expect jobs(tab) == "Garden wedding 13, Barn dance 14"
+  expect job_counts(tab) == "Garden wedding 13, Barn dance 14"
   for label in ["Garden wedding", "Disco balls", "Remove box", "Remove"] { tab.click(label) }
-  expect jobs(tab) == "Garden wedding 13, Barn dance 8"
+  expect job_counts(tab) == "Garden wedding 13, Barn dance 8"
   tab.click("Add box to Right wall")
   tab.type("Name", "Disco balls")
   tab.type("Things inside", "Mirror balls,")
   tab.type("Where", "Stack 3, on top of Gilt mirror")
   tab.click("Save")
-  expect jobs(tab) == "Garden wedding 13, Barn dance 8" and tab.count(css(".box")) == 25
+  expect job_counts(tab) == "Garden wedding 13, Barn dance 8" and tab.count(css(".box")) == 25
   for _ in 0..2 { tab.click("Undo") }
-  expect jobs(tab) == "Garden wedding 13, Barn dance 14"
+  expect job_counts(tab) == "Garden wedding 13, Barn dance 14"
 }
 
 test "a box that's renamed keeps another job's star" {
@@ -40,7 +40,7 @@ test "a box that's renamed keeps another job's star" {
   for label in ["Brass lanterns", "Edit box"] { tab.click(label) }
   tab.type("Name", "Lamps")
   tab.click("Save")
-  expect jobs(tab) == "Garden wedding 13, Barn dance 14"
+  expect job_counts(tab) == "Garden wedding 13, Barn dance 14"
 }
 
 test "a new thing has no star, even under the name that a starred one had" {
@@ -80,5 +80,5 @@ test "a thing that's removed doesn't give its stars to one whose name was typed 
   tab = open_easels()
   tab.type("Things inside", "Gold easel")
   for label in ["Remove: Chalkboard", "Save"] { tab.click(label) }
-  expect jobs(tab) == "Garden wedding 13, Barn dance 12"
+  expect job_counts(tab) == "Garden wedding 13, Barn dance 12"
 }

@@ -1,6 +1,6 @@
 // Adding, renaming, moving and removing jobs.
 import test_tabs { BrowserTab, css, open_tab }
-import ../reading { chosen_job, count, jobs, refusals }
+import ../reading { chosen_job, count, job_counts, refusals }
 
 with test_tabs
 
@@ -22,12 +22,12 @@ test "a new job goes last, is chosen and has no stars, and Undo takes back all o
   tab = open_tab("/")
   tab.click("Barn dance")
   add_job(tab, " Gala ")
-  expect jobs(tab) == "{both}, Gala 0" and chosen_job(tab) == "Gala" and count(tab) == "0"
+  expect job_counts(tab) == "{both}, Gala 0" and chosen_job(tab) == "Gala" and count(tab) == "0"
   tab.click("Undo")
-  expect jobs(tab) == both and chosen_job(tab) == "Barn dance"
+  expect job_counts(tab) == both and chosen_job(tab) == "Barn dance"
   tab.click("Redo")
   tab.reload()
-  expect jobs(tab) == "{both}, Gala 0" and chosen_job(tab) == "Gala"
+  expect job_counts(tab) == "{both}, Gala 0" and chosen_job(tab) == "Gala"
 }
 
 test "a blank or shared name is refused with the reason, and the form stays" {
@@ -40,7 +40,7 @@ test "a blank or shared name is refused with the reason, and the form stays" {
   add_job(tab, name)
   expect tab.has_text(css(".toast"), reason) and tab.value("Job name") == name
   tab.click("Cancel")
-  expect jobs(tab) == both and tab.is_disabled("Undo")
+  expect job_counts(tab) == both and tab.is_disabled("Undo")
 }
 
 test "a job keeps its stars when it's renamed or moved, and the choice stays" {
@@ -53,9 +53,10 @@ test "a job keeps its stars when it's renamed or moved, and the choice stays" {
   pick(tab, "Ceilidh", "Move earlier")
   expect tab.is_focused("Edit the job Ceilidh")
   tab.reload()
-  expect jobs(tab) == "Ceilidh 14, Garden wedding 13" and chosen_job(tab) == "Garden wedding"
+  expect job_counts(tab) == "Ceilidh 14, Garden wedding 13" and chosen_job(tab) == "Garden wedding"
   pick(tab, "Ceilidh", "Move later")
-  expect jobs(tab) == "Garden wedding 13, Ceilidh 14" and tab.is_focused("Edit the job Ceilidh")
+  expect job_counts(tab) == "Garden wedding 13, Ceilidh 14"
+    and tab.is_focused("Edit the job Ceilidh")
 }
 
 test "a job is removed only on a yes, and the only one can't be" {
@@ -64,14 +65,14 @@ test "a job is removed only on a yes, and the only one can't be" {
   pick(tab, "Barn dance", "Remove…")
   expect tab.is_visible("Remove Barn dance?")
   tab.click("Cancel")
-  expect jobs(tab) == both
+  expect job_counts(tab) == both
   pick(tab, "Barn dance", "Remove…")
   tab.click("Remove")
   tab.click("Edit the job Garden wedding")
   expect ["Move earlier", "Move later", "Remove…"].all(item => tab.is_disabled(item))
   tab.press("escape")
   add_job(tab, "Barn dance")
-  expect jobs(tab) == "Garden wedding 13, Barn dance 0"
+  expect job_counts(tab) == "Garden wedding 13, Barn dance 0"
 }
 
 test "removing the chosen job chooses the first, and Undo brings it back with its stars" {
@@ -82,15 +83,15 @@ test "removing the chosen job chooses the first, and Undo brings it back with it
   pick(tab, "Barn dance", "Remove…")
   tab.click("Remove")
   pick(tab, "Gala", "Move earlier")
-  expect jobs(tab) == "Gala 0, Garden wedding 13" and chosen_job(tab) == "Garden wedding"
+  expect job_counts(tab) == "Gala 0, Garden wedding 13" and chosen_job(tab) == "Garden wedding"
   for _ in 0..2 { tab.click("Undo") }
-  expect jobs(tab) == "{both}, Gala 0" and chosen_job(tab) == "Barn dance"
+  expect job_counts(tab) == "{both}, Gala 0" and chosen_job(tab) == "Barn dance"
 }
 
 test "undoing a star leaves the choice alone" {
   tab = open_tab("/")
   for label in ["Star String lights", "Barn dance", "Undo"] { tab.click(label) }
-  expect jobs(tab) == both and chosen_job(tab) == "Barn dance"
+  expect job_counts(tab) == both and chosen_job(tab) == "Barn dance"
 }
 
 test "two tabs can each add a job at the same time, but not of one name" {
@@ -105,7 +106,7 @@ test "two tabs can each add a job at the same time, but not of one name" {
   expect refusals(tabs[1]) == 1
   tabs[1].type("Job name", "Fair")
   tabs[1].click("Save")
-  for tab in tabs { expect jobs(tab) == "{both}, Gala 0, Fair 0" }
+  for tab in tabs { expect job_counts(tab) == "{both}, Gala 0, Fair 0" }
   expect tabs.map(tab => chosen_job(tab)) == ["Gala", "Fair"]
 }
 
@@ -120,7 +121,7 @@ test "a question or a form spares a new job that another tab has given the same 
   other.click("Remove")
   add_job(other, "Gala")
   tab.click(answer)
-  expect refusals(tab) == 1 and jobs(other) == "Garden wedding 13, Gala 0"
+  expect refusals(tab) == 1 and job_counts(other) == "Garden wedding 13, Gala 0"
   expect chosen_job(tab) == "Garden wedding"
 }
 
@@ -131,5 +132,5 @@ test "a yes doesn't remove stars that another tab gave the job meanwhile" {
   pick(tab, "Garden wedding", "Remove…")
   other.click("Star Easels")
   tab.click("Remove")
-  expect refusals(tab) == 1 and jobs(other) == "Garden wedding 12, Barn dance 14"
+  expect refusals(tab) == 1 and job_counts(other) == "Garden wedding 12, Barn dance 14"
 }

@@ -1,11 +1,12 @@
 import test_tabs { css, open_tab }
-import ../reading { chosen_job, count, jobs, lit, starred_things }
+import ../reading { chosen_job, count, job_counts, lit, starred_things }
 
 with test_tabs
 
 test "the sample has two jobs, each with its own stars, and the choice outlasts a reload" {
   tab = open_tab("/")
-  expect jobs(tab) == "Garden wedding 13, Barn dance 14" and chosen_job(tab) == "Garden wedding"
+  expect job_counts(tab) == "Garden wedding 13, Barn dance 14"
+    and chosen_job(tab) == "Garden wedding"
   tab.click("Barn dance")
   expect count(tab) == "14"
     and starred_things(tab) == ["Festoon bulbs", "Chalkboard", "Mirror balls"]
@@ -15,7 +16,7 @@ test "the sample has two jobs, each with its own stars, and the choice outlasts 
   tab.reload()
   expect chosen_job(tab) == "Barn dance"
   tab.click("Clear the stars")
-  expect jobs(tab) == "Garden wedding 13, Barn dance 0"
+  expect job_counts(tab) == "Garden wedding 13, Barn dance 0"
 }
 
 test "the search, the tip, the listed moves and the lifting order are the chosen job's" {
@@ -33,13 +34,13 @@ test "the search, the tip, the listed moves and the lifting order are the chosen
   tab.type("Find a thing to star", "table numbers")
   expect tab.texts(css(".hit b")) == ["Table numbers"]
   tab.press("enter")
-  expect jobs(tab) == "Garden wedding 13, Barn dance 13"
+  expect job_counts(tab) == "Garden wedding 13, Barn dance 13"
 }
 
 test "taking a star from a box that two jobs want leaves the other job's" {
   tab = open_tab("/")
   tab.click("Star String lights")
-  expect jobs(tab) == "Garden wedding 6, Barn dance 14"
+  expect job_counts(tab) == "Garden wedding 6, Barn dance 14"
   tab.click("Barn dance")
   expect tab.texts(css("#box-8 .thing")) == ["Festoon bulbs"]
 }
@@ -52,7 +53,7 @@ test "each tab has its own choice, and a new one starts with the latest" {
   for tab in tabs { tab.click("Star Send-off kit") }
   for tab in tabs {
     tab.reload()
-    expect jobs(tab) == "Garden wedding 12, Barn dance 13"
+    expect job_counts(tab) == "Garden wedding 12, Barn dance 13"
   }
 
   expect tabs.map(tab => chosen_job(tab)) == ["Garden wedding", "Barn dance"]

@@ -18,7 +18,13 @@ pub view LoadBack(on.close) {
       }
     </div>
     for index, row in state.unit.rows { <Refill row={row} index={index} after={@after}/> }
-    if @after == state.unit { <p class="as-it-was">"Put everything back as it was."</p> }
+    if @after == state.unit {
+      <p class="as-it-was">"Put everything back as it was."</p>
+    } else {
+      <button class="primary" on.click={if await state.load_back() { await on.close() }}>
+        "I've loaded it this way"
+      </button>
+    }
   </Sheet>
 }
 

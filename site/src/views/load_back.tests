@@ -1,10 +1,13 @@
 import json
 import test_tabs { BrowserTab, css, open_blank_tab, open_tab }
+import ../reading { job_counts, refusals, row }
 import ../rules/jobs { Jobs }
 import ../rules/plans { Plan }
 import ../rules/sketches { renamed, unit_of }
 
 with test_tabs
+
+const agree = "I've loaded it this way"
 
 // With `has_next`, the second job is Barn dance.
 fn open_sheet(sketch: Str, names: Str, has_next: Bool = true) -> BrowserTab {
@@ -40,6 +43,17 @@ test "the sheet gives both counts, and each box's place in carrying order" {
   expect tab.stored(:local, "plan") == saved and tab.is_disabled("Undo")
 }
 
+test "loading it that way makes it the real layout, as one step of Undo" {
+  set_time_limit(120s)
+  tab = open_three_stacks()
+  expect tab.is_visible(agree) and not tab.is_visible("Put everything back as it was.")
+  tab.click(agree)
+  expect row(tab, "Row 1") == "Lights, Drapes | Sashes, Urns | Wreaths"
+  expect job_counts(tab) == "Next job 0, Barn dance 0" and tab.count(css("dialog, .tryout")) == 0
+  tab.click("Undo")
+  expect row(tab, "Row 1") == "Sashes, Drapes | Lights, Urns | Wreaths" and tab.is_disabled("Undo")
+}
+
 test "its side view is of the result" {
   tab = open_three_stacks()
   [lights, drapes, sashes] = ["Lights", "Drapes", "Sashes"].map(
@@ -63,13 +77,15 @@ test "it keeps a heavy box off a fragile one, and gives the marks" {
     "Lights to stack 1, box 1 (Van)",
   ]
   expect tab.texts(css(".lifts li:nth-child(2) .mark")) == ["Heavy"]
+  tab.click(agree)
+  expect row(tab, "Row 1") == "Lights, Weights | Sashes, Vases"
 }
 
 test "if nothing would change it says so, and one job has one count" {
   tab = open_sheet("v! w#*", "Vases Weights", has_next: false)
   expect promises(tab) == ["When the van returns: 1 → 1"]
   expect lines(tab) == ["Weights to stack 1, box 2 (Van)", "Vases to stack 1, box 1 (Corridor)"]
-  expect tab.is_visible("Put everything back as it was.")
+  expect tab.is_visible("Put everything back as it was.") and not tab.is_visible(agree)
 }
 
 test "a box with a shared name says where it came from" {
@@ -100,6 +116,41 @@ test "the sample's sheet starts from the layout that's shown, and lists the move
   expect promises(tab) == ["When the van returns: 6 → 1", "Barn dance: 14 → 12"]
 }
 
+test "while moves are being tried it asks first, and one Undo brings them back" {
+  set_time_limit(120s)
+  tab = open_tab("/")
+  for label in ["Try it", "Load back"] { tab.click(label) }
+  saved = tab.stored(:local, "plan")
+  tab.click(agree)
+  expect tab.is_visible("Keep this layout?")
+  if each(true, false) { tab.click("Cancel") } else { tab.press("escape") }
+  expect tab.stored(:local, "plan") == saved
+  for label in [agree, "Keep it"] { tab.click(label) }
+  expect job_counts(tab) == "Garden wedding 1, Barn dance 12"
+    and tab.count(css("dialog, .tryout")) == 0
+  tab.click("Undo")
+  expect job_counts(tab) == "Garden wedding 6, Barn dance 14" and tab.is_visible("Trying 1 move")
+}
+
+test "a yes doesn't load a layout that another tab has changed since she was asked" {
+  set_time_limit(120s)
+  tab = open_tab("/")
+  other = open_tab("/")
+  for label in ["Try it", "Load back", agree] { tab.click(label) }
+  other.click("Star Sandbags")
+  theirs = other.stored(:local, "plan")
+  tab.click("Keep it")
+  expect refusals(tab) == 1 and tab.stored(:local, "plan") == theirs
+}
+
+test "nor does the button, even before this tab has heard of the change" {
+  tab = open_three_stacks()
+  theirs = tab.stored(:local, "plan")?.replace("Urns", "Vases")
+  tab.store(:local, "plan", theirs, is_heard: false)
+  tab.click(agree)
+  expect refusals(tab) == 1 and tab.stored(:local, "plan") == theirs
+}
+
 test "the next job is the first of the others, wherever the chosen one is" {
   set_time_limit(120s)
   tab = open_tab("/")
@@ -118,4 +169,5 @@ test "it's printed without the page behind it" {
   parts = [".page > header", ".page > main", ".tally", ".jobs", ".tip"].map(part => css(part))
   expect parts.filter(part => tab.is_visible(part)) == [] and not tab.is_visible("Print")
   expect tab.count(css(".lift")) == 17 and tab.count(css("dialog .room")) == 3
+  expect not tab.is_visible(agree)
 }

@@ -1,5 +1,5 @@
 import test_tabs { BrowserTab, css, open_blank_tab, open_tab, wait }
-import ../reading { chosen_job, count, jobs, row }
+import ../reading { chosen_job, count, job_counts, row }
 
 with test_tabs
 
@@ -13,7 +13,7 @@ test "an empty unit takes its first box" {
   tab.click("My unit")
   start_empty(tab)
   expect count(tab) == "0" and tab.is_visible("Nothing here yet. Add a box, or drag one in.")
-  expect jobs(tab) == "Next job 0"
+  expect job_counts(tab) == "Next job 0"
   tab.click("Add box to Row 1")
   tab.type("Name", "Urns")
   tab.type("Things inside", "Large, Small,")
@@ -35,7 +35,8 @@ test "a backup brings back the unit, its jobs and its moves" {
   tab.type("Open a backup", "unit.json")
   tab.click("Replace")
   expect count(tab) == "6" and tab.is_visible("Trying 1 move")
-  expect jobs(tab) == "Garden wedding 6, Barn dance 14" and chosen_job(tab) == "Garden wedding"
+  expect job_counts(tab) == "Garden wedding 6, Barn dance 14"
+    and chosen_job(tab) == "Garden wedding"
 }
 
 test "a wrong file, or a change of mind, leaves the unit alone" {
