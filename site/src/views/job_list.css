@@ -8,3 +8,14 @@ li { display: flex; align-items: center; margin: 0; border: 1.5px solid #ecdcb4;
 .job-name { flex: 1; min-width: 0; font-weight: 600 }
 .job-count { flex: none; color: var(--orange-ink); font-size: 0.8rem; white-space: nowrap }
 .job-count.is-clear { color: var(--green-ink) }
+
+/* On a phone, the jobs are one line that scrolls sideways, however many there are. */
+@media (width < 46rem) {
+  .jobs { grid-template-columns: minmax(0, 1fr) auto; gap: 0.1rem; padding: 0.35rem 0.2rem 0.35rem 0.4rem }
+  .jobs > header { order: 1 }
+  .jobs h2 { display: none }
+  ol { display: flex }
+  li { flex: none; max-width: 60% }
+  .job { gap: 0.3rem; padding-inline: 0.4rem 0; font-size: 0.8rem }
+  .job-name { overflow: hidden; text-overflow: ellipsis; white-space: nowrap }
+}

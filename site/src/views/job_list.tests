@@ -1,5 +1,7 @@
-import test_tabs { css, open_tab }
+import json
+import test_tabs { css, open_blank_tab, open_tab }
 import ../reading { chosen_job, count, job_counts, lit, starred_things }
+import ../rules/sample
 
 with test_tabs
 
@@ -57,4 +59,25 @@ test "each tab has its own choice, and a new one starts with the latest" {
   }
 
   expect tabs.map(tab => chosen_job(tab)) == ["Garden wedding", "Barn dance"]
+}
+
+test "on a phone, many jobs with long names leave the outline on the first screen" {
+  set_time_limit(120s)
+  var plan = sample.plan()
+  for number in 1..=12 { plan.edit_jobs(:add("{number} {"W".repeat(60)}")) }
+  tab = open_blank_tab()
+  tab.add_touch_screen()
+  width = each(320, 390)
+  tab.resize(width, 700)
+  tab.store(:local, "plan", json.encode(plan.saved()))
+  tab.store(:local, "job", "14")
+  tab.visit("/")
+  expect tab.bounding_box(css(".jobs")).height < 70.0 and tab.bounding_box(css(".rows")).y < 400.0
+  chosen = tab.bounding_box(css(".jobs .chosen"))
+  expect chosen_job(tab).starts_with("12 ") and 0.0 < chosen.x < F64(width) - chosen.width
+  tab.tap("Garden wedding")
+  expect count(tab) == "13" and not tab.overflows_horizontally(css("html"))
+  expect tab.bounding_box("Load back").y == tab.bounding_box("Lifting order").y
+  tab.tap("Load back")
+  expect not tab.overflows_horizontally(css("dialog"))
 }

@@ -17,6 +17,9 @@ pub view LoadBack(on.close) {
         <Promise label={next.name} job={next.id} after={@after}/>
       }
     </div>
+    <small class="muted">
+      "Carry them in this order. Stacks count from the door, and boxes from the top."
+    </small>
     for index, row in state.unit.rows { <Refill row={row} index={index} after={@after}/> }
     if @after == state.unit {
       <p class="as-it-was">"Put everything back as it was."</p>
@@ -42,7 +45,9 @@ view Refill(row: Row, index: Size, after: Unit) {
   <div class="refill">
     <RowList name={row.name}>
       for at, placing in @placings key at {
-        <Lift box={placing.box}><b>{@names[at]}</b>" to {wording.spot_name(placing.to)}"</Lift>
+        <Lift box={placing.box}>
+          <b>{@names[at]}</b>" "<span class="new-place">"to {wording.spot_name(placing.to)}"</span>
+        </Lift>
       }
     </RowList>
     <StillView unit={after} index={index} label="Side view of {row.name}, loaded back"/>

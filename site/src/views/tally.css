@@ -41,15 +41,15 @@ strong { min-width: 2ch; color: #dd5405; font-size: 4rem; font-weight: 800; line
     position: sticky;
     top: 0.25rem;
     z-index: 5;
-    grid-template-columns: minmax(0, 1fr) auto;
-    gap: 0.1rem 0.5rem;
+    gap: 0.1rem;
     padding: 0.5rem 0.65rem;
     box-shadow: var(--lifted);
   }
 
-  .tally > footer { grid-area: 1 / 2 / 3; display: grid; gap: 0.2rem }
+  .tally > footer { gap: 0.2rem }
+  .tally > footer > button { padding-inline: 0.3rem; font-size: 0.8rem }
   .headline { gap: 0.5rem; font-size: 0.95rem }
   strong { font-size: 2.4rem }
   .corridor { display: none }
-  .summary { font-size: 0.75rem }
+  .summary { font-size: 0.75rem; line-height: 1.25 }
 }
