@@ -1,21 +1,29 @@
 import json
 import test_tabs { BrowserTab, css, open_blank_tab, open_tab }
 import ../reading { job_counts, refusals, row }
+import ../rules/boxes { Box }
 import ../rules/jobs { Jobs }
 import ../rules/plans { Plan }
-import ../rules/sketches { renamed, unit_of }
+import ../rules/sketches { Layout, laid_out, renamed, stars_of, unit_of }
+import ../rules/stacks { Stack }
+import ../rules/units { Row, Unit }
 
 with test_tabs
 
 const agree = "I've loaded it this way"
 
 // With `has_next`, the second job is Barn dance.
-fn open_sheet(sketch: Str, names: Str, has_next: Bool = true) -> BrowserTab {
+fn open_with(unit: Unit, has_next: Bool = true) -> BrowserTab {
   listed = if has_next { Jobs().edited(:add("Barn dance")) } else { Jobs() }
-  unit = renamed(unit_of(sketch), names.words().list().map(name => "{name}"))
   tab = open_blank_tab()
   tab.store(:local, "plan", json.encode(Plan(unit, jobs: listed).saved()))
   tab.visit("/")
+  tab
+}
+
+fn open_sheet(sketch: Str, names: Str, has_next: Bool = true) -> BrowserTab {
+  unit = renamed(unit_of(sketch), names.words().list().map(name => "{name}"))
+  tab = open_with(unit, has_next: has_next)
   tab.click("Load back")
   tab
 }
@@ -170,4 +178,55 @@ test "it's printed without the page behind it" {
   expect parts.filter(part => tab.is_visible(part)) == [] and not tab.is_visible("Print")
   expect tab.count(css(".lift")) == 17 and tab.count(css("dialog .room")) == 3
   expect not tab.is_visible(agree)
+}
+
+// She carries each box to the place on its line, and then has the layout and the counts it gave.
+fn expect_sheet_comes_true(tab: BrowserTab, unit: Unit) {
+  before = tab.texts(css(".job-count b"))
+  tab.click("Load back")
+  promised = promises(tab)
+  var carried = List<Text>()
+  for shelf in unit.rows {
+    var piles = shelf.stacks.map(stack => stack.boxes.map(box => box.name))
+    for line in tab.texts(css(".lifts[aria-label='{shelf.name}'] .what")) {
+      [name, "to", "stack", depth, "box", level] =
+        line.replace(",", "").words().list() else panic("{line}")
+      piles[(depth.to_int() else 0) - 1][(level.to_int() else 0) - 1] = name
+    }
+
+    carried.push(piles.map(pile => pile.join(", ")).join(" | "))
+  }
+
+  tab.click(if tab.is_visible(agree) { agree } else { "Done" })
+  expect unit.rows.map(shelf => row(tab, shelf.name)) == carried
+  after = tab.texts(css(".job-count b"))
+  expect promised
+    == ["When the van returns: {before[0]} → {after[0]}", "Barn dance: {before[1]} → {after[1]}"]
+}
+
+test "following the sheet gives the layout and the counts that the page then has" (layout: Layout) {
+  set_time_limit(120s)
+  unit = laid_out(layout)
+  tab = open_with(unit)
+  if not tab.is_disabled("Load back") { expect_sheet_comes_true(tab, unit) }
+}
+
+test "so it does for one row of 200 boxes, with 20 in each job" {
+  set_time_limit(120s)
+  stock = List.filled_by(200, id => Box {
+    id,
+    name: "{id}",
+    is_heavy: id % 4 >= 2 and id % 3 == 0,
+    is_fragile: id % 4 <= 2 and id % 7 == 0,
+    stars: stars_of(id % 10 == 9, for_second: id % 10 == 4),
+  })
+
+  stacks = List.filled_by(50, n => Stack(stock.chunk(n, 4)))
+  unit = Unit { rows: [Row { id: 0, name: "Row 1", stacks }] }
+  tab = open_with(unit)
+  tab.resize(1280, 900)
+  expect tab.bounding_box(css("#count")).width > 0.0  // This size is too slow outside Chromium.
+  expect job_counts(tab) == "Next job 180, Barn dance 175"
+  expect_sheet_comes_true(tab, unit)
+  expect job_counts(tab) == "Next job 0, Barn dance 20"
 }
