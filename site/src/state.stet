@@ -47,6 +47,8 @@ task keep_choice {
 }
 
 fn save_choice(id: Int) {
+  claim before Storage.set(_, key, _) { key == "job" }
+
   _ = Storage.set(:session, "job", "{id}")
   _ = Storage.set(:local, "job", "{id}")
 }

@@ -50,6 +50,8 @@ pub fn loaded(unit: Unit, job: Int, next: Int?) -> Unit {
 
 fn swap_boxes(edit unit: Unit, a: Spot, b: Spot) {
   require unit.has_box(a) and unit.has_box(b)
+  claim if succeeds { holds_the_same(old unit, unit) }
+  claim if succeeds { is_swap(old unit, unit, a, b) }
 
   (at_a, at_b) = (copy unit.box(a), copy unit.box(b))
   var stacked = unit.stack(a.bay()).boxes
@@ -61,6 +63,14 @@ fn swap_boxes(edit unit: Unit, a: Spot, b: Spot) {
 
   stacked[b.level] = at_a
   unit.rows[b.row].stacks[b.depth] = Stack(stacked)
+}
+
+spec fn is_swap(before: Unit, after: Unit, a: Spot, b: Spot) -> Bool {
+  every to: Spot {
+    from = if to == a { b } else if to == b { a } else { to }
+    after.has_box(to) == before.has_box(to)
+      and if before.has_box(to) { after.box(to) == before.box(from) }
+  }
 }
 
 // Nothing is lost, duplicated or repacked, and every job's stars are on the same boxes.

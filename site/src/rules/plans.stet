@@ -5,7 +5,8 @@ import ./edits { Edit, edited, is_cleared }
 import ./jobs { Job, JobEdit, Jobs }
 import ./loading { hauls, holds_the_same, is_refill }
 import ./moves { Move, moved }
-import ./units { Unit, copies, has_unique_ids }
+import ./reach { in_the_way, wanted }
+import ./units { Spot, Unit, copies, has_unique_ids }
 
 pub type Plan {
   pub readonly start: Unit,
@@ -229,4 +230,16 @@ pub proof fn reads_back(plan: Plan) {
 // "Put it all back" loses nothing. Both arrangements have the same boxes, stars and contents.
 pub proof fn start_has_the_same_boxes(plan: Plan, box: Box) {
   claim copies(plan.start, box) == copies(plan.unit, box)
+}
+
+// Clearing, adding or removing one job never changes what another wants, or has to haul.
+pub proof fn other_jobs_are_spared(before: Unit, after: Unit, job: Int, other: Int) {
+  require is_cleared(before, after, job) and other != job
+  claim every spot: Spot {
+    wanted(after, other).has(spot) == wanted(before, other).has(spot)
+  }
+
+  claim every spot: Spot {
+    in_the_way(after, other).has(spot) == in_the_way(before, other).has(spot)
+  }
 }

@@ -162,3 +162,47 @@ test "a job comes and goes without the other's stars, or the moves, being touche
   if each(false, true) { plan.put_back() } else { plan.keep_moves() }
   expect plan.jobs.list == [Job { id: 2, name: "Gala" }]
 }
+
+type JobDeed = add | rename | move_earlier | remove | star | clear_stars | move_box | load_back
+
+test "whatever is done for one job, each keeps just the stars that she gave it" (
+  deeds: List<(JobDeed, u8, u8)>,
+) {
+  var plan = Plan(unit_of("a! b c#, d | e#!, f g"))
+  plan.make(:box(spot(0, 0, 1), :into(spot(1, 1, 1))))
+  var model = Set<(Int, Int)>()  // Each pair is a job, and a box that it wants.
+  for number, (deed, which, place) in deeds {
+    job = pick(plan.jobs.list, which) else panic("there's always a job")
+    box = pick(plan.unit.boxes(), place) else panic("there's always a box")
+    tried = plan.moves
+    match deed {
+      :add => plan.edit_jobs(:add("Job {number}"))
+      :rename => plan.edit_jobs(:rename(job, "Job {number}"))
+      :move_earlier => plan.edit_jobs(:move_earlier(job))
+      :remove => if plan.jobs.list.size > 1 {
+        plan.edit_jobs(:remove(job))
+        model.retain(star => star.0 != job.id)
+      }
+      :star => {
+        plan.apply(:update_box(box.with_star_toggled(job.id)))
+        star = (job.id, box.id)
+        if model.has(star) { model.retain(other => other != star) } else { model.add(star) }
+      }
+      :clear_stars => {
+        plan.apply(:clear_stars(job.id))
+        model.retain(star => star.0 != job.id)
+      }
+      :move_box => plan.make(move_for(plan.unit, which, place) else continue) catch Crush(_) {
+        continue
+      }
+      :load_back => plan.load_back(job.id)
+    }
+
+    expect deed is :move_box | :load_back or plan.moves == tried
+    for unit in [plan.start, plan.unit] {
+      expect Set.of(unit.boxes().flat_map(it => it.stars.map(id => (id, it.id)))) == model
+    }
+  }
+
+  expect Plan.from_text(json.encode(plan.saved())) == plan
+}
