@@ -109,6 +109,8 @@ fn without_stars(unit: Unit, job: Int) -> Unit {
   var changed = unit
   for done, spot in spots {
     invariant differs_only_in_stars(unit, changed, job) and has_same_rows(unit, changed)
+
+    // The boxes that have been visited have lost the job's stars.
     invariant every earlier in spots[..done] { not changed.box(earlier).is_wanted(job) }
 
     replace_box(edit changed, spot, unit.box(spot).unstarred(job))

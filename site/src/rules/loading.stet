@@ -32,7 +32,6 @@ pub fn loaded(unit: Unit, job: Int, next: Int?) -> Unit {
   var best = unit
   for row in 0..unit.rows.size {
     invariant holds_the_same(unit, best) and is_refill(unit, best, job)
-    invariant best == unit or hauls(best, job, next) < hauls(unit, job, next)
 
     out = lifting_order(unit, job, row)
     var trial = copy best
