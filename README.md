@@ -9,10 +9,12 @@ An outline of a storage unit that shows how many boxes you'll have to haul into 
 
 ## Using it
 
+- **Choose a job** in the list, which gives each one's count. Its pencil renames, moves or removes it.
 - **Star** a box, or click it and star a thing inside, or find a thing with the search field, which lists the first 50 matches. Wanted boxes turn green, and whatever is above them or in front of them turns orange.
 - **Drag** a box or a stack in the outline, or a box in a side view. The count changes before you let go, and Escape cancels. A finger rests on a box to lift it. With the keys, press Space on a handle, and then the arrows.
 - **Or use the buttons** on a stack or an open box. "Move to…" gives the count for each place that it lists, and a tip may suggest a move.
 - **Your moves are listed** until you keep the layout or put it all back. "Lifting order" is a list to print and take along.
+- **"Load back"** is a sheet that says where to put each box that came out, so that there's less to haul when the van returns, and for the next job.
 - **"My unit"** starts an empty unit in place of the sample, and has backups. The unit is saved only in this browser. Undo reaches back up to 200 changes, but not past a reload or a change in another tab.
 
 ## Its rules
@@ -28,25 +30,28 @@ These are proved of the functions in site/src/rules, for calls that return. No p
 | **A move is refused only if it would break that rule,** or names a place that doesn't exist. The two boxes that it's refused for really would be one above the other. An edit is refused only for the same reasons, for adding a box whose id is taken, or for not fitting the listed moves. Either leaves the plan as it was. | The wording, and which two boxes an edit's refusal names |
 | **The boxes in the way are exactly the unwanted ones above or in front of a wanted box, each listed once.** If a box comes out, then so do the one that rests on it and the stack that stands before it. Nothing past a row's last wanted box comes out. | Drawing the count, and following a drag with it |
 | **The lights and the lifting order agree with that count.** The order lists each of those boxes and each wanted one once, and none before a box that blocks it. | Drawing them |
-| **Giving or taking a star changes nothing else about a box.** Clearing the stars takes them all, and leaves each box in its place with its name, marks and things. | Which box a click or a search means |
+| **Giving or taking one job's star changes nothing else about a box, and no other job's stars.** Clearing a job's stars takes them all, and leaves each box in its place with its name, marks, things and other jobs' stars. | Which box and which job a click or a search means |
+| **Adding, renaming, moving or removing a job changes no other job's stars, and moves no box.** A new job goes last and has no stars, and the other jobs keep their names and order. The list refuses only a blank or shared name, removing the only job, or a job that has gone. There's always a job, and moves, edits, keeping and putting back leave the list alone. | Which names count as blank or shared, which job is chosen, and that adding or removing a job always fits the listed moves |
+| **Loading back moves only boxes that came out, within their own rows, and loses, duplicates and crushes nothing.** Every stack is as tall as before. The sum of the two counts never rises, and nothing moves unless it falls. Taking it as done gives the very layout that's worked out for the sheet, with the same jobs and stars and no moves listed. | That it finds a lower sum at all, that no swap would lower it further, and that each row whose own sum doesn't fall stays as it was. Also which job is next, and the sheet's lines, counts and side views |
 | **A box that's added or updated is there just as it was given, and one that's removed is gone.** No other box is lost, altered or put out of order, and nothing that's done to a row loses one. | Which empty row is removed |
-| **Saving a box's form drops a mark or a thing only if you took it away,** whatever another tab has done meanwhile. One that you added is there. | Reading the form's fields, and that a thing keeps its star when its name is corrected |
-| **No two boxes share an id, and no two rows.** | The sample, which is checked as it's built |
+| **Saving a box's form drops a mark or a thing only if you took it away,** whatever another tab has done meanwhile. One that you added is there. | Reading the form's fields, and that a thing keeps every job's stars when its name is corrected, and has none when it's new |
+| **No two boxes share an id, no two rows, and no two jobs.** | The sample, which is checked as it's built |
 | **The listed moves always lead from the start to the layout that's shown,** and both have the same boxes, stars and contents. An edit is made to both. It's refused if the start can't take it, or if the two then differ and the moves no longer lead from one to the other. | Asking to keep the layout for such an edit, that no star or name is one, that two moves of one thing become one, and the buttons that keep or put back |
-| **Every plan that's written reads back as it was,** from the browser or from a backup. | That each change is saved, and that a file is downloaded or opened |
+| **Every plan that's written reads back as it was,** from the browser or from a backup. | That each change is saved, that a file is downloaded or opened, and reading what was saved before there were jobs |
 | **A suggested move is allowed, and gives the lower count that it promises.** | That one is found at all, and its limits on new and tall stacks. It may not be the best |
 
-Claims in site/src/app.stet cover every handler, in Stet's experimental model of a page. None makes the edit that removes a box, or calls `replace_plan`, until a dialog has been answered yes. What the dialog asks isn't proved, and the claims don't cover other code in state.stet that sets the plan, such as Undo and Redo, which can take a box away without asking. And none writes to the browser's storage except through `state.save`, which takes a plan.
+Claims in site/src/app.stet cover every handler, in Stet's experimental model of a page. None makes the edit that removes a box or a job, or calls `replace_plan`, until a dialog has been answered yes. What the dialog asks isn't proved, and the claims don't cover other code in state.stet that sets the plan, such as Undo and Redo, which can take a box or a job away without asking. And none writes to the browser's storage except through `state.save`, which takes a plan, and `state.save_choice`, which writes only the key "job".
 
 ### Checked as the page runs
 
-- A saved plan or a backup is refused as it's read if it has an empty stack, a heavy box above a fragile one, a repeated id, or moves that don't lead to its layout. In place of such a saved plan the page shows the sample and says so, and it sets the text aside before it saves over it.
+- A saved plan or a backup is refused as it's read if it has an empty stack, a heavy box above a fragile one, a repeated id, no job, or moves that don't lead to its layout. In place of such a saved plan the page shows the sample and says so, and it sets the text aside before it saves over it.
 - The sample is checked for crushed boxes and repeated ids each time that it's built.
-- Once you've agreed to remove a box, the page checks that it's still the box that you were asked about.
+- Once you've agreed to remove a box, the page checks that it's still the box that you were asked about. For a job, or for "Keep this layout?", it checks that nothing has changed since it asked.
+- Each swap that's proposed for loading back is checked for crushing as it's made. One that failed would be a bug, and there'd be no sheet.
 
 ### Only tested
 
-The table's second column, and also search, undo, what Escape does to a form, the side views, downloading an unreadable save, and two tabs at once. On generated units, the count, the lights and the lifting order that the page draws are compared with unloading each row by hand. On generated units whose boxes share names, no two moves read the same, and each one's words lead to just what's moved and to its new neighbor.
+The table's second column, and also search, undo, what Escape does to a form, the side views, downloading an unreadable save, and two tabs at once. On generated units, the count, the lights and the lifting order that the page draws are compared with unloading each row by hand. On generated units whose boxes share names, no two moves read the same, and each one's words lead to just what's moved and to its new neighbor. Loading back is compared with a slow model that tries every swap, and on generated units, following the sheet's lines gives the layout and the counts that the page then has. Its speed is measured by hand: with 200 boxes and 20 in each job, it opened in under a second.
 
 ## The owner's rules and limits
 
@@ -93,10 +98,15 @@ The table's second column, and also search, undo, what Escape does to a form, th
 - If another tab changes a box while its form is open, Save changes only what you changed, and asks first if the box now has another name, since it may be another box. If it does so while you're being asked to remove the box, nothing is removed and the page says so. A change is refused if another tab has saved one that this tab hasn't shown yet. But a browser has no lock on its storage, so of two changes made in the same instant, one may be lost.
 - If you've clicked a thing in a box's form to correct it, but haven't altered it, Escape only puts it back in the list.
 - If more than one save has been unreadable, "Download the unreadable save" gives the latest, and each earlier one has a button of its own. A text that comes a second time is set aside only once. The page never removes one.
+- Each tab has its own choice of job, and a new tab starts with the latest. Choosing isn't a step of Undo, but undoing a change to the list of jobs brings back the choice from before it. A backup, the sample and an empty unit open on their first job.
+- If another tab changes anything while you're being asked to remove a job, or renames or removes a job while you're renaming it, nothing is changed and the page says so.
+- A thing that's removed and typed again is a new one, with no stars, even within one form. One that's corrected to the name of another in its box is listed once, with the stars of both.
+- "Load back" leaves out a row from which nothing comes out. Where a box "came from" is its place in the layout that's shown, and its side views are colored for the chosen job. If nothing would change, there's no button even while moves are being tried, and "Keep this layout" still keeps those.
+- A version of the page from before there were jobs can't read what this one saves, and treats it as an unreadable save. So reload any tab that's still open on it.
 - The page is sunny in dark mode too.
 
 ## The code
 
-In site/src, rules/ has plain types and functions, with some lemmas in rules/proofs/. A `Plan` always keeps its rules, and a `SavedPlan` is what's stored, which may not. state.stet holds the plan and makes every change, boards.stet and carrying.stet follow drags, preview.stet works out what a drop would do, and views/ draws.
+In site/src, rules/ has plain types and functions, with some lemmas in rules/proofs/. A `Plan` always keeps its rules, and a `SavedPlan` is what's stored, which may not. A star is a job's id, kept on the box or the thing. For loading back, swaps.stet searches, with no proof, and loading.stet makes the swaps. state.stet holds the plan and makes every change, boards.stet and carrying.stet follow drags, preview.stet works out what a drop would do, and views/ draws.
 
-It uses Stet's look, icons, extra/sortable, extra/undo and uploads, and the widgets dialog, toasts, menus, tooltips, shortcuts and combobox. It leaves extra/tree_view, whose movable tree tells of a move only at the drop, so the count couldn't follow a drag, and has no way to say that a row takes stacks but can't itself be moved. The outline is two nested sortable boards instead.
+It uses Stet's look, icons, extra/sortable, extra/undo and uploads, and the widgets dialog, toasts, menus, tooltips, shortcuts and combobox. It leaves extra/tree_view, whose movable tree tells of a move only at the drop, so the count couldn't follow a drag, and has no way to say that a row takes stacks but can't itself be moved. The outline is two nested sortable boards instead. The list of jobs leaves widgets/tabs, since each job has a menu of its own, which a tab can't hold, and extra/sortable, since the list runs down on a desk and scrolls sideways on a phone, and a job moves just one place at a time.
