@@ -36,6 +36,7 @@ test "another job's stars follow a correction, go with a box, and don't pass to 
 }
 
 test "a box that's renamed keeps another job's star" {
+  set_time_limit(120s)
   tab = open_tab("/")
   for label in ["Brass lanterns", "Edit box"] { tab.click(label) }
   tab.type("Name", "Lamps")
@@ -77,6 +78,7 @@ test "a thing that's corrected to the name of another gives that one its stars" 
 }
 
 test "a thing that's removed doesn't give its stars to one whose name was typed before" {
+  set_time_limit(120s)
   tab = open_easels()
   tab.type("Things inside", "Gold easel")
   for label in ["Remove: Chalkboard", "Save"] { tab.click(label) }

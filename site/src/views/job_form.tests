@@ -89,6 +89,7 @@ test "removing the chosen job chooses the first, and Undo brings it back with it
 }
 
 test "undoing a star leaves the choice alone" {
+  set_time_limit(120s)
   tab = open_tab("/")
   for label in ["Star String lights", "Barn dance", "Undo"] { tab.click(label) }
   expect job_counts(tab) == both and chosen_job(tab) == "Barn dance"

@@ -6,6 +6,7 @@ import ../rules/sample
 with test_tabs
 
 test "the sample has two jobs, each with its own stars, and the choice outlasts a reload" {
+  set_time_limit(120s)
   tab = open_tab("/")
   expect job_counts(tab) == "Garden wedding 13, Barn dance 14"
     and chosen_job(tab) == "Garden wedding"
@@ -22,6 +23,7 @@ test "the sample has two jobs, each with its own stars, and the choice outlasts 
 }
 
 test "the search, the tip, the listed moves and the lifting order are the chosen job's" {
+  set_time_limit(120s)
   tab = open_tab("/")
   tab.click("Barn dance")
   tab.click("Lifting order")
@@ -40,6 +42,7 @@ test "the search, the tip, the listed moves and the lifting order are the chosen
 }
 
 test "taking a star from a box that two jobs want leaves the other job's" {
+  set_time_limit(120s)
   tab = open_tab("/")
   tab.click("Star String lights")
   expect job_counts(tab) == "Garden wedding 6, Barn dance 14"

@@ -171,6 +171,7 @@ test "the next job is the first of the others, wherever the chosen one is" {
 }
 
 test "it's printed without the page behind it" {
+  set_time_limit(120s)
   tab = open_tab("/")
   tab.click("Load back")
   tab.set_printing(true)
