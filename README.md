@@ -13,6 +13,7 @@ An outline of a storage unit that shows how many boxes you'll have to haul into 
 - **Star** a box, or click it and star a thing inside, or find a thing with the search field, which lists the first 50 matches. Wanted boxes turn green, and whatever is above them or in front of them turns orange.
 - **Drag** a box or a stack in the outline, or a box in a side view. The count changes before you let go, and Escape cancels. A finger rests on a box to lift it. With the keys, press Space on a handle, and then the arrows.
 - **Or use the buttons** on a stack or an open box. "Move to…" gives the count for each place that it lists, and a tip may suggest a move.
+- **"Empty into…"** on an open box tips it into another, so that there's one fewer to haul.
 - **Your moves are listed** until you keep the layout or put it all back. "Lifting order" is a list to print and take along.
 - **"Load back"** is a sheet that says where to put each box that came out, so that there's less to haul when the van returns, and for the next job.
 - **"My unit"** starts an empty unit in place of the sample, and has backups. The unit is saved only in this browser. Undo reaches back up to 200 changes, but not past a reload or a change in another tab.
@@ -85,7 +86,18 @@ The table's second column, and also search, undo, what Escape does to a form, th
 - Each row is listed in carrying order: the furthest stack first, from the bottom up. A box with a shared name also says where it came from.
 - "I've loaded it this way" makes that the real layout, with just the counts that the sheet gave and no moves listed, as one step of Undo. If nothing would change, the sheet says "Put everything back as it was." instead.
 - While moves are being tried, the sheet starts from the layout that's shown, and lists those moves first. Its button then asks "Keep this layout?".
+- "Close", here and on "Lifting order", records nothing.
 - With 200 boxes and 20 in each job, the sheet opens within about two seconds. Nothing of it is worked out while it's closed.
+
+### Emptying a box
+
+- "Empty into…" lists the other boxes by row, in the outline's order. One with a shared name gives its place, as in "Move to…". It's disabled if there's no other box.
+- A box is emptied only after a question, and whole or not at all. It's then gone, and so is its stack if it stood alone. The other keeps its name, picture and place, and is open. No third box is altered.
+- The box that's left holds its own things and then the emptied one's, in order, each with every job's stars. A thing that both held is listed once, in the earlier place, with the stars of both.
+- A job that starred either box itself stars the one that's left. So a job that wanted either wants that one, and no other job does.
+- It's heavy if either box was, and fragile if either was. If that would put a heavy box above a fragile one, once the emptied box has gone, it's refused with the reason.
+- It's one step of Undo. It's an edit, so it outlasts "Put it all back", and asks "Keep this layout?" if it doesn't fit the listed moves.
+- If another tab alters or removes either box while you're being asked, nothing changes and the page says so.
 
 ## Where the brief is silent
 
@@ -102,6 +114,8 @@ The table's second column, and also search, undo, what Escape does to a form, th
 - If another tab changes anything while you're being asked to remove a job, or renames or removes a job while you're renaming it, nothing is changed and the page says so.
 - A thing that's removed and typed again is a new one, with no stars, even within one form. One that's corrected to the name of another in its box is listed once, with the stars of both.
 - "Load back" leaves out a row from which nothing comes out. Where a box "came from" is its place in the layout that's shown, and its side views are colored for the chosen job. If nothing would change, there's no button even while moves are being tried, and "Keep this layout" still keeps those.
+- When a box is emptied, two things are the same only if they're spelled exactly alike, as in a box's form. So "Napkins" and "napkins" both stay.
+- "Empty into…" offers even a box that would be refused for crushing, and leaves out a row that has no other box. Another tab may move either box, or change a third, while you're being asked, and the emptying still goes ahead.
 - A version of the page from before there were jobs can't read what this one saves, and treats it as an unreadable save. So reload any tab that's still open on it.
 - The page is sunny in dark mode too.
 
