@@ -30,7 +30,7 @@ test "the search, the tip, the listed moves and the lifting order are the chosen
   expect tab.texts(css(".lifts[aria-label=Middle] .what"))
     == ["Send-off kit", "Table signs", "Easels for Chalkboard"]
   expect tab.texts(css(".lifts[aria-label=Middle] .where")) == ["Corridor", "Corridor", "Van"]
-  tab.click("Done")
+  tab.click("Close")
   expect tab.is_visible("Get it down to 8")
   tab.click("Try it")
   expect count(tab) == "8" and tab.is_visible("14 → 8 to haul")

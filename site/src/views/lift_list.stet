@@ -21,7 +21,7 @@ pub view Sheet(title: Str, children: view(), on.close) {
       <header>
         <hgroup><h2>{title}</h2><p>"For {state.chosen.name}"</p></hgroup>
         <button on.click={Window.print()}>"Print"</button>
-        <button class="primary" autofocus on.click={on.close()}>"Done"</button>
+        <button class="primary" autofocus on.click={on.close()}>"Close"</button>
       </header>
       if not state.plan.moves.is_empty() {
         <section><h3>"Once these moves have been made"</h3><Steps/></section>

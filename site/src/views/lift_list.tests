@@ -36,3 +36,12 @@ test "it's printed without the page behind it, which prints once it's closed" {
   tab.press("escape")
   expect parts.all(part => tab.is_visible(part))
 }
+
+test "each sheet has Close, which records nothing" {
+  set_time_limit(120s)
+  tab = open_tab("/")
+  tab.click(each("Lifting order", "Load back"))
+  expect tab.texts(css("dialog header button")) == ["Print", "Close"]
+  tab.click("Close")
+  expect tab.count(css("dialog")) == 0 and tab.stored(:local, "plan") is none
+}

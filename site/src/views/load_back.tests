@@ -47,7 +47,7 @@ test "the sheet gives both counts, and each box's place in carrying order" {
     "Lights to stack 1, box 1 (Van)",
   ]
   saved = tab.stored(:local, "plan")
-  tab.click("Done")
+  tab.click("Close")
   expect tab.stored(:local, "plan") == saved and tab.is_disabled("Undo")
 }
 
@@ -117,7 +117,7 @@ test "the sample's sheet starts from the layout that's shown, and lists the move
   tab.click("Load back")
   expect lines(tab).size == 17 and tab.is_visible("For Garden wedding")
   expect promises(tab) == ["When the van returns: 13 → 1", "Barn dance: 14 → 6"]
-  for label in ["Done", "Try it", "Load back"] { tab.click(label) }
+  for label in ["Close", "Try it", "Load back"] { tab.click(label) }
   expect tab.texts(css(".lift-list li"))[0]
     == "Put String lights on top of Chair sashes (Left wall)."
   expect lines(tab).size == 10
@@ -198,7 +198,7 @@ fn expect_sheet_comes_true(tab: BrowserTab, unit: Unit) {
     carried.push(piles.map(pile => pile.join(", ")).join(" | "))
   }
 
-  tab.click(if tab.is_visible(agree) { agree } else { "Done" })
+  tab.click(if tab.is_visible(agree) { agree } else { "Close" })
   expect unit.rows.map(shelf => row(tab, shelf.name)) == carried
   after = tab.texts(css(".job-count b"))
   expect promised
