@@ -123,6 +123,33 @@ pub fn Box.with_thing_toggled(self, index: Size, job: Int) -> Box {
   box
 }
 
+// This box, once another has been emptied into it. The stars and the marks go with the contents.
+pub fn Box.with_contents_of(self, emptied: Box) -> Box {
+  Box {
+    ..self,
+    is_heavy: @is_heavy or emptied.is_heavy,
+    is_fragile: @is_fragile or emptied.is_fragile,
+    stars: stars_of_both(@stars, emptied.stars),
+    things: listed_once(@things + emptied.things),
+  }
+}
+
+// As in a box's form, two things are the same only if they're spelled exactly alike.
+fn listed_once(things: [Thing]) -> List<Thing> {
+  var listed = List<Thing>()
+  for thing in things {
+    if listed.find_where(earlier => earlier.name == thing.name) is some(at) {
+      listed[at].stars = stars_of_both(listed[at].stars, thing.stars)
+    } else {
+      listed.push(thing)
+    }
+  }
+
+  listed
+}
+
+fn stars_of_both(a: [Int], b: [Int]) -> List<Int> { a + b.filter(job => not a.has(job)) }
+
 // A thing as a box's form lists it. `first_names` are the things that it stands for, as they were
 // called when the form opened. One that she has added has none.
 pub data Entry { name: Text, first_names: List<Text> = [] }

@@ -9,6 +9,7 @@ pub type Edit =
   | clear_stars(job: Int)
   | add_box(Box, Landing)
   | remove_box(id: Int)
+  | empty_box(id: Int, into: Int)  // The first box goes, and the second takes what it held.
   | add_row
   | rename_row(id: Int, name: Text)
   | remove_empty_row(id: Int)
@@ -80,6 +81,7 @@ pub fn edited(unit: Unit, change: Edit) -> Unit {
     :update_box(box) => unit.find(box.id) is some(spot) and can_replace(unit, spot, box)
     :add_box(box, to) => boxes_with_id(unit, box.id) == 0 and fits(unit, box, to)
     :remove_box(id) => unit.find(id) is not none
+    :empty_box(id, into) => unit.find(id) is some(from) and can_empty(unit, from, into)
     :rename_row(id, _) => unit.find_row(id) is not none
     :clear_stars(_) | :add_row | :remove_empty_row(_) => true
   }
@@ -93,6 +95,7 @@ pub fn edited(unit: Unit, change: Edit) -> Unit {
       changed = with_box(unit, box, to)
     }
     :remove_box(id) => changed = without_box(unit, spot_of(unit, id))
+    :empty_box(id, into) => changed = with_box_emptied(unit, spot_of(unit, id), into)
     :add_row => changed.rows.push(new_row(unit))
     :rename_row(id, name) => changed.rows[unit.find_row(id) else fail NoSuchPlace {}].name = name
     :remove_empty_row(id) => changed.rows.retain(row => row.id != id or not row.stacks.is_empty())
@@ -117,6 +120,17 @@ fn without_stars(unit: Unit, job: Int) -> Unit {
   }
 
   changed
+}
+
+// The emptied box is taken out first, so it can't crush or be crushed, or be emptied into itself.
+fn with_box_emptied(unit: Unit, from: Spot, into: Int) -> Unit {
+  require unit.has_box(from)
+
+  var rest = without_box(unit, from)
+  to = spot_of(rest, into)
+  filled = rest.box(to).with_contents_of(unit.box(from))
+  replace_box(edit rest, to, filled)
+  rest
 }
 
 fn new_row(unit: Unit) -> Row {
@@ -148,6 +162,12 @@ spec fn subject(change: Edit) -> Int? {
 
 spec fn can_replace(unit: Unit, spot: Spot, box: Box) -> Bool {
   not would_crush(unit.stack(spot.bay()).boxes.with_item_at(spot.level, box))
+}
+
+spec fn can_empty(unit: Unit, from: Spot, into: Int) -> Bool {
+  rest = without_box(unit, from)
+  rest.find(into) is some(to)
+    and can_replace(rest, to, rest.box(to).with_contents_of(unit.box(from)))
 }
 
 spec fn is_replaced(before: Unit, after: Unit, at: Spot, box: Box) -> Bool {

@@ -37,6 +37,17 @@ test "so is one that both arrangements take, if the moves no longer add up" {
   expect plan.apply(change) fails UpsetsMoves {}
 }
 
+test "a box is emptied in both arrangements, or in neither if the start would be crushed" {
+  var plan = Plan(unit_of("a b! | c#, d*"))
+  plan.make(:box(spot(0, 0, 1), :into(spot(0, 0, 0))))
+  before = plan
+  expect plan.apply(:empty_box('c', 'a')) fails UpsetsMoves {}
+  expect plan == before
+  plan.apply(:empty_box('d', 'a'))
+  expect sketch_of(plan.start) == "a* b! | c#" and sketch_of(plan.unit) == "b! a* | c#"
+  expect plan.moves == before.moves
+}
+
 test "an edit that leaves the two arrangements alike ends the try" {
   var plan = Plan(unit_of("a b c"))
   plan.make(:box(spot(0, 0, 1), :into(spot(0, 0, 0))))
@@ -62,7 +73,17 @@ test "whatever is picked from the menus, the moves lead from the start to the pl
   }
 }
 
-type Deed = move | star | weigh | add | remove | clear_stars | add_row | rename_row | remove_row
+type Deed =
+  | move
+  | star
+  | weigh
+  | add
+  | remove
+  | empty
+  | clear_stars
+  | add_row
+  | rename_row
+  | remove_row
 
 // The edit that the page would send. `which` picks a box, and `place` a row.
 fn edit_for(unit: Unit, deed: Deed, which: Int, place: Int) -> Edit? {
@@ -75,6 +96,10 @@ fn edit_for(unit: Unit, deed: Deed, which: Int, place: Int) -> Edit? {
     :add =>
       :add_box(Box { id: unit.unused_box_id(), name: "x" }, :into(try pick(unit.spots(), which)))
     :remove => :remove_box((try box).id)
+    :empty => {
+      id = (try box).id
+      :empty_box(id, (try pick(unit.boxes().filter(other => other.id != id), place)).id)
+    }
     :clear_stars => :clear_stars(first_job)
     :add_row => :add_row
     :rename_row => :rename_row((try row).id, "Loft")
