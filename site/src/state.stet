@@ -104,14 +104,22 @@ fn ask_to_keep(detail: Str) -> Bool {
   is_agreed and check_is_latest(asked_about)
 }
 
-// Ids are used again, so while she was being asked, another tab may have given this one to a new
-// box.
 pub fn remove(box: Box) {
-  if @unit.boxes().has(box) {
-    await apply_or_ask(:remove_box(box.id))
-  } else {
-    refuse("Another tab has altered or removed “{box.name}”.")
-  }
+  if check_is_unaltered(box) { await apply_or_ask(:remove_box(box.id)) }
+}
+
+// Returns false if she declines to keep the layout, or if it's refused.
+pub fn empty(box: Box, into: Box) -> Bool {
+  if not check_is_unaltered(box) or not check_is_unaltered(into) { return false }
+  await apply_or_ask(:empty_box(box.id, into.id))
+}
+
+// A yes is only for the box that she was asked about. Ids are used again, so another tab may even
+// have given this one to a new box.
+fn check_is_unaltered(box: Box) -> Bool {
+  is_there = @unit.boxes().has(box)
+  if not is_there { refuse("Another tab has altered or removed “{box.name}”.") }
+  is_there
 }
 
 pub fn add_job(name: Str) -> Bool {

@@ -30,6 +30,12 @@ pub fn destinations(unit: Unit, offered: [Move]) -> List<Text> {
   offered.map(move => scene.goal(move).without_row())
 }
 
+// What to call each of these boxes in a list of its row's.
+pub fn box_names(unit: Unit, listed: [Box]) -> List<Text> {
+  scene = Scene { unit, shared: shared_names(unit) }
+  listed.map(box => scene.box_phrase(box).without_row())
+}
+
 pub fn instruction(unit: Unit, move: Move) -> Text {
   Scene { unit, shared: shared_names(unit) }.instruction(move)
 }

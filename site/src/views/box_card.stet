@@ -5,6 +5,7 @@ import ../preview
 import ../rules/boxes { Box }
 import ../state
 import ./box_form
+import ./empty_menu { EmptyMenu }
 import ./move_buttons { BoxButtons }
 
 pub view BoxCard(box: Box) {
@@ -44,6 +45,7 @@ pub view BoxCard(box: Box) {
     if @is_open and state.unit.find(box.id) is some(spot) {
       <div class="tools">
         <BoxButtons spot={spot}/>
+        <EmptyMenu box={box}/>
         <button
           class="small icon end"
           aria-label="Edit box"
