@@ -155,3 +155,116 @@ test "a row with no other box isn't offered" {
   tab.click("Empty into…")
   expect tab.texts(css("[role=menuitem]")) == ["Row 1"]
 }
+
+test "it's made beside the moves that she's trying, and outlasts putting them back" {
+  set_time_limit(120s)
+  tab = open_tab("/")
+  tab.click("Try it")
+  expect job_counts(tab) == "Garden wedding 6, Barn dance 14"
+  empty(tab, "Drapes", "Middle", "Napkins")
+  expect tab.count(css("dialog")) == 0 and job_counts(tab) == "Garden wedding 6, Barn dance 13"
+  expect tab.texts(css(".tryout li")) == ["Put String lights on top of Chair sashes (Left wall)."]
+  tab.click("Put it all back")
+  expect job_counts(tab) == "Garden wedding 13, Barn dance 13"
+  expect not row(tab, "Right wall").contains("Drapes")
+  expect opened(tab, ".name, .thing")
+    == ["Napkins", "Dusty blue linen", "Napkin rings", "White chiffon", "Tiebacks"]
+}
+
+test "if it doesn't fit the moves it asks to keep the layout, and one Undo brings them back" {
+  set_time_limit(120s)
+  tab = open_tab("/")
+  tab.click("Try it")
+  before = saved_plan(tab)
+  empty(tab, "Brass lanterns", "Middle", "Send-off kit")
+  expect tab.is_visible("Keep this layout?")
+  tab.click("Cancel")
+  expect saved_plan(tab) == before and opened(tab, ".name") == ["Brass lanterns"]
+  pick(tab, "Middle", "Send-off kit")
+  for label in ["Empty it", "Keep it"] { tab.click(label) }
+  expect tab.count(css(".tryout")) == 0 and job_counts(tab) == "Garden wedding 6, Barn dance 7"
+  expect opened(tab, ".name") == ["Send-off kit"] and tab.is_focused("Send-off kit")
+  tab.click("Undo")
+  expect job_counts(tab) == "Garden wedding 6, Barn dance 14" and tab.is_visible("Trying 1 move")
+  expect saved_plan(tab) == before and row(tab, "Left wall").contains("Brass lanterns")
+}
+
+fn ask_about_drapes(tab: BrowserTab) {
+  tab.click("Drapes")
+  pick(tab, "Middle", "Napkins")
+  expect tab.is_visible("Empty Drapes into Napkins?")
+}
+
+type Meddling = add_pins | star | remove
+
+test "nothing changes if another tab alters or removes either box while she's being asked" {
+  set_time_limit(120s)
+  tab = open_tab("/")
+  other = open_tab("/")
+  ask_about_drapes(tab)
+  name = each("Drapes", "Napkins")
+  other.click(name)
+  meddling = each(Meddling.add_pins, Meddling.star, Meddling.remove)
+  match meddling {
+    :add_pins => {
+      other.click("Edit box")
+      other.type("Things inside", "Pins,")
+      other.click("Save")
+    }
+    :star => other.click("Star {name}")
+    :remove => for label in ["Remove box", "Remove"] { other.click(label) }
+  }
+
+  theirs = saved_plan(other)
+  tab.click("Empty it")
+  expect saved_plan(tab) == theirs and refusals(tab) == 1
+  expect tab.has_text(css(".toast"), "Another tab has altered or removed “{name}”.")
+  if meddling == :add_pins { expect opened(other, ".thing").last() == "Pins" }
+}
+
+test "nor if this tab hasn't yet heard of that" {
+  set_time_limit(120s)
+  tab = open_tab("/")
+  ask_about_drapes(tab)
+  theirs = json.encode(sample.plan().saved()).replace(each("Tiebacks", "Napkin rings"), "Pins")
+  tab.store(:local, "plan", theirs, is_heard: false)
+  tab.click("Empty it")
+  expect tab.stored(:local, "plan") == theirs
+  expect tab.has_text(css(".toast"), "Another tab has changed the unit.")
+}
+
+test "nor if it happens while she's being asked to keep the layout" {
+  set_time_limit(120s)
+  tab = open_tab("/")
+  other = open_tab("/")
+  tab.click("Try it")
+  empty(tab, "Brass lanterns", "Middle", "Send-off kit")
+  other.click(each("Star Brass lanterns", "Star Send-off kit"))
+  theirs = saved_plan(other)
+  tab.click("Keep it")
+  expect saved_plan(tab) == theirs and refusals(tab) == 1 and tab.is_visible("Trying 1 move")
+}
+
+test "it goes ahead if another tab only moves one of them, or alters a third box" {
+  set_time_limit(120s)
+  tab = open_tab("/")
+  other = open_tab("/")
+  ask_about_drapes(tab)
+  for label in ["Move the Neon sign stack back", "Star Coupes"] { other.click(label) }
+  tab.click("Empty it")
+  expect row(other, "Right wall").ends_with("Gilt mirror | Neon sign, Garlands")
+  expect opened(tab, ".thing").size == 4 and lit(tab, "wanted").has("Coupes")
+}
+
+test "a form that's open in another tab doesn't save over what was emptied into its box" {
+  set_time_limit(120s)
+  tab = open_tab("/")
+  other = open_tab("/")
+  for label in ["Send-off kit", "Edit box"] { other.click(label) }
+  other.type("Things inside", "Pins,")
+  empty(tab, "Cake table", "Middle", "Send-off kit")
+  other.click("Save")
+  expect opened(tab, ".mark, .thing")
+    == ["Fragile", "Confetti cones", "Bubble wands", "Pins", "Glass cake stand", "Cake knife"]
+  expect opened(tab, ".thing[aria-pressed=true]") == ["Glass cake stand"]
+}
