@@ -29,6 +29,9 @@ body {
     #fff6d9;
 }
 
+/* A question may name a box whose name is one long word. */
+dialog h2 { overflow-wrap: anywhere }
+
 /* A box has the same colors wherever it's drawn. */
 [data-status="clear"] { --fill: #f3e4c8; --wash: #fff; --edge: #dcc9a6; --status-ink: var(--soft-ink) }
 [data-status="in_the_way"] { --fill: var(--orange); --wash: #ffd9b5; --edge: #ee7a2e; --status-ink: var(--orange-ink) }

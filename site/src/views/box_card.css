@@ -37,7 +37,7 @@ button.thing:hover { border-radius: 0 6px 6px 0; background: #ffd23f55 }
 
 .tools { --secondary: var(--paper); grid-column: 1 / -1; display: flex; flex-wrap: wrap; gap: 0.25rem; padding: 0.4rem; border-top: 1.5px dashed var(--edge) }
 .tools :global(button.small) { box-shadow: inset 0 0 0 1px var(--edge) }
-.end { margin-inline-start: auto }
+.end { display: flex; gap: inherit; margin-inline-start: auto }
 
 @media (pointer: coarse) {
   .thing { min-height: 2.2rem }

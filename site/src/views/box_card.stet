@@ -46,17 +46,24 @@ pub view BoxCard(box: Box) {
       <div class="tools">
         <BoxButtons spot={spot}/>
         <EmptyMenu box={box}/>
-        <button
-          class="small icon end"
-          aria-label="Edit box"
-          data-tip="Edit"
-          on.click={box_form.open(:box(box.id))}
-        >
-          <Icon name={icons.pencil}/>
-        </button>
-        <button class="small icon" aria-label="Remove box" data-tip="Remove" on.click={remove(box)}>
-          <Icon name={icons.trash_2}/>
-        </button>
+        <div class="end">
+          <button
+            class="small icon"
+            aria-label="Edit box"
+            data-tip="Edit"
+            on.click={box_form.open(:box(box.id))}
+          >
+            <Icon name={icons.pencil}/>
+          </button>
+          <button
+            class="small icon"
+            aria-label="Remove box"
+            data-tip="Remove"
+            on.click={remove(box)}
+          >
+            <Icon name={icons.trash_2}/>
+          </button>
+        </div>
       </div>
     }
   </div>

@@ -33,7 +33,8 @@ view OtherBoxes(box: Box, row: Row) {
 action ask_to_empty(box: Box, into: Box) {
   skip if running
 
-  detail = "Its things, stars and marks pass to that box, and it's removed. Undo brings it back."
+  detail =
+    "The emptied box goes, and the other takes its things, stars and marks. Undo brings it back."
   is_agreed = await dialog.confirm(
     "Empty {box.name} into {into.name}?",
     detail: detail,

@@ -1,12 +1,14 @@
 import json
-import test_tabs { BrowserTab, css, open_blank_tab, open_tab, role }
+import test_tabs { BrowserTab, css, open_blank_tab, open_tab, role, wait }
 import ../reading { job_counts, lit, refusals, row, starred_things }
 import ../rules/boxes { Thing }
 import ../rules/edits { edited }
 import ../rules/jobs { Jobs, first_job }
 import ../rules/plans { Plan }
 import ../rules/sample
-import ../rules/sketches { box_of, renamed, second_job, unit_of }
+import ../rules/sketches { box_of, renamed, second_job, stars_of, unit_of }
+import ../rules/stacks { Stack }
+import ../rules/units { Unit }
 
 with test_tabs
 
@@ -267,4 +269,43 @@ test "a form that's open in another tab doesn't save over what was emptied into 
   expect opened(tab, ".mark, .thing")
     == ["Fragile", "Confetti cones", "Bubble wands", "Pins", "Glass cake stand", "Cake knife"]
   expect opened(tab, ".thing[aria-pressed=true]") == ["Glass cake stand"]
+}
+
+test "a phone fits the menu and the question, even for a long name" {
+  set_time_limit(120s)
+  long = "W".repeat(60)
+  tab = open_blank_tab()
+  tab.resize(360, 700)
+  tab.store(:local, "plan", json.encode(sample.plan().saved()).replace("Drapes", long))
+  tab.visit("/")
+  for label in ["Coupes", "Empty into…"] { tab.click(label) }
+  expect tab.bounding_box("Edit box").y == tab.bounding_box("Remove box").y
+  tab.click(role(:menuitem, "Right wall"))
+  wait(500ms)
+  expect not tab.overflows_horizontally(css("html, .floating-panel"))
+  tab.click(role(:menuitem, long))
+  expect not tab.overflows_horizontally(css("html, dialog"))
+}
+
+test "the last of 200 boxes in one row can be picked, though they all share a name" {
+  set_time_limit(120s)
+  stock = List.filled_by(200, id => Box {
+    id,
+    name: "Linens",
+    stars: stars_of(id % 10 == 0),
+    things: List.filled_by(5, n => Thing { name: "Thing {id + n}" }),
+  })
+
+  stacks = List.filled_by(50, n => Stack(stock.chunk(n, 4)))
+  plan = Plan(Unit { rows: [Row { id: 0, name: "Row 1", stacks }] })
+  tab = open_blank_tab()
+  tab.resize(1280, 900)
+  tab.store(:local, "plan", json.encode(plan.saved()))
+  tab.visit("/")
+  expect tab.bounding_box(css("#count")).width > 0.0  // This size is too slow outside Chromium.
+  expect job_counts(tab) == "Next job 171"
+  tab.click(css("#lid-0"))
+  pick(tab, "Row 1", "Linens (stack 50, box 4)")
+  tab.click("Empty it")
+  expect job_counts(tab) == "Next job 179" and tab.count(css("#box-199 .thing")) == 10
 }
