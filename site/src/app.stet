@@ -13,8 +13,8 @@ import ./views/tip { Tip }
 import ./views/toolbar { Toolbar }
 import ./views/tryout { Tryout }
 
-// No handler asks to remove or empty a box, to remove a job, or to replace the whole unit, until she
-// has said yes.
+// No handler asks to remove or empty a box, to remove a job, or to replace the whole unit, until
+// she has said yes.
 claim before plans.Plan.apply(_, change) {
   if change is :remove_box(_) | :empty_box(_, _) { dialog.confirm returned true }
 }

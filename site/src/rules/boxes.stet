@@ -125,6 +125,22 @@ pub fn Box.with_thing_toggled(self, index: Size, job: Int) -> Box {
 
 // This box, once another has been emptied into it. The stars and the marks go with the contents.
 pub fn Box.with_contents_of(self, emptied: Box) -> Box {
+  claim result.id == @id and result.name == @name and result.kind == @kind
+  claim result.is_heavy == (@is_heavy or emptied.is_heavy)
+  claim result.is_fragile == (@is_fragile or emptied.is_fragile)
+  claim every job: Int {
+    result.stars.has(job) == (@stars.has(job) or emptied.stars.has(job))
+  }
+
+  claim lists_each_once(result.things, @things + emptied.things)
+
+  // No thing is lost, and no job gains or loses its reason to fetch the box.
+  claim every thing in @things { result.holds(thing.name) }
+  claim every thing in emptied.things { result.holds(thing.name) }
+  claim every job: Int {
+    result.is_wanted(job) == (@is_wanted(job) or emptied.is_wanted(job))
+  }
+
   Box {
     ..self,
     is_heavy: @is_heavy or emptied.is_heavy,
@@ -136,6 +152,8 @@ pub fn Box.with_contents_of(self, emptied: Box) -> Box {
 
 // As in a box's form, two things are the same only if they're spelled exactly alike.
 fn listed_once(things: [Thing]) -> List<Thing> {
+  claim lists_each_once(result, things)
+
   var listed = List<Thing>()
   for thing in things {
     if listed.find_where(earlier => earlier.name == thing.name) is some(at) {
@@ -146,6 +164,27 @@ fn listed_once(things: [Thing]) -> List<Thing> {
   }
 
   listed
+}
+
+// Each name is there once, in the order of its first place, with just the stars that it had in any.
+spec fn lists_each_once(listed: [Thing], things: [Thing]) -> Bool {
+  listed.map(thing => thing.name) == first_of_each(things) and every thing in listed {
+    every job: Int {
+      thing.is_starred(job) == any it in things { it.name == thing.name and it.is_starred(job) }
+    }
+  }
+}
+
+spec fn first_of_each(things: [Thing]) -> [Text] {
+  claim every name: Text {
+    result.has(name) == any thing in things { thing.name == name }
+  }
+
+  claim result.all_distinct(name => name)
+
+  last = things.last() else return []
+  earlier = first_of_each(things[..things.size - 1])
+  if earlier.has(last.name) { earlier } else { earlier + [last.name] }
 }
 
 fn stars_of_both(a: [Int], b: [Int]) -> List<Int> { a + b.filter(job => not a.has(job)) }

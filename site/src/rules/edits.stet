@@ -59,8 +59,26 @@ pub fn edited(unit: Unit, change: Edit) -> Unit {
     unit.find(id) is some(spot) and result == without_box(unit, spot)
   }
 
+  // One that's emptied is gone, and the other has its contents. The rest keep their order.
+  claim if succeeds and change is :empty_box(id, into) {
+    unit.find(id) is some(from) and is_emptied(unit, result, from, into)
+  }
+
+  // Emptying one box into another alters no third, and leaves just one of the two.
+  claim if succeeds and change is :empty_box(id, into) {
+    every box: Box {
+      box.id == id or box.id == into or copies(result, box) == copies(unit, box)
+    }
+  }
+
+  claim if succeeds and has_unique_ids(unit) and change is :empty_box(id, into) {
+    boxes_with_id(result, id) == 0 and boxes_with_id(result, into) == 1
+  }
+
   // Nothing that's done to the boxes renames a row, or loses an empty one.
-  claim if succeeds and change is :update_box(_) | :clear_stars(_) { has_same_rows(unit, result) }
+  claim if succeeds and change is :update_box(_) | :clear_stars(_) | :empty_box(_, _) {
+    has_same_rows(unit, result)
+  }
 
   // Clearing a job's stars takes all of them, and nothing else.
   claim if succeeds and change is :clear_stars(job) { is_cleared(unit, result, job) }
@@ -125,6 +143,13 @@ fn without_stars(unit: Unit, job: Int) -> Unit {
 // The emptied box is taken out first, so it can't crush or be crushed, or be emptied into itself.
 fn with_box_emptied(unit: Unit, from: Spot, into: Int) -> Unit {
   require unit.has_box(from)
+  claim if succeeds {
+    every id: Int {
+      boxes_with_id(result, id) == boxes_with_id(unit, id) - Int(id == unit.box(from).id)
+    }
+  }
+
+  claim if succeeds { boxes_with_id(result, into) >= 1 }
 
   var rest = without_box(unit, from)
   to = spot_of(rest, into)
@@ -145,6 +170,10 @@ fn replace_box(edit unit: Unit, spot: Spot, box: Box) {
   claim if succeeds { is_replaced(old unit, unit, spot, box) }
   claim succeeds == can_replace(old unit, spot, box)
   claim if has_unique_ids(old unit) and box.id == (old unit).box(spot).id { has_unique_ids(unit) }
+  claim if box.id == (old unit).box(spot).id {
+    boxes_with_id(unit, box.id) >= 1
+      and every id: Int { boxes_with_id(unit, id) == boxes_with_id(old unit, id) }
+  }
 
   var stacked = unit.stack(spot.bay()).boxes
   stacked[spot.level] = box
@@ -168,6 +197,12 @@ spec fn can_empty(unit: Unit, from: Spot, into: Int) -> Bool {
   rest = without_box(unit, from)
   rest.find(into) is some(to)
     and can_replace(rest, to, rest.box(to).with_contents_of(unit.box(from)))
+}
+
+spec fn is_emptied(before: Unit, after: Unit, from: Spot, into: Int) -> Bool {
+  rest = without_box(before, from)
+  rest.find(into) is some(to)
+    and is_replaced(rest, after, to, rest.box(to).with_contents_of(before.box(from)))
 }
 
 spec fn is_replaced(before: Unit, after: Unit, at: Spot, box: Box) -> Bool {
