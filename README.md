@@ -22,27 +22,30 @@ An outline of a storage unit that shows how many boxes you'll have to haul into 
 
 ### Proved
 
-These are proved of the functions in site/src/rules, for calls that return. No proof covers what a view draws.
+These are proved of the functions in site/src/rules. No proof says that a call will finish, or covers what the page draws, the words that it uses, or what it takes a click, a drag or your typing to mean.
 
 | The rule | Where the proof stops, and tests take over |
 |-|-|
 | **A move loses and duplicates nothing.** The unit has the same boxes afterward, each with the same contents. What's moved ends up where it was sent, and the rest keep their order. | Which move a drag or a button means |
 | **No move or edit puts a heavy box anywhere above a fragile one.** | A stack from a file, which is checked as it's read |
-| **A move is refused only if it would break that rule,** or names a place that doesn't exist. The two boxes that it's refused for really would be one above the other. An edit is refused only for the same reasons, for adding a box whose id is taken, for emptying a box into itself, or for not fitting the listed moves. Either leaves the plan as it was. | The wording, and which two boxes an edit's refusal names |
+| **A move is refused only if it would break that rule,** or names a place that doesn't exist. The two boxes that it's refused for really would be one above the other. An edit is refused only for the same reasons, for adding a box that's there already, for emptying a box into itself, or for not fitting the listed moves. A refusal changes nothing. | Which two boxes an edit's refusal names, and refusing a change because another tab has made one |
 | **The boxes in the way are exactly the unwanted ones above or in front of a wanted box, each listed once.** If a box comes out, then so do the one that rests on it and the stack that stands before it. Nothing past a row's last wanted box comes out. | Drawing the count, and following a drag with it |
 | **The lights and the lifting order agree with that count.** The order lists each of those boxes and each wanted one once, and none before a box that blocks it. | Drawing them |
 | **Giving or taking one job's star changes nothing else about a box, and no other job's stars.** Clearing a job's stars takes them all, and leaves each box in its place with its name, marks, things and other jobs' stars. | Which box and which job a click or a search means |
 | **Adding, renaming, moving or removing a job changes no other job's stars, and moves no box.** A new job goes last and has no stars, and the other jobs keep their names and order. The list refuses only a blank or shared name, removing the only job, or a job that has gone. There's always a job, and moves, edits, keeping and putting back leave the list alone. | Which names count as blank or shared, which job is chosen, and that adding or removing a job always fits the listed moves |
-| **Loading back moves only boxes that came out, within their own rows, and loses, duplicates and crushes nothing.** Every stack is as tall as before. The sum of the two counts never rises, and nothing moves unless it falls. Taking it as done gives the very layout that's worked out for the sheet, with the same jobs and stars and no moves listed. | That it finds a lower sum at all, that no swap would lower it further, and that each row whose own sum doesn't fall stays as it was. Also which job is next, and the sheet's lines, counts and side views |
+| **Loading back moves only boxes that came out, within their own rows, and loses, duplicates and crushes nothing.** Every stack is as tall as before. The sum of this job's count and the next job's never rises, and nothing moves unless it falls. The sheet's button gives the layout that's worked out for the sheet, with the same jobs and stars and no moves listed. | That it finds a lower sum at all, that no swap would lower it further, and that each row whose own sum doesn't fall stays as it was. Also which job is next, and the sheet's lines, counts and side views |
 | **A box that's added or updated is there just as it was given, and one that's removed is gone.** No other box is lost, altered or put out of order, and nothing that's done to a row loses one. | Which empty row is removed |
-| **Emptying a box loses no thing, and alters no third box.** The emptied box is gone, and the other keeps its name, picture and place. It lists its own things and then the emptied one's, each name once, with just the stars that it had in either. It has the marks and the stars of both boxes, so a job wants it exactly if it wanted either. One that's refused leaves the plan as it was. | Which boxes the menu lists and what it calls them, which two a pick means, that a box's form judges things the same way, and that the box that's left is open |
-| **Saving a box's form drops a mark or a thing only if you took it away,** whatever another tab has done meanwhile. One that you added is there. | Reading the form's fields, and that a thing keeps every job's stars when its name is corrected, and has none when it's new |
+| **Emptying a box loses no thing, and alters no third box.** The emptied box is gone, and the other keeps its name, picture and place. It lists its own things and then the emptied one's, each name once, with just the stars that it had in either. It has the marks and the stars of both boxes, so a job wants it exactly if it wanted either. If it's refused, nothing changes. | Which boxes the menu lists and what it calls them, which two a pick means, that a box's form judges things the same way, and that the box that's left is open |
+| **Saving a box's form drops a mark or a thing only if you took it away, and keeps one that you added,** whatever another tab has done meanwhile. The proof knows a thing only by its name. So once another tab has changed the box, it doesn't cover a thing that you add or correct under a name that the form opened with. | Such a thing, which is lost if the other tab removed that name (REVIEWS.md, bug 3). Also that a new thing has no stars, and that a corrected one keeps its own, which doesn't always hold (bugs 1 and 2) |
 | **No two boxes share an id, no two rows, and no two jobs.** | The sample, which is checked as it's built |
-| **The listed moves always lead from the start to the layout that's shown,** and both have the same boxes, stars and contents. An edit is made to both. It's refused if the start can't take it, or if the two then differ and the moves no longer lead from one to the other. | Asking to keep the layout for such an edit, that no star or name is one, that two moves of one thing become one, and the buttons that keep or put back |
-| **Every plan that's written reads back as it was,** from the browser or from a backup. | That each change is saved, that a file is downloaded or opened, and reading what was saved before there were jobs |
+| **The listed moves always lead from the real layout to the one that's shown,** and both have the same boxes, stars and contents. An edit is made to both. It doesn't fit the moves, and is refused, if the real layout can't take it, or if the two then differ and the moves no longer lead from one to the other. | That each move's sentence describes it rightly. Asking "Keep this layout?" for an edit that doesn't fit, and that starring or renaming always fits. That two moves of one thing become one, and the buttons that keep or put back |
+| **What's saved reads back as it was,** with its jobs and listed moves, from the browser or from a backup. | That each change is saved, that a file is downloaded or opened, and reading what was saved before there were jobs |
 | **A suggested move is allowed, and gives the lower count that it promises.** | That one is found at all, and its limits on new and tall stacks. It may not be the best |
 
-Claims in site/src/app.stet cover every handler, in Stet's experimental model of a page. None makes the edit that removes or empties a box, or removes a job, or calls `replace_plan`, until a dialog has been answered yes. What the dialog asks isn't proved, and the claims don't cover other code in state.stet that sets the plan, such as Undo and Redo, which can take a box or a job away without asking. And none writes to the browser's storage except through `state.save`, which takes a plan, and `state.save_choice`, which writes only the key "job".
+Two more rules are proved of the whole page, by claims in site/src/app.stet, in Stet's experimental model of a page.
+
+- **Removing or emptying a box, removing a job, and replacing the unit each wait for a yes.** What the question asks isn't proved. Nor is it proved that there's no other way to lose a box or a job: Undo and Redo can take one away without asking.
+- **The page saves only the unit, with its jobs and moves, and which job is chosen.** It also sets aside a save that it can't read.
 
 ### Checked as the page runs
 
