@@ -1,6 +1,6 @@
 // A drag that starts while a box or a stack is lifted, by a click on its handle or by the keys.
 import test_tabs { BrowserTab, css, open_blank_tab, wait }
-import ./reading { count, refusals, row }
+import ./reading { count, job_counts, refusals, row }
 
 with test_tabs
 
@@ -28,7 +28,7 @@ fn heading(id: Int) -> Point {
 }
 
 fn block(name: Str) -> Point {
-  Point { target: css(".block[title='{name}']"), x: 20.0, y: 10.0 }
+  Point { target: css(".block:not(.away)[title='{name}']"), x: 20.0, y: 10.0 }
 }
 
 fn above_first_stack() -> Point { Point { target: css("#side-view-0"), x: 30.0, y: 10.0 } }
@@ -38,6 +38,7 @@ fn hold(tab: BrowserTab, from: Point, to: Point, by_finger: Bool = false) {
   if by_finger {
     tab.finger_down(from.target, from.x, from.y)
     wait(600ms)
+    tab.finger_move(from.target, from.x + 8.0, from.y + 2.0)
     tab.finger_move(to.target, to.x, to.y)
   } else {
     tab.point_at(from.target, from.x, from.y)
@@ -55,12 +56,12 @@ fn let_go(tab: BrowserTab, by_finger: Bool = false) {
   wait(400ms)
 }
 
-fn lifted(tab: BrowserTab) -> Int { tab.count(css(".lifted")) }
+fn lifted_count(tab: BrowserTab) -> Int { tab.count(css(".lifted")) }
 
 fn listed_moves(tab: BrowserTab) -> List<Text> { tab.texts(css(".tryout li")) }
 
 fn expect_lights_on_top(tab: BrowserTab) {
-  expect count(tab) == "6" and listed_moves(tab) == [lights_on_top] and lifted(tab) == 0
+  expect count(tab) == "6" and listed_moves(tab) == [lights_on_top] and lifted_count(tab) == 0
   expect row(tab, "Left wall").starts_with("String lights, Chair sashes, ")
   expect row(tab, "Left wall").ends_with("| Brass lanterns, Arch bases")
 }
@@ -123,4 +124,100 @@ test "a side view warns of crushing, after a click on a handle" {
   )
   let_go(tab)
   expect row(tab, "Left wall") == before and refusals(tab) == 1 and tab.is_disabled("Undo")
+}
+
+// Each way to leave something lifted: a handle, and the keys that are pressed on it, if any.
+const lifts: List<(Text, List<Text>)> = [
+  ("Move String lights", []),
+  ("Move the Brass lanterns stack", []),
+  ("Move String lights", ["space", "right", "right"]),
+  ("Move Chair sashes", ["space", "right", "right", "right"]),
+  ("Move the Brass lanterns stack", ["space", "right"]),
+  ("Move the Coupes stack", ["space", "left", "left"]),
+]
+
+type Drag = box_by_card | box_by_handle | stack | in_side_view
+
+fn drawn(tab: BrowserTab) -> (List<Text>, List<(F64, F64)>) {
+  rows = ["Left wall", "Middle", "Right wall"].map(name => row(tab, name))
+  blocks = tab.bounding_boxes(css(".block")).map(area => (area.x, area.y))
+  (rows + listed_moves(tab) + [job_counts(tab)], blocks)
+}
+
+fn expect_every_drag_to_move_what_she_holds(by_finger: Bool = false) {
+  tab = open_sample(by_finger: by_finger)
+  (name, keys) = each(lifts)
+  if not keys.is_empty() {
+    for key in keys { tab.press_in(name, key) }
+  } else if by_finger {
+    tab.tap(name)
+  } else {
+    tab.click(name)
+  }
+
+  wait(400ms)
+  expect lifted_count(tab) == 1
+  (from, to, move, hauled) = match each(Drag.all) {
+    :box_by_card => (card(8), card(1), lights_on_top, "6")
+    :box_by_handle => (handle("String lights"), card(1), lights_on_top, "6")
+    :stack => (heading(7), heading(1), "Put the Brass lanterns stack by the door (Left wall).", "7")
+    :in_side_view => (block("String lights"), above_first_stack(), lights_on_top, "6")
+  }
+
+  hold(tab, from, to, by_finger: by_finger)
+  expect count(tab) == hauled
+  let_go(tab, by_finger: by_finger)
+  expect count(tab) == hauled and listed_moves(tab) == [move] and lifted_count(tab) == 0
+  expect tab.count(css(".lid[aria-expanded=true]")) == 0
+  shown = drawn(tab)
+  tab.reload()
+  expect drawn(tab) == shown
+}
+
+test "whatever is lifted, a mouse moves just what it holds, and what's then drawn is saved" {
+  set_time_limit(120s)
+  expect_every_drag_to_move_what_she_holds()
+}
+
+test "whatever is lifted, a finger moves just what it holds, and what's then drawn is saved" {
+  set_time_limit(120s)
+  expect_every_drag_to_move_what_she_holds(by_finger: true)
+}
+
+test "a drag that she gives up leaves nothing lifted, and moves and opens nothing" {
+  set_time_limit(120s)
+  by_finger = each(false, true)
+  tab = open_sample(by_finger: by_finger)
+  before = drawn(tab)
+  for key in ["space", "up"] { tab.press_in("Move Garlands", key) }
+  hold(tab, card(8), card(1), by_finger: by_finger)
+  if by_finger {
+    tab.cancel_touch()
+  } else {
+    tab.press("escape")
+    tab.pointer_up()
+  }
+
+  wait(400ms)
+  expect drawn(tab) == before and lifted_count(tab) == 0 and tab.is_disabled("Undo")
+  expect tab.count(css(".lid[aria-expanded=true]")) == 0
+}
+
+test "a box stays lifted through a swipe, and a click or a tap still sets it down" {
+  set_time_limit(120s)
+  by_finger = each(false, true)
+  tab = open_sample(by_finger: by_finger)
+  if by_finger {
+    tab.tap("Move String lights")
+    tab.finger_down(card(5).target, 70.0, 8.0)
+    tab.finger_move(card(2).target, 70.0, 8.0)
+    let_go(tab, by_finger: true)
+    expect lifted_count(tab) == 1
+    tab.tap(css("#lid-1"))
+  } else {
+    for target in ["Move String lights", css("#lid-1")] { tab.click(target) }
+  }
+
+  wait(400ms)
+  expect_lights_on_top(tab)
 }
