@@ -2,6 +2,7 @@
 import icons { Icon }
 import extra/sortable
 import ../boards
+import ../lifted
 import ../rules/drops { Zone }
 import ../rules/stacks { Stack }
 import ../rules/units { Bay, Row }
@@ -39,7 +40,13 @@ view RowPanel(row: Row) {
     </header>
     <SideView row={row} index={index}/>
     <Floor bay={Bay { row: index, depth: 0 }} row_name={row.name} landmark="By the door"/>
-    <sortable.Column class="stacks" board={boards.stacks} index={index} label="{row.name}, stacks">
+    <sortable.Column
+      class="stacks"
+      board={boards.stacks}
+      index={index}
+      label="{row.name}, stacks"
+      on.pointerdown={lifted.press_among_stacks(event)}
+    >
       view row(stack) { <StackPanel stack={stack}/> }
     </sortable.Column>
     if row.stacks.is_empty() {
@@ -81,7 +88,13 @@ view Floor(bay: Bay, row_name: Str, landmark: Str) {
 view Boxes(zone: Zone, label: Str) {
   index = boards.list_of(zone) else return
 
-  <sortable.Column class="boxes" board={boards.boxes} index={index} label={label}>
+  <sortable.Column
+    class="boxes"
+    board={boards.boxes}
+    index={index}
+    label={label}
+    on.pointerdown={lifted.press_among_boxes(event)}
+  >
     view row(box) { <BoxCard box={box}/> }
   </sortable.Column>
 }
