@@ -7,19 +7,27 @@ import ./carrying
 
 live has_box = boards.boxes.holding is not none and not boards.boxes.is_pressed
 live has_stack = boards.stacks.holding is not none and not boards.stacks.is_pressed
-live has_any = @has_box or @has_stack
 
 live is_dragging = carrying.drag.is_lifted
-  or @stand_in.is_lifted
+  or @grip is not none
   or (boards.boxes.holding is not none and boards.boxes.is_pressed)
   or (boards.stacks.holding is not none and boards.stacks.is_pressed)
 
-// A board has no call for this, but it puts its row back at a click outside it. Escape would end
-// the drag as well.
-task put_back {
-  run while @is_dragging and @has_any
+task make_way {
+  run while @is_dragging
 
+  if @has_box or @has_stack { await put_back() }
+  await hand_over(copy (@grip else return))
+}
+
+// A board has no call for this, but it puts its row back at a click outside it. Escape would end
+// the drag as well. The board then scrolls to that row, which would take the page from under the
+// drag.
+fn put_back() {
+  top = window.scroll_y
   await document.body.click()
+  await next_draw()
+  window.scroll_to(top: top, behavior: :instant)
 }
 
 // A board ignores presses while it has a row lifted, and one on a box would then go to its stack.
@@ -61,11 +69,7 @@ const nudge = 20.0
 
 // The press is sent again, to where the row now is. It's sent as a mouse's, so that a finger
 // needn't rest a second time.
-task hand_over {
-  run while @grip is not none and not @has_any
-
-  held = copy (@grip else return)
-  await next_draw()
+fn hand_over(held: Grip) {
   area = held.row.get_bounding_client_rect()
   now = copy @stand_in.pointer
   await held.send("pointerdown", area.x + held.x, area.y + held.y)

@@ -221,3 +221,20 @@ test "a box stays lifted through a swipe, and a click or a tap still sets it dow
   wait(400ms)
   expect_lights_on_top(tab)
 }
+
+test "putting back what's out of sight doesn't scroll the page from under a drag" {
+  set_time_limit(120s)
+  tab = open_sample()
+  tab.resize(390, 800)
+  tab.click(each("Move Gilt mirror", "Move the Disco balls stack"))
+  from = each(card(8), heading(7), block("String lights"))
+  tab.scroll_by(css("#count"), 0.0, tab.bounding_box(from.target).y - 400.0)
+  wait(400ms)
+  tab.point_at(from.target, from.x, from.y)
+  top = tab.bounding_box(css("#side-view-0")).y
+  expect lifted_count(tab) == 1 and tab.bounding_box(css(".lifted")).y > 800.0
+  tab.pointer_down()
+  tab.point_at(from.target, from.x + 8.0, from.y + 2.0)
+  wait(400ms)
+  expect tab.bounding_box(css("#side-view-0")).y == top
+}
