@@ -1,6 +1,11 @@
 // A corrected thing's stars end on what it was corrected to, and on nothing else.
-import test_tabs { BrowserTab, css, open_tab }
+import json
+import test_tabs { BrowserTab, css, open_blank_tab, open_tab }
 import ../reading { count, job_counts }
+import ../rules/boxes { Box, Thing }
+import ../rules/edits { edited }
+import ../rules/plans { Plan }
+import ../rules/sketches { box_of, unit_of }
 
 with test_tabs
 
@@ -68,4 +73,109 @@ test "the first line that's pasted is the correction, and the rest are new" {
   expect things(tab)
     == if adds_ferns { ["Olive branches", "Ivy", "Ferns"] } else { ["Olive branches", "Ivy"] }
   expect starred(tab) == ["Ivy"] and count(tab) == "13"
+}
+
+type Stroke = keys(Text) | paste(Text) | home
+
+// Each has a star of its own, so that one that strays is seen.
+const neighbors: List<Thing> = [
+  Thing { name: "a", stars: [3] },
+  Thing { name: `a"`, stars: [4] },
+  Thing { name: `a",a`, stars: [5] },
+]
+
+fn strike_and_save(tab: BrowserTab, strokes: [Stroke]) {
+  for stroke in strokes {
+    match stroke {
+      :keys(text) => for key in text.chars {
+        tab.press(if key == ' ' { "space" } else { "{key}" })
+      }
+      :paste(text) => tab.paste("Things inside", text)
+      // In an empty field, Home would go to the list.
+      :home => if not tab.value("Things inside").is_empty() { tab.press("home") }
+    }
+  }
+
+  tab.click("Save")
+}
+
+// The same strokes in an empty box say which things they come to, with no help from our own code.
+fn expect_stars_on_first_thing(strokes: [Stroke]) {
+  held = neighbors[..1] + [Thing { name: "z", stars: [1, 2] }] + neighbors[1..]
+  unit = edited(unit_of("x y"), :update_box(Box { ..box_of("x"), things: held }))
+  tab = open_blank_tab()
+  tab.store(:local, "plan", json.encode(Plan(unit).saved()))
+  tab.visit("/")
+  for label in ["y", "Edit box", "Things inside"] { tab.click(label) }
+  strike_and_save(tab, strokes)
+  tab.click("x")
+  begin_correcting(tab, "z")
+  tab.press("backspace")
+  strike_and_save(tab, strokes)
+
+  saved = Plan.from_text(tab.stored(:local, "plan") else "") else panic("a plan is saved")
+  [corrected, entered] = saved.unit.boxes().map(box => box.things) else panic("two boxes")
+  added = entered.filter(thing => not neighbors.any(other => other.name == thing.name))
+  expected = (neighbors + added).map(thing => Thing {
+    ..thing,
+    stars: if thing.name == entered.first()?.name { [1, 2] + thing.stars } else { thing.stars },
+  })
+
+  expect corrected
+      .map(thing => Thing { ..thing, stars: thing.stars.sorted() })
+      .sorted_by(thing => thing.name)
+    == expected.sorted_by(thing => thing.name)
+}
+
+table Piece | text: Str {
+  listed    | "a"
+  old       | "z"
+  fresh     | "b"
+  quote     | `"`
+  comma     | ","
+  semicolon | ";"
+  space     | " "
+  wide      | "\u{a0}"
+  tab       | "\t"
+  line      | "\n"
+  carriage  | "\r"
+}
+
+data Run { pieces: List<Piece>, is_pasted: Bool, is_at_start: Bool } where 1 <= pieces.size <= 6
+type Runs = List<Run> where it.size <= 3
+
+test "whatever she types or pastes, the stars end on the first thing that it comes to" (
+  runs: Runs,
+) {
+  set_time_limit(120s)
+  var strokes = List<Stroke>()
+  for run in runs {
+    text = run.pieces.map(piece => piece.text).join("")
+    has_no_key = run.pieces.any(piece => piece is :wide | :tab | :line | :carriage)
+    if run.is_at_start { strokes.push(:home) }
+    strokes.push(if run.is_pasted or has_no_key { :paste(text) } else { :keys(text) })
+  }
+
+  expect_stars_on_first_thing(strokes)
+}
+
+const odd_corrections: List<List<Stroke>> = [
+  [:paste("a\nz")],  // The list's names are as they were.
+  [:paste("b\nz")],
+  [:paste("z\nb")],
+  [:paste("\r\n a\"\r\nb\r\n")],
+  [:paste("a\",a\tb\na")],
+  [:paste("\"a\",a")],
+  [:paste("a\u{a0}\n")],
+  [:keys("a"), :paste("\",a\nb")],
+  [:paste("é😀"), :paste("b;a")],
+  [:keys("b"), :home, :paste("a;")],
+  [:keys(", b")],
+  [:keys("a"), :home, :keys(",")],
+  [:keys("b"), :home, :keys("a,")],
+]
+
+test "they do for these odd corrections too" {
+  set_time_limit(120s)
+  expect_stars_on_first_thing(each(odd_corrections))
 }
