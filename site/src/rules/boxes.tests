@@ -21,3 +21,11 @@ test "a box takes another's things after its own, and only one that's spelled al
   // Only a backup that was written by hand lists a thing twice.
   expect holding("a b a").with_contents_of(holding("c a c")) == holding("a b c")
 }
+
+test names_in {
+  " a, b c;d\te\r\nf\n\n,"           => ["a", "b c", "d", "e", "f"]
+  `"a, b", c`                        => [`"a, b"`, "c"]
+  "90\" rounds, ivory; ironed\nx, y" => [`90" rounds, ivory; ironed`, "x", "y"]
+  `90" rounds, 120" rounds, runners` => [`90" rounds, 120" rounds`, "runners"]
+  "“a, b”"                           => ["“a", "b”"]
+}

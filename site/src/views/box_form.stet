@@ -3,7 +3,7 @@ import browser
 import unicode
 import widgets/combobox { MultiSelect, Option }
 import widgets/dialog
-import ../rules/boxes { Box, Entry, Kind, merge, relisted }
+import ../rules/boxes { Box, Entry, Kind, names_in, relisted, with_correction }
 import ../rules/moves { Landing }
 import ../rules/units { Bay }
 import ../state
@@ -151,50 +151,61 @@ view BoxForm(box: Box, new_in: Size? = none) {
   </dialog.AlertDialog>
 }
 
-// What's in the field for things, and what was there before she typed: nothing, or a name to
-// correct.
-data Typing { text: Text = "", began_as: Text = "" }
+// What's in the field for things, and the thing that it's a correction of, if any.
+data Typing { text: Text = "", corrects: Entry? = none }
 
-fn Typing.is_unentered(self) -> Bool { @text != @began_as }
-
-// What she typed, without the comma or the semicolon that may have ended it.
-fn Typing.name(self) -> Text { unicode.trim(@text.cut(',').0.cut(';').0) }
+fn Typing.is_unentered(self) -> Bool { @text != (@corrects?.name else "") }
 
 // `on.escape` is sent for an Escape that would drop her typing. While `is_paused`, losing the focus
 // doesn't enter what's typed.
 view ThingsField(edit contents: List<Entry>, edit typing: Typing, is_paused: Bool, on.escape) {
-  // MultiSelect empties the field just before it tells of what was entered.
-  var entered = Typing {}
+  // The field's text as she has just made it, before MultiSelect takes any things out of it.
+  var edited: Text? = none
 
-  // These hear each event before MultiSelect does, whose own Escape would drop a correction.
+  // With `capture`, these hear an event before MultiSelect, whose Escape would drop a correction.
   fn listen(wrapper: HTMLElement) {
-    wrapper.on_input(
-      event => @typing.text = event.target?.as<HTMLInputElement>()?.value else return,
-      capture: true,
-    )
+    wrapper.on_input(event => @edited = event.target?.as<HTMLInputElement>()?.value, capture: true)
+    wrapper.on_paste(event => @edited = text_after(event), capture: true)
     wrapper.on_keydown(event => take_escape(event), capture: true)
+    wrapper.on_focusout(_ => end_empty_correction())
+  }
+
+  // A comma with nothing before it makes MultiSelect drop the thing that's being corrected. For us
+  // the correction goes on, until she leaves the field empty.
+  fn end_empty_correction() {
+    is_dropped = @typing.corrects is some(was) and not @contents.has(was)
+    if is_dropped and @typing.text.is_empty() { @typing = Typing {} }
   }
 
   fn take_escape(event: KeyboardEvent) {
-    if event.key != "Escape" or event.is_composing or not @typing.is_unentered() { return }
+    if event.key != "Escape" or event.is_composing { return }
+    if not @typing.is_unentered() {
+      @typing = Typing {}
+      return
+    }
+
     event.stop_propagation()
     event.prevent_default()
     on.escape()
   }
 
-  // Any text that she didn't type was put there by MultiSelect.
-  fn follow(text: Str) {
-    if text == @typing.text { return }
-    @entered = replace(edit @typing, Typing { text, began_as: text })
-  }
+  // MultiSelect tells what's left in the field, so any things that came before that were entered.
+  fn follow(left: Str) {
+    was_edited = @edited is not none
+    names = names_in(@edited.take() else @typing.text)
+    entered = names.first_items(max(0, names.size - names_in(left).size))
+    if not entered.is_empty() {
+      if @typing.corrects is some(was) {
+        @contents = with_correction(@contents, was, entered[0], entered[1..])
+      }
 
-  fn relist(names: [Text]) {
-    if not names.has(@entered.began_as) {
-      merge(edit @contents, @entered.began_as, @entered.name())
+      @typing = Typing { text: left }
+    } else if was_edited {
+      @typing.text = left
+    } else {
+      // MultiSelect has emptied the field, or put a thing there to be corrected.
+      @typing = Typing { text: left, corrects: @contents.first_where(entry => entry.name == left) }
     }
-
-    @contents = relisted(@contents, names)
-    @entered = Typing {}
   }
 
   <div class="contents" on.mount={listen(element)}>
@@ -206,10 +217,21 @@ view ThingsField(edit contents: List<Entry>, edit typing: Typing, is_paused: Boo
       no_options=""
       chosen={@contents.map(entry => Option { value: entry.name, label: entry.name })}
       on.search={follow(value)}
-      on.change={relist(value.map(option => option.label))}
+      on.change={@contents = relisted(@contents, value.map(option => option.label))}
     />
     <small class="muted">"Press Enter after each one, or paste one on each line."</small>
   </div>
+}
+
+// What a field would hold after this paste. MultiSelect takes one that ends a thing for itself, so
+// there's no input event.
+fn text_after(paste: ClipboardEvent) -> Text? {
+  field = try paste.target?.as<HTMLInputElement>()
+  pasted = try paste.clipboard_data?.get_data("text/plain")
+  if pasted.is_empty() { return none }
+  before = String.slice(field.value, 0, try field.selection_start)
+  after = String.slice(field.value, try field.selection_end, field.value.utf16_size())
+  "{before}{pasted}{after}"
 }
 
 view KindPicker(edit kind: Kind) {

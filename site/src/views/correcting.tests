@@ -167,6 +167,7 @@ const odd_corrections: List<List<Stroke>> = [
   [:paste("a\",a\tb\na")],
   [:paste("\"a\",a")],
   [:paste("a\u{a0}\n")],
+  [:keys("b"), :home, :paste("\u{a0}\r")],
   [:keys("a"), :paste("\",a\nb")],
   [:paste("é😀"), :paste("b;a")],
   [:keys("b"), :home, :paste("a;")],
@@ -178,4 +179,18 @@ const odd_corrections: List<List<Stroke>> = [
 test "they do for these odd corrections too" {
   set_time_limit(120s)
   expect_stars_on_first_thing(each(odd_corrections))
+}
+
+test "a correction that has come to nothing gives its star to no later thing" {
+  set_time_limit(120s)
+  tab = open_tab("/")
+  tab.click("Garlands")
+  begin_correcting(tab, "Eucalyptus")
+  tab.type("Things inside", each("", " ", ","))
+  if each(true, false) { tab.click("Name") } else { tab.click("Remove: Ivy") }
+  enter(tab, "Ferns")
+  tab.click("Save")
+  expect things(tab).last() == "Ferns"
+    and not things(tab).has("Eucalyptus")
+    and starred(tab).is_empty()
 }
