@@ -240,3 +240,35 @@ test "things with inch marks stay apart when they're entered as the form says" {
   tab.click("Save")
   expect tab.texts(css("#box-23 .thing"))[2..] == [`12" plates`, `90" rounds`, `120" rounds`]
 }
+
+type Change = correct_to_ivy | retype_ivy | add_ferns
+
+test "Save keeps a thing that she has entered, though another tab has removed one of that name" {
+  set_time_limit(120s)
+  tab = open_tab("/")
+  other = open_tab("/")
+  for editing in [tab, other] {
+    for label in ["Garlands", "Edit box"] { editing.click(label) }
+  }
+
+  for label in ["Remove: Ivy", "Save"] { other.click(label) }
+  (things, starred) = match each(Change.all) {
+    :correct_to_ivy => {
+      correct(tab, "Eucalyptus", "Ivy")
+      ("Olive branches, Ivy", "Ivy")
+    }
+    :retype_ivy => {
+      tab.click("Remove: Ivy")
+      tab.type("Things inside", "Ivy,")
+      ("Eucalyptus, Olive branches, Ivy", "Eucalyptus")
+    }
+    :add_ferns => {
+      tab.type("Things inside", "Ferns,")
+      ("Eucalyptus, Olive branches, Ferns", "Eucalyptus")
+    }
+  }
+
+  tab.click("Save")
+  expect tab.texts(css("#box-22 .thing")).join(", ") == things
+  expect tab.texts(css("#box-22 .thing[aria-pressed=true]")) == [starred] and count(tab) == "13"
+}
