@@ -272,3 +272,53 @@ test "Save keeps a thing that she has entered, though another tab has removed on
   expect tab.texts(css("#box-22 .thing")).join(", ") == things
   expect tab.texts(css("#box-22 .thing[aria-pressed=true]")) == [starred] and count(tab) == "13"
 }
+
+type Touch = type_a | paste_a | remove_first | correct_first | correct_last | click_and_escape
+
+test "if another tab takes every thing out, Save keeps just those that she entered or corrected" {
+  set_time_limit(120s)
+  things = ["a", "b", "c"].map(name => Thing { name })
+  unit = edited(unit_of("x"), :update_box(Box { ..box_of("x"), things }))
+  tab = open_blank_tab()
+  tab.store(:local, "plan", json.encode(Plan(unit).saved()))
+  tab.visit("/")
+  for label in ["x", "Edit box"] { tab.click(label) }
+  tab.store(:local, "plan", json.encode(Plan(unit_of("x")).saved()))
+  var hers = Set<Text>()
+  for _ in 0..2 {
+    shown = listed(tab)
+    first = shown[0]
+    match each(Touch.all) {
+      :type_a => {
+        tab.type("Things inside", "a,")
+        hers.add("a")
+      }
+      :paste_a => {
+        tab.paste("Things inside", "d\na")
+        for name in ["d", "a"] { hers.add(name) }
+      }
+      :remove_first => tab.click("Remove: {first}")
+      :correct_first => {
+        name = if first == "a" { "e" } else { "a" }
+        correct(tab, first, name)
+        hers.add(name)
+      }
+      :correct_last => {
+        correct(tab, shown[shown.size - 1], first)
+        hers.add(first)
+      }
+      :click_and_escape => {
+        tab.click(css("dialog *", text: first))
+        tab.press("escape")
+      }
+    }
+  }
+
+  expected = listed(tab).filter(name => hers.has(name))
+  tab.click("Save")
+  expect tab.texts(css("button.thing")) == expected and tab.count(css("dialog")) == 0
+}
+
+fn listed(tab: BrowserTab) -> List<Text> {
+  tab.texts(css(".chip")).map(chip => chip.replace("×", "").trim())
+}
