@@ -229,16 +229,16 @@ pub fn relisted(entries: [Entry], names: [Text]) -> List<Entry> {
 // `to` is listed already, that entry stands for both.
 pub fn with_correction(entries: [Entry], was: Entry, to: Text, rest: [Text]) -> List<Entry> {
   claim every name: Text {
-    lists(result, name) == (name == to or rest.has(name) or (name != was.name and lists(entries, name)))
+    lists(result, name)
+      == (name == to or rest.has(name) or (name != was.name and lists(entries, name)))
   }
 
   // What the corrected entry stood for goes to its new name, and no other gains or loses anything.
   claim every name: Text {
     every first: Text {
-      carries(result, name, first) == (
-        (name == to and was.first_names.has(first))
-          or (name != was.name and carries(entries, name, first))
-      )
+      carries(result, name, first)
+        == ((name == to and was.first_names.has(first))
+          or (name != was.name and carries(entries, name, first)))
     }
   }
 
@@ -289,8 +289,9 @@ fn Entry.stands_for(self, thing: Thing, opened: Box) -> Bool {
 
 // The box once a form is saved, which was `opened` with one version of it and `filled` in as
 // another. Another tab may have changed the box meanwhile, so only what she changed in the form is
-// taken.
-pub fn Box.revised(self, opened: Box, filled: Box) -> Box {
+// taken. That includes a thing whose name she has `entered`, even if the form opened with that
+// name.
+pub fn Box.revised(self, opened: Box, filled: Box, entered: [Text]) -> Box {
   claim result.id == @id and result.stars == @stars
   claim if opened == self { result == Box { ..filled, id: @id, stars: @stars } }
 
@@ -305,8 +306,16 @@ pub fn Box.revised(self, opened: Box, filled: Box) -> Box {
   claim if filled.is_heavy and not opened.is_heavy { result.is_heavy }
   claim if filled.is_fragile and not opened.is_fragile { result.is_fragile }
   claim every thing in filled.things { opened.holds(thing.name) or result.things.has(thing) }
+  claim every thing in filled.things { not entered.has(thing.name) or result.things.has(thing) }
 
-  listed = filled.things.filter(thing => @holds(thing.name) or not opened.holds(thing.name))
+  // A thing that the other tab removed stays removed, unless she has entered it.
+  claim every thing in opened.things {
+    @holds(thing.name) or entered.has(thing.name) or not result.holds(thing.name)
+  }
+
+  listed = filled.things.filter(
+    thing => @holds(thing.name) or entered.has(thing.name) or not opened.holds(thing.name)
+  )
   unseen = @things.filter(thing => not opened.holds(thing.name) and not filled.holds(thing.name))
   Box {
     ..self,

@@ -3,14 +3,17 @@ fn holding(names: Str) -> Box {
 }
 
 test "a form adds and removes just the things that she did, whatever another tab has done" {
-  expect holding("a c x z").revised(holding("a b c"), holding("a b y z")) == holding("a y z x")
+  expect holding("a c x z").revised(holding("a b c"), holding("a b y z"), ["y", "z"])
+    == holding("a y z x")
+  expect holding("x").revised(holding("a b"), holding("a b"), ["b", "y"]) == holding("b x")
 }
 
 test "a field that she left alone keeps the other tab's value, and one that she changed is hers" {
   opened = holding("")
   theirs = Box { ..opened, name: "Swags", kind: :fabric, is_heavy: true }
-  expect theirs.revised(opened, opened) == theirs
-  expect theirs.revised(opened, Box { ..opened, name: "Voile" }) == Box { ..theirs, name: "Voile" }
+  expect theirs.revised(opened, opened, []) == theirs
+  expect theirs.revised(opened, Box { ..opened, name: "Voile" }, [])
+    == Box { ..theirs, name: "Voile" }
 }
 
 test "a box takes another's things after its own, and only one that's spelled alike is merged" {

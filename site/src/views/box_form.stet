@@ -50,6 +50,7 @@ view BoxForm(box: Box, new_in: Size? = none) {
   var contents = box.entries()
   var depth = if new_in is some(row) { max(0, state.unit.rows[row].stacks.size - 1) } else { 0 }
   var typing = Typing {}
+  var entered: List<Text> = []
   var is_asking = false
 
   live answers = (@name, @kind, @is_heavy, @is_fragile, @contents.map(entry => entry.name), @depth)
@@ -93,7 +94,7 @@ view BoxForm(box: Box, new_in: Size? = none) {
       if new_in is some(row) {
         :add_box(filled, landing(row, @depth))
       } else {
-        :update_box(box.revised(@opened, filled))
+        :update_box(box.revised(@opened, filled, @entered))
       }
     )
     if was_made { close() }
@@ -136,6 +137,7 @@ view BoxForm(box: Box, new_in: Size? = none) {
         contents={edit @contents}
         typing={edit @typing}
         is_paused={@is_asking}
+        on.enter={@entered += value}
         on.escape={leave()}
       />
       <div class="row">
@@ -156,9 +158,16 @@ data Typing { text: Text = "", corrects: Entry? = none }
 
 fn Typing.is_unentered(self) -> Bool { @text != (@corrects?.name else "") }
 
-// `on.escape` is sent for an Escape that would drop her typing. While `is_paused`, losing the focus
-// doesn't enter what's typed.
-view ThingsField(edit contents: List<Entry>, edit typing: Typing, is_paused: Bool, on.escape) {
+// `on.enter` is given the names that she enters, even those that are listed already. `on.escape` is
+// sent for an Escape that would drop her typing. While `is_paused`, losing the focus doesn't enter
+// what's typed.
+view ThingsField(
+  edit contents: List<Entry>,
+  edit typing: Typing,
+  is_paused: Bool,
+  on.enter: List<Text>,
+  on.escape,
+) {
   // The field's text as she has just made it, before MultiSelect takes any things out of it.
   var edited: Text? = none
 
@@ -200,6 +209,7 @@ view ThingsField(edit contents: List<Entry>, edit typing: Typing, is_paused: Boo
       }
 
       @typing = Typing { text: left }
+      on.enter(entered.list())
     } else if was_edited {
       @typing.text = left
     } else {
