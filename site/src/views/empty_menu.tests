@@ -113,9 +113,21 @@ test "if that would crush something it's refused with the reason, and neither bo
   expect refusals(tab) == 1
     and tab.has_text(
       css(".toast"),
-      "“Disco balls” is heavy, so it can't be above “Gilt mirror”, which is fragile.",
+      "With “Sandbags” in it, “Disco balls” would be heavy, so it can't be above “Gilt mirror”, which is fragile.",
     )
   expect tab.stored(:local, "plan") is none and opened(tab, ".name") == ["Sandbags"]
+}
+
+test "so is making a box fragile that a tried move has put under a heavy one" {
+  set_time_limit(120s)
+  tab = open_tab("/")
+  for label in ["Paper lanterns", "Move down"] { tab.click(label) }
+  empty(tab, "Coupes", "Left wall", "Paper lanterns")
+  expect tab.has_text(
+    css(".toast"),
+    "With “Coupes” in it, “Paper lanterns” would be fragile, so it can't be under “Tablecloths”, which is heavy.",
+  )
+  expect tab.count(css(".box")) == 25 and tab.is_visible("Trying 1 move")
 }
 
 fn open_linens() -> BrowserTab {
