@@ -130,6 +130,26 @@ test "so is making a box fragile that a tried move has put under a heavy one" {
   expect tab.count(css(".box")) == 25 and tab.is_visible("Trying 1 move")
 }
 
+test "whatever their marks, a refusal to empty e into t says only what's true of each box" {
+  set_time_limit(120s)
+  (marks, stack) = (each("#", "!", "#!"), each("t a b!", "t! b!", "a# b t", "a# t#", "a! t b#"))
+  unit = unit_of("e{marks}, {stack}")
+  tab = open_blank_tab()
+  tab.store(:local, "plan", json.encode(Plan(unit).saved()))
+  tab.visit("/")
+  empty(tab, "e", "Row 1", "t")
+  (above, some(below)) = stack.cut('t') else panic("each stack has a t")
+  reasons = if marks.has('#') and below.contains("b!") {
+    ["With “e” in it, “t” would be heavy, so it can't be above “b”, which is fragile."]
+  } else if marks.has('!') and above.contains("a#") {
+    ["With “e” in it, “t” would be fragile, so it can't be under “a”, which is heavy."]
+  } else {
+    []
+  }
+
+  expect tab.texts(css(".toast")).map(text => text.cut_text(" Nothing has changed.").0) == reasons
+}
+
 fn open_linens() -> BrowserTab {
   var unit = unit_of("a, b, c |")
   contents: List<List<Thing>> = [
