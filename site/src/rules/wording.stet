@@ -1,6 +1,7 @@
 // Moves and refusals in words. A place is named by its neighbors, since the stacks' numbers change.
 // Only a box that shares its name is given numbers, which are those from just before the move.
 import ./boxes { Box }
+import ./edits { Edit }
 import ./jobs { JobRefusal }
 import ./loading { Placing }
 import ./moves { Move, without_box, without_stack }
@@ -11,6 +12,19 @@ import ./units { Bay, Spot, Unit }
 
 pub fn refusal(crush: Crush) -> Text {
   "“{crush.heavy.name}” is heavy, so it can't be above “{crush.fragile.name}”, which is fragile."
+}
+
+// A stack crushes nothing as it stands, so if emptying a box into it is refused, that's for a mark
+// that the other box would gain.
+pub fn edit_refusal(unit: Unit, change: Edit, crush: Crush) -> Text {
+  :empty_box(id, into) = change else return refusal(crush)
+  emptied = unit.box(unit.find(id) else panic("a box that has gone crushes nothing"))
+  (heavy, fragile) = ("“{crush.heavy.name}”", "“{crush.fragile.name}”")
+  "With “{emptied.name}” in it, " + if crush.heavy.id == into {
+    "{heavy} would be heavy, so it can't be above {fragile}, which is fragile."
+  } else {
+    "{fragile} would be fragile, so it can't be under {heavy}, which is heavy."
+  }
 }
 
 pub fn job_refusal(reason: JobRefusal) -> Text {
