@@ -229,7 +229,9 @@ view ThingsField(
       on.search={follow(value)}
       on.change={@contents = relisted(@contents, value.map(option => option.label))}
     />
-    <small class="muted">"Press Enter after each one, or paste one on each line."</small>
+    <small class="muted">
+      "Press Enter after each one, or paste one on each line. A comma also ends one."
+    </small>
   </div>
 }
 

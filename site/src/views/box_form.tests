@@ -322,3 +322,11 @@ test "if another tab takes every thing out, Save keeps just those that she enter
 fn listed(tab: BrowserTab) -> List<Text> {
   tab.texts(css(".chip")).map(chip => chip.replace("×", "").trim())
 }
+
+test "the form says that a comma ends a thing, and it does" {
+  tab = open_tab("/")
+  tab.click("Add box to Middle")
+  expect tab.has_text(css("dialog small"), "A comma also ends one.")
+  tab.paste("Things inside", "Napkins, blue; 90\" rounds, ivory\nRunners\tred")
+  expect listed(tab) == ["Napkins", "blue", `90" rounds, ivory`, "Runners", "red"]
+}

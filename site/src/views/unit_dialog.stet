@@ -22,7 +22,8 @@ pub view UnitDialog(on.close) {
   action replace_with(plan: Plan, question: Text) {
     skip if running
 
-    detail = "It replaces the unit that's here. Undo brings that back, until you leave the page."
+    detail = "It replaces the unit that's here. Undo brings that back, until you leave the page "
+      + "or change it in another tab."
     if await dialog.confirm(question, detail: detail, accept: "Replace", is_destructive: true) {
       state.replace_plan(plan)
       await on.close()

@@ -108,3 +108,9 @@ test "the button gives the latest unreadable save, and the earlier ones can stil
   expect downloaded(tab, button: "Download earlier unreadable save 1") == "broken 10"
   expect downloaded(tab, button: "Download earlier unreadable save 10") == "broken 1"
 }
+
+test "the question says how long Undo can bring the unit back" {
+  tab = open_tab("/")
+  for label in ["My unit", each("Start empty", "Load the sample")] { tab.click(label) }
+  expect tab.has_text(css("dialog"), "until you leave the page or change it in another tab.")
+}
