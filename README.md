@@ -11,7 +11,7 @@ An outline of a storage unit that shows how many boxes you'll have to haul into 
 
 - **Choose a job** in the list, which gives each one's count. Its pencil renames, moves or removes it.
 - **Star** a box, or click it and star a thing inside, or find a thing with the search field, which lists the first 50 matches. Wanted boxes turn green, and whatever is above them or in front of them turns orange.
-- **Drag** a box or a stack in the outline, or a box in a side view. The count changes before you let go, and Escape cancels. A finger rests on a box to lift it. With the keys, press Space on a handle, and then the arrows.
+- **Drag** a box or a stack in the outline, or a box in a side view. The count changes before you let go, and Escape cancels. A finger rests on a box to lift it. Or click a handle to lift it, and the next click sets it down. With the keys, press Space on a handle, and then the arrows.
 - **Or use the buttons** on a stack or an open box. "Move to…" gives the count for each place that it lists, and a tip may suggest a move.
 - **"Empty into…"** on an open box tips it into another, so that there's one fewer to haul.
 - **Your moves are listed** until you keep the layout or put it all back. "Lifting order" is a list to print and take along.
@@ -36,7 +36,8 @@ These are proved of the functions in site/src/rules. No proof says that a call w
 | **Loading back moves only boxes that came out, within their own rows, and loses, duplicates and crushes nothing.** Every stack is as tall as before. The sum of this job's count and the next job's never rises, and nothing moves unless it falls. The sheet's button gives the layout that's worked out for the sheet, with the same jobs and stars and no moves listed. | That it finds a lower sum at all, that no swap would lower it further, and that each row whose own sum doesn't fall stays as it was. Also which job is next, and the sheet's lines, counts and side views |
 | **A box that's added or updated is there just as it was given, and one that's removed is gone.** No other box is lost, altered or put out of order, and nothing that's done to a row loses one. | Which empty row is removed |
 | **Emptying a box loses no thing, and alters no third box.** The emptied box is gone, and the other keeps its name, picture and place. It lists its own things and then the emptied one's, each name once, with just the stars that it had in either. It has the marks and the stars of both boxes, so a job wants it exactly if it wanted either. If it's refused, nothing changes. | Which boxes the menu lists and what it calls them, which two a pick means, that a box's form judges things the same way, and that the box that's left is open |
-| **Saving a box's form drops a mark or a thing only if you took it away, and keeps one that you added,** whatever another tab has done meanwhile. The proof knows a thing only by its name. So once another tab has changed the box, it doesn't cover a thing that you add or correct under a name that the form opened with. | Such a thing, which is lost if the other tab removed that name (REVIEWS.md, bug 3). Also that a new thing has no stars, and that a corrected one keeps its own, which doesn't always hold (bugs 1 and 2) |
+| **Saving a box's form drops a mark or a thing only if you took it away,** whatever another tab has done meanwhile. It keeps a mark that you added, and each thing that you entered and that the form still lists. A thing that another tab removed stays removed unless you entered it. | Which names your typing or pasting has entered |
+| **In that form, a correction passes all that a thing stood for to its new name, and to no other.** Each thing that the form lists is given every job's stars from the things that it stands for, and no others. | Which thing you're correcting, and which names your typing or pasting comes to. Also that a new thing has no stars |
 | **No two boxes share an id, no two rows, and no two jobs.** | The sample, which is checked as it's built |
 | **The listed moves always lead from the real layout to the one that's shown,** and both have the same boxes, stars and contents. An edit is made to both. It doesn't fit the moves, and is refused, if the real layout can't take it, or if the two then differ and the moves no longer lead from one to the other. | That each move's sentence describes it rightly. Asking "Keep this layout?" for an edit that doesn't fit, and that starring or renaming always fits. That two moves of one thing become one, and the buttons that keep or put back |
 | **What's saved reads back as it was,** with its jobs and listed moves, from the browser or from a backup. | That each change is saved, that a file is downloaded or opened, and reading what was saved before there were jobs |
@@ -56,7 +57,7 @@ Two more rules are proved of the whole page, by claims in site/src/app.stet, in 
 
 ### Only tested
 
-The table's second column, and also search, undo, what Escape does to a form, the side views, downloading an unreadable save, and two tabs at once. On generated units, the count, the lights and the lifting order that the page draws are compared with unloading each row by hand. On generated units whose boxes share names, no two moves read the same, and each one's words lead to just what's moved and to its new neighbor. Emptying a box is compared with retyping it, on generated units. Loading back is compared with a slow model that tries every swap, and on generated units, following the sheet's lines gives the layout and the counts that the page then has. The sheet's speed is measured by hand: with 200 boxes and 20 in each job, it opened in under a second.
+The table's second column, and also search, undo, what Escape does to a form, the side views, downloading an unreadable save, and two tabs at once. On generated units, the count, the lights and the lifting order that the page draws are compared with unloading each row by hand. On generated units whose boxes share names, no two moves read the same, and each one's words lead to just what's moved and to its new neighbor. Emptying a box is compared with retyping it, on generated units. Each kind of drag is tried by mouse and by finger after six ways of lifting something, and what's then drawn is compared with a reload. For generated typing and pasting, a correction's stars are checked against the things that the same strokes give in an empty box. Loading back is compared with a slow model that tries every swap, and on generated units, following the sheet's lines gives the layout and the counts that the page then has. The sheet's speed is measured by hand: with 200 boxes and 20 in each job, it opened in under a second.
 
 ## The owner's rules and limits
 
@@ -70,8 +71,26 @@ The table's second column, and also search, undo, what Escape does to a form, th
 - The count is for the layout that's shown, and leaves out the lifting that it takes to rearrange. The cheap time to make the moves is while loading back in.
 - There's no limit on a row's length or a stack's height, for now.
 - The page is meant for a unit of up to about 200 boxes, of which a job needs about 20. The tip is worked out at every change, which is quick enough for that.
+- A box's name can have up to 60 characters, and a row's 40. The field cuts a longer one, with no message. A thing's name and a job's have no limit.
+- Search lists the first 50 matches, and doesn't say if there are more.
+- An open sheet, and "Where" in a new box's form, follow another tab's changes with no notice. A form closes if its box goes, or the row that it's adding to, and what was typed in it is lost.
 - If a saved unit can't be read, "My unit" offers "Download the unreadable save", which gives its text exactly as it was, before and after the page saves over it.
 - A browser that's killed can lose its last minute of saves. A backup is the protection against that.
+
+### Dragging
+
+- A drag moves just what you took hold of, whatever you did before it. Once you let go, the layout and the counts that you see are the saved ones.
+- A click or a tap on a handle lifts its box or stack, and the next click sets it down there, even if it's on a star or a button. A click away from the stacks puts it back.
+- Starting any drag first puts back whatever is lifted, by click, tap or keys, and lists no move for it. A swipe that only scrolls leaves it lifted.
+- In the outline, letting go outside the rows drops where the count showed. Escape is the way to call a drag off.
+
+### The things in a box's form
+
+- A thing is ended by Enter, by leaving the field, or by a comma, a semicolon, a line break or a pasted tab. The spaces around it are dropped, and a blank one isn't listed.
+- After a straight double quote, a comma, a semicolon or a tab doesn't end a thing, until the next such quote. The quotes stay in the name. An inch mark counts as one, so `90" rounds, ivory` is one thing, and so is `90" rounds, 120" rounds`. Enter, leaving the field and a line break always end a thing.
+- A corrected thing's stars, for every job, end on what you corrected it to and on nothing else, whatever its characters, typed or pasted. If a correction comes to several things, the first is the corrected one and the rest are new.
+- Every thing that you entered or corrected, and that the form still shows, is in the box after Save, even if another tab has removed one of that name. One that you haven't touched stays removed.
+- If two tabs correct one thing differently, both names stay, and the first that's saved has the stars.
 
 ### Jobs
 
@@ -99,7 +118,7 @@ The table's second column, and also search, undo, what Escape does to a form, th
 - A box is emptied only after a question, and whole or not at all. It's then gone, and so is its stack if it stood alone. The other keeps its name, picture and place, and is open. No third box is altered.
 - The box that's left holds its own things and then the emptied one's, in order, each with every job's stars. A thing that both held is listed once, in the earlier place, with the stars of both.
 - A job that starred either box itself stars the one that's left. So a job that wanted either wants that one, and no other job does.
-- It's heavy if either box was, and fragile if either was. If that would put a heavy box above a fragile one, once the emptied box has gone, it's refused with the reason.
+- It's heavy if either box was, and fragile if either was. If that would put a heavy box above a fragile one, once the emptied box has gone, it's refused with the reason, which says that with the one in it, the other would be heavy or fragile.
 - It's one step of Undo. It's an edit, so it outlasts "Put it all back", and asks "Keep this layout?" if it doesn't fit the listed moves.
 - If another tab alters or removes either box while you're being asked, nothing changes and the page says so.
 
@@ -117,6 +136,8 @@ The table's second column, and also search, undo, what Escape does to a form, th
 - Each tab has its own choice of job, and a new tab starts with the latest. Choosing isn't a step of Undo, but undoing a change to the list of jobs brings back the choice from before it. A backup, the sample and an empty unit open on their first job.
 - If another tab changes anything while you're being asked to remove a job, or renames or removes a job while you're renaming it, nothing is changed and the page says so.
 - A thing that's removed and typed again is a new one, with no stars, even within one form. One that's corrected to the name of another in its box is listed once, with the stars of both.
+- You've entered a thing even if the form listed it already, or if you clicked it and then pressed Enter or left the field without altering it. After Escape, you haven't.
+- The rest of a pasted correction is listed just after the thing that was corrected. A comma with nothing before it doesn't end a correction.
 - "Load back" leaves out a row from which nothing comes out. Where a box "came from" is its place in the layout that's shown, and its side views are colored for the chosen job. If nothing would change, there's no button even while moves are being tried, and "Keep this layout" still keeps those.
 - When a box is emptied, two things are the same only if they're spelled exactly alike, as in a box's form. So "Napkins" and "napkins" both stay.
 - "Empty into…" offers even a box that would be refused for crushing, and leaves out a row that has no other box. Another tab may move either box, or change a third, while you're being asked, and the emptying still goes ahead.
@@ -125,6 +146,6 @@ The table's second column, and also search, undo, what Escape does to a form, th
 
 ## The code
 
-In site/src, rules/ has plain types and functions, with some lemmas in rules/proofs/. A `Plan` always keeps its rules, and a `SavedPlan` is what's stored, which may not. A star is a job's id, kept on the box or the thing. For loading back, swaps.stet searches, with no proof, and loading.stet makes the swaps. state.stet holds the plan and makes every change, boards.stet and carrying.stet follow drags, preview.stet works out what a drop would do, and views/ draws.
+In site/src, rules/ has plain types and functions, with some lemmas in rules/proofs/. A `Plan` always keeps its rules, and a `SavedPlan` is what's stored, which may not. A star is a job's id, kept on the box or the thing. For loading back, swaps.stet searches, with no proof, and loading.stet makes the swaps. state.stet holds the plan and makes every change, boards.stet and carrying.stet follow drags, lifted.stet puts back what's lifted when one starts, preview.stet works out what a drop would do, and views/ draws.
 
-It uses Stet's look, icons, extra/sortable, extra/undo and uploads, and the widgets dialog, toasts, menus, tooltips, shortcuts and combobox. It leaves extra/tree_view, whose movable tree tells of a move only at the drop, so the count couldn't follow a drag, and has no way to say that a row takes stacks but can't itself be moved. The outline is two nested sortable boards instead. The list of jobs leaves widgets/tabs, since each job has a menu of its own, which a tab can't hold, and extra/sortable, since the list runs down on a desk and scrolls sideways on a phone, and a job moves just one place at a time.
+It uses Stet's look, icons, extra/sortable, extra/undo and uploads, and the widgets dialog, toasts, menus, tooltips, shortcuts and combobox. It leaves extra/tree_view, whose movable tree tells of a move only at the drop, so the count couldn't follow a drag, and has no way to say that a row takes stacks but can't itself be moved. The outline is two nested sortable boards instead. A board can't be told to put a lifted row back, and starts no drag while it has one, so lifted.stet sends it a click and then repeats the press. MultiSelect doesn't tell of a thing that's listed already, so `names_in` has its own copy of the rule for what ends one. The list of jobs leaves widgets/tabs, since each job has a menu of its own, which a tab can't hold, and extra/sortable, since the list runs down on a desk and scrolls sideways on a phone, and a job moves just one place at a time.
