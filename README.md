@@ -37,7 +37,7 @@ These are proved of the functions in site/src/rules. No proof says that a call w
 | **A box that's added or updated is there just as it was given, and one that's removed is gone.** No other box is lost, altered or put out of order, and nothing that's done to a row loses one. | Which empty row is removed |
 | **Emptying a box loses no thing, and alters no third box.** The emptied box is gone, and the other keeps its name, picture and place. It lists its own things and then the emptied one's, each name once, with just the stars that it had in either. It has the marks and the stars of both boxes, so a job wants it exactly if it wanted either. If it's refused, nothing changes. | Which boxes the menu lists and what it calls them, which two a pick means, that a box's form judges things the same way, and that the box that's left is open |
 | **Saving a box's form drops a mark or a thing only if you took it away,** whatever another tab has done meanwhile. It keeps a mark that you added, and each thing that you entered and that the form still lists. A thing that another tab removed stays removed unless you entered it. | Which names your typing or pasting has entered |
-| **In that form, a correction passes all that a thing stood for to its new name, and to no other.** Each thing that the form lists is given every job's stars from the things that it stands for, and no others. | Which thing you're correcting, and which names your typing or pasting comes to. Also that a new thing has no stars |
+| **In that form, a correction passes all that a thing stood for to its new name, and to no other.** Each thing that the form lists is given every job's stars from the things that it stands for, and no others. | Which thing you're correcting, and which names your typing or pasting comes to. Also what each thing stands for to begin with, and so that a new one has no stars |
 | **No two boxes share an id, no two rows, and no two jobs.** | The sample, which is checked as it's built |
 | **The listed moves always lead from the real layout to the one that's shown,** and both have the same boxes, stars and contents. An edit is made to both. It doesn't fit the moves, and is refused, if the real layout can't take it, or if the two then differ and the moves no longer lead from one to the other. | That each move's sentence describes it rightly. Asking "Keep this layout?" for an edit that doesn't fit, and that starring or renaming always fits. That two moves of one thing become one, and the buttons that keep or put back |
 | **What's saved reads back as it was,** with its jobs and listed moves, from the browser or from a backup. | That each change is saved, that a file is downloaded or opened, and reading what was saved before there were jobs |
@@ -80,7 +80,7 @@ The table's second column, and also search, undo, what Escape does to a form, th
 ### Dragging
 
 - A drag moves just what you took hold of, whatever you did before it. Once you let go, the layout and the counts that you see are the saved ones.
-- A click or a tap on a handle lifts its box or stack, and the next click sets it down there, even if it's on a star or a button. A click away from the stacks puts it back.
+- A click or a tap on a handle lifts its box or stack, and the next click sets it down there, even if it's on a star or a button. A click away from the stacks and the floor puts it back.
 - Starting any drag first puts back whatever is lifted, by click, tap or keys, and lists no move for it. A swipe that only scrolls leaves it lifted.
 - In the outline, letting go outside the rows drops where the count showed. Escape is the way to call a drag off.
 
@@ -148,4 +148,4 @@ The table's second column, and also search, undo, what Escape does to a form, th
 
 In site/src, rules/ has plain types and functions, with some lemmas in rules/proofs/. A `Plan` always keeps its rules, and a `SavedPlan` is what's stored, which may not. A star is a job's id, kept on the box or the thing. For loading back, swaps.stet searches, with no proof, and loading.stet makes the swaps. state.stet holds the plan and makes every change, boards.stet and carrying.stet follow drags, lifted.stet puts back what's lifted when one starts, preview.stet works out what a drop would do, and views/ draws.
 
-It uses Stet's look, icons, extra/sortable, extra/undo and uploads, and the widgets dialog, toasts, menus, tooltips, shortcuts and combobox. It leaves extra/tree_view, whose movable tree tells of a move only at the drop, so the count couldn't follow a drag, and has no way to say that a row takes stacks but can't itself be moved. The outline is two nested sortable boards instead. A board can't be told to put a lifted row back, and starts no drag while it has one, so lifted.stet sends it a click and then repeats the press. MultiSelect doesn't tell of a thing that's listed already, so `names_in` has its own copy of the rule for what ends one. The list of jobs leaves widgets/tabs, since each job has a menu of its own, which a tab can't hold, and extra/sortable, since the list runs down on a desk and scrolls sideways on a phone, and a job moves just one place at a time.
+It uses Stet's look, icons, extra/sortable, extra/undo and uploads, and the widgets dialog, toasts, menus, tooltips, shortcuts and combobox. It leaves extra/tree_view, whose movable tree tells of a move only at the drop, so the count couldn't follow a drag, and has no way to say that a row takes stacks but can't itself be moved. The outline is two nested sortable boards instead. A board can't be told to put a lifted row back, and starts no drag while it has one, so lifted.stet sends it a click and then repeats the press. Stet counts sending an event as using `Navigation`, though the page goes nowhere. MultiSelect doesn't tell of a thing that's listed already, so `names_in` has its own copy of the rule for what ends one. The list of jobs leaves widgets/tabs, since each job has a menu of its own, which a tab can't hold, and extra/sortable, since the list runs down on a desk and scrolls sideways on a phone, and a job moves just one place at a time.

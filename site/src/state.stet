@@ -159,7 +159,7 @@ pub fn replace_plan(other: Plan) {
 // Every change comes through here. One that's refused changes nothing, and says why.
 fn attempt(
   change: fn(edit Plan) fails Crush | NoSuchPlace | IdTaken | UpsetsMoves | JobRefusal,
-  for_edit: Edit? = none,
+  for_edit: read Edit? = none,
 ) -> ignorable Bool {
   refuse.stop()
   var changed = copy @plan

@@ -20,11 +20,12 @@ pub fn edit_refusal(unit: Unit, change: Edit, crush: Crush) -> Text {
   :empty_box(id, into) = change else return refusal(crush)
   emptied = unit.box(unit.find(id) else panic("a box that has gone crushes nothing"))
   (heavy, fragile) = ("“{crush.heavy.name}”", "“{crush.fragile.name}”")
-  "With “{emptied.name}” in it, " + if crush.heavy.id == into {
-    "{heavy} would be heavy, so it can't be above {fragile}, which is fragile."
-  } else {
-    "{fragile} would be fragile, so it can't be under {heavy}, which is heavy."
-  }
+  "With “{emptied.name}” in it, "
+    + if crush.heavy.id == into {
+      "{heavy} would be heavy, so it can't be above {fragile}, which is fragile."
+    } else {
+      "{fragile} would be fragile, so it can't be under {heavy}, which is heavy."
+    }
 }
 
 pub fn job_refusal(reason: JobRefusal) -> Text {
