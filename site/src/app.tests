@@ -1,12 +1,12 @@
-import json
-import test_tabs { BrowserTab, css, open_blank_tab, open_tab, role, wait }
-import ./reading { count, lit }
+import test_tabs { BrowserTab, css, open_tab, role, wait }
 import ./rules/boxes { Box, Thing }
 import ./rules/jobs { first_job }
 import ./rules/plans { Plan }
 import ./rules/sketches { Layout, laid_out, stars_of }
 import ./rules/stacks { Stack }
 import ./rules/units { Row, Unit }
+import ./testing/opening { Screen, open_plan, open_sample }
+import ./testing/reading { count, lit }
 
 with test_tabs
 
@@ -38,9 +38,7 @@ fn unloaded(unit: Unit) -> List<Box> {
 test "the count, the lights and the lifting order match unloading by hand" (layout: Layout) {
   set_time_limit(120s)
   unit = laid_out(layout)
-  tab = open_blank_tab()
-  tab.store(:local, "plan", json.encode(Plan(unit).saved()))
-  tab.visit("/")
+  tab = open_plan(Plan(unit))
   lifted = unloaded(unit)
   hauled = lifted.filter(box => not box.stars.has(first_job)).map(box => box.name)
   expect count(tab) == "{hauled.size}" and lit(tab, "in_the_way") == hauled
@@ -63,11 +61,7 @@ fn open_full_unit() -> BrowserTab {
     List.filled_by(200, id => Box { id, name: "Box {id}", stars: stars_of(id % 13 == 0), things })
   stacks = List.filled_by(50, n => Stack(boxes.chunk(n, 4)))
   rows = List.filled_by(5, id => Row { id, name: "Row {id}", stacks: stacks.chunk(id, 10) })
-  tab = open_blank_tab()
-  tab.resize(1280, 3000)
-  tab.store(:local, "plan", json.encode(Plan(Unit { rows }).saved()))
-  tab.visit("/")
-  tab
+  open_plan(Plan(Unit { rows }), screen: Screen { width: 1280, height: 3000 })
 }
 
 test "a unit of 200 boxes is counted and rearranged" {
@@ -86,10 +80,7 @@ test "a unit of 200 boxes is counted and rearranged" {
 }
 
 test "a phone fits even long names, and keeps the count in sight" {
-  tab = open_blank_tab()
-  tab.add_touch_screen()
-  tab.resize(360, 700)
-  tab.visit("/")
+  tab = open_sample(Screen { width: 360, height: 700, is_touch: true })
   tab.click("String lights")
   tab.click("Edit box")
   tab.type("Name", "W".repeat(60))

@@ -1,5 +1,5 @@
 import test_tabs { BrowserTab, css, open_tab, wait }
-import ./reading { count, job_counts, lit, refusals, row }
+import ./testing/reading { count, job_counts, lit, refusals, row }
 
 with test_tabs
 

@@ -1,19 +1,16 @@
 // A drag that starts while a box or a stack is lifted, by a click on its handle or by the keys.
-import test_tabs { BrowserTab, css, open_blank_tab, wait }
-import ./reading { count, job_counts, refusals, row }
+import test_tabs { BrowserTab, css, wait }
+import ./testing/opening { Screen, open_sample }
+import ./testing/reading { count, job_counts, refusals, row }
 
 with test_tabs
 
 const lights_on_top = "Put String lights on top of Chair sashes (Left wall)."
 
 // The window is tall, so that no drag has to scroll it.
-fn open_sample(by_finger: Bool = false) -> BrowserTab {
-  tab = open_blank_tab()
-  if by_finger { tab.add_touch_screen() }
-  tab.resize(if by_finger { 390 } else { 1280 }, if by_finger { 3600 } else { 1400 })
-  tab.set_reduced_motion(true)
-  tab.visit("/")
-  tab
+fn open_tall(by_finger: Bool = false) -> BrowserTab {
+  (width, height) = if by_finger { (390, 3600) } else { (1280, 1400) }
+  open_sample(Screen { width, height, is_touch: by_finger, is_still: true })
 }
 
 // A point in an element, from its top left corner.
@@ -68,7 +65,7 @@ fn expect_lights_on_top(tab: BrowserTab) {
 
 test "after a click on a handle, a box that's dragged goes without its stack" {
   set_time_limit(120s)
-  tab = open_sample()
+  tab = open_tall()
   tab.click(each("Move String lights", "Move Cake table", "Move the Coupes stack"))
   hold(tab, each(handle("String lights"), card(8)), card(1))
   expect count(tab) == "6"
@@ -80,7 +77,7 @@ test "after a click on a handle, a box that's dragged goes without its stack" {
 
 test "a drag puts back a box that the keys have moved but not set down" {
   set_time_limit(120s)
-  tab = open_sample()
+  tab = open_tall()
   tab.press_in("Move Garlands", "space")
   tab.press("up")
   expect count(tab) == "12"
@@ -93,7 +90,7 @@ test "a drag puts back a box that the keys have moved but not set down" {
 
 test "the count follows a stack that's dragged after a click on a box's handle" {
   set_time_limit(120s)
-  tab = open_sample()
+  tab = open_tall()
   tab.click("Move Cake table")
   hold(tab, heading(7), heading(18))
   expect count(tab) == "8"
@@ -103,7 +100,7 @@ test "the count follows a stack that's dragged after a click on a box's handle" 
 
 test "the count follows a finger in a side view, after a tap on a handle" {
   set_time_limit(120s)
-  tab = open_sample(by_finger: true)
+  tab = open_tall(by_finger: true)
   tab.tap(each("Move Chair sashes", "Move String lights"))
   hold(tab, block("String lights"), above_first_stack(), by_finger: true)
   expect count(tab) == "6"
@@ -115,7 +112,7 @@ test "the count follows a finger in a side view, after a tap on a handle" {
 
 test "a side view warns of crushing, after a click on a handle" {
   set_time_limit(120s)
-  tab = open_sample()
+  tab = open_tall()
   before = row(tab, "Left wall")
   tab.click("Move Chair sashes")
   hold(tab, block("Arch bases"), Point { ..block("Bud vases"), y: -10.0 })
@@ -145,7 +142,7 @@ fn drawn(tab: BrowserTab) -> (List<Text>, List<(F64, F64)>) {
 }
 
 fn expect_every_drag_to_move_what_she_holds(by_finger: Bool = false) {
-  tab = open_sample(by_finger: by_finger)
+  tab = open_tall(by_finger: by_finger)
   (name, keys) = each(lifts)
   if not keys.is_empty() {
     for key in keys { tab.press_in(name, key) }
@@ -187,7 +184,7 @@ test "whatever is lifted, a finger moves just what it holds, and what's then dra
 test "a drag that she gives up leaves nothing lifted, and moves and opens nothing" {
   set_time_limit(120s)
   by_finger = each(false, true)
-  tab = open_sample(by_finger: by_finger)
+  tab = open_tall(by_finger: by_finger)
   before = drawn(tab)
   for key in ["space", "up"] { tab.press_in("Move Garlands", key) }
   hold(tab, card(8), card(1), by_finger: by_finger)
@@ -206,7 +203,7 @@ test "a drag that she gives up leaves nothing lifted, and moves and opens nothin
 test "a box stays lifted through a swipe, and a click or a tap still sets it down" {
   set_time_limit(120s)
   by_finger = each(false, true)
-  tab = open_sample(by_finger: by_finger)
+  tab = open_tall(by_finger: by_finger)
   if by_finger {
     tab.tap("Move String lights")
     tab.finger_down(card(5).target, 70.0, 8.0)
@@ -224,7 +221,7 @@ test "a box stays lifted through a swipe, and a click or a tap still sets it dow
 
 test "putting back what's out of sight doesn't scroll the page from under a drag" {
   set_time_limit(120s)
-  tab = open_sample()
+  tab = open_tall()
   tab.resize(390, 800)
   tab.click(each("Move Gilt mirror", "Move the Disco balls stack"))
   from = each(card(8), heading(7), block("String lights"))

@@ -1,6 +1,7 @@
 // What the page saved before there were jobs.
-import test_tabs { BrowserTab, css, open_blank_tab }
-import ./reading { count, job_counts, starred_things }
+import test_tabs { BrowserTab, css, open_tab }
+import ./testing/opening { open_saved }
+import ./testing/reading { count, job_counts, starred_things }
 
 with test_tabs
 
@@ -8,16 +9,12 @@ with test_tabs
 const old_save: [u8] = embed "rules/save_before_jobs.json"
 
 fn open_old(is_backup: Bool) -> BrowserTab {
-  tab = open_blank_tab()
-  if not is_backup { tab.store(:local, "plan", old_save.utf8_lossy()) }
-  tab.visit("/")
-  if is_backup {
-    tab.add_file("unit.json", "application/json", old_save)
-    tab.click("My unit")
-    tab.type("Open a backup", "unit.json")
-    tab.click("Replace")
-  }
-
+  if not is_backup { return open_saved(old_save.utf8_lossy()) }
+  tab = open_tab("/")
+  tab.add_file("unit.json", "application/json", old_save)
+  tab.click("My unit")
+  tab.type("Open a backup", "unit.json")
+  tab.click("Replace")
   tab
 }
 

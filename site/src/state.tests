@@ -1,7 +1,8 @@
 import json
-import test_tabs { BrowserTab, css, open_blank_tab, open_tab }
-import ./reading { count, row }
+import test_tabs { BrowserTab, css, open_tab }
 import ./rules/sketches { unit_of }
+import ./testing/opening { open_plan, open_saved }
+import ./testing/reading { count, row }
 
 with test_tabs
 
@@ -57,9 +58,7 @@ test "a saved plan that breaks a rule isn't shown, and is set aside before it's 
     json.encode(sound).replace(`"is_heavy":false`, `"is_heavy":true`),
     json.encode(SavedPlan { ..sound, start: sample.empty_unit() }),
   )
-  tab = open_blank_tab()
-  tab.store(:local, "plan", broken)
-  tab.visit("/")
+  tab = open_saved(broken)
   expect tab.is_visible("Your saved unit couldn't be read, so this is the sample.")
   tab.click("Star String lights")
   expect count(tab) == "6" and tab.stored(:local, "plan.unread") == broken
@@ -103,9 +102,7 @@ test "an undo and a redo are saved, but there's nothing to undo after a reload" 
 
 test "undo reaches back 200 changes" {
   set_time_limit(120s)
-  tab = open_blank_tab()
-  tab.store(:local, "plan", json.encode(Plan(unit_of("a b")).saved()))
-  tab.visit("/")
+  tab = open_plan(Plan(unit_of("a b")))
   for _ in 0..201 { tab.press_in("Star b", "enter") }
   for _ in 0..200 { tab.press("ctrl+z") }
   expect tab.is_disabled("Undo") and count(tab) == "1"

@@ -1,7 +1,7 @@
 // Tests write a unit as a sketch such as "a b*, c | d#". Bars part the rows, commas the stacks,
 // and spaces the boxes. A * marks a box that the first job has starred, and a + one that the second
 // has. A # marks a heavy one, and a ! a fragile one.
-import ./boxes { Box }
+import ./boxes { Box, Thing }
 import ./edits { edited }
 import ./jobs { first_job }
 import ./stacks { Stack }
@@ -46,6 +46,11 @@ pub fn renamed(take unit: Unit, names: [Text]) -> Unit {
   }
 
   unit
+}
+
+// The unit with these things in its first box.
+pub fn with_things(unit: Unit, take things: List<Thing>) -> Unit {
+  edited(unit, :update_box(Box { ..unit.boxes()[0], things }))
 }
 
 fn word_of(box: Box) -> Text {

@@ -1,5 +1,5 @@
 import test_tabs { css, open_tab }
-import ../reading { count, lit }
+import ../testing/reading { count, lit }
 
 with test_tabs
 

@@ -1,11 +1,11 @@
-import json
-import test_tabs { BrowserTab, css, open_blank_tab, open_tab }
-import ../reading { count, refusals, row }
+import test_tabs { BrowserTab, css, open_tab }
 import ../rules/boxes { Thing }
 import ../rules/edits { edited }
 import ../rules/jobs { first_job }
 import ../rules/plans { Plan }
-import ../rules/sketches { box_of, stars_of, unit_of }
+import ../rules/sketches { stars_of, unit_of, with_things }
+import ../testing/opening { open_plan, store_plan }
+import ../testing/reading { count, refusals, row }
 
 with test_tabs
 
@@ -163,10 +163,7 @@ type Deed = add | correct | remove
 test "however she adds, corrects and removes things, each that's left has the star that it had" {
   set_time_limit(120s)
   var things = ["a", "b", "c"].map(name => Thing { name, stars: stars_of(name == "b") })
-  unit = edited(unit_of("x"), :update_box(Box { ..box_of("x"), things }))
-  tab = open_blank_tab()
-  tab.store(:local, "plan", json.encode(Plan(unit).saved()))
-  tab.visit("/")
+  tab = open_plan(Plan(with_things(unit_of("x"), things)))
   tab.click("x")
   tab.click("Edit box")
   at = each(0, 1)
@@ -194,9 +191,7 @@ test "however she adds, corrects and removes things, each that's left has the st
 fn begin_renaming_urns() -> BrowserTab {
   unit =
     edited(unit_of(""), :add_box(Box { id: 1, name: "Urns" }, :floor(Bay { row: 0, depth: 0 })))
-  tab = open_blank_tab()
-  tab.store(:local, "plan", json.encode(Plan(unit).saved()))
-  tab.visit("/")
+  tab = open_plan(Plan(unit))
   tab.click("Urns")
   tab.click("Edit box")
   tab.type("Name", "Stone urns")
@@ -278,12 +273,9 @@ type Touch = type_a | paste_a | remove_first | correct_first | correct_last | cl
 test "if another tab takes every thing out, Save keeps just those that she entered or corrected" {
   set_time_limit(120s)
   things = ["a", "b", "c"].map(name => Thing { name })
-  unit = edited(unit_of("x"), :update_box(Box { ..box_of("x"), things }))
-  tab = open_blank_tab()
-  tab.store(:local, "plan", json.encode(Plan(unit).saved()))
-  tab.visit("/")
+  tab = open_plan(Plan(with_things(unit_of("x"), things)))
   for label in ["x", "Edit box"] { tab.click(label) }
-  tab.store(:local, "plan", json.encode(Plan(unit_of("x")).saved()))
+  store_plan(tab, Plan(unit_of("x")))
   var hers = Set<Text>()
   for _ in 0..2 {
     shown = listed(tab)

@@ -1,11 +1,10 @@
 // A corrected thing's stars end on what it was corrected to, and on nothing else.
-import json
-import test_tabs { BrowserTab, css, open_blank_tab, open_tab }
-import ../reading { count, job_counts }
-import ../rules/boxes { Box, Thing }
-import ../rules/edits { edited }
+import test_tabs { BrowserTab, css, open_tab }
+import ../rules/boxes { Thing }
 import ../rules/plans { Plan }
-import ../rules/sketches { box_of, unit_of }
+import ../rules/sketches { unit_of, with_things }
+import ../testing/opening { open_plan }
+import ../testing/reading { count, job_counts, saved_plan }
 
 with test_tabs
 
@@ -102,10 +101,7 @@ fn strike_and_save(tab: BrowserTab, strokes: [Stroke]) {
 // The same strokes in an empty box say which things they come to, with no help from our own code.
 fn expect_stars_on_first_thing(strokes: [Stroke]) {
   held = neighbors[..1] + [Thing { name: "z", stars: [1, 2] }] + neighbors[1..]
-  unit = edited(unit_of("x y"), :update_box(Box { ..box_of("x"), things: held }))
-  tab = open_blank_tab()
-  tab.store(:local, "plan", json.encode(Plan(unit).saved()))
-  tab.visit("/")
+  tab = open_plan(Plan(with_things(unit_of("x y"), held)))
   for label in ["y", "Edit box", "Things inside"] { tab.click(label) }
   strike_and_save(tab, strokes)
   tab.click("x")
@@ -113,7 +109,7 @@ fn expect_stars_on_first_thing(strokes: [Stroke]) {
   tab.press("backspace")
   strike_and_save(tab, strokes)
 
-  saved = Plan.from_text(tab.stored(:local, "plan") else "") else panic("a plan is saved")
+  saved = saved_plan(tab) else panic("a plan is saved")
   [corrected, entered] = saved.unit.boxes().map(box => box.things) else panic("two boxes")
   added = entered.filter(thing => not neighbors.any(other => other.name == thing.name))
   expected = (neighbors + added).map(thing => Thing {

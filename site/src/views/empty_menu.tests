@@ -1,6 +1,4 @@
-import json
-import test_tabs { BrowserTab, css, open_blank_tab, open_tab, role, wait }
-import ../reading { job_counts, lit, refusals, row, starred_things }
+import test_tabs { BrowserTab, css, open_tab, role, wait }
 import ../rules/boxes { Thing }
 import ../rules/edits { edited }
 import ../rules/jobs { Jobs, first_job }
@@ -9,6 +7,8 @@ import ../rules/sample
 import ../rules/sketches { box_of, renamed, second_job, stars_of, unit_of }
 import ../rules/stacks { Stack }
 import ../rules/units { Unit }
+import ../testing/opening { Screen, open_plan, open_saved, text_of }
+import ../testing/reading { job_counts, lit, refusals, row, saved_plan, starred_things }
 
 with test_tabs
 
@@ -36,8 +36,6 @@ fn empty(tab: BrowserTab, name: Str, row_name: Str, into: Str) {
   pick(tab, row_name, into)
   tab.click("Empty it")
 }
-
-fn saved_plan(tab: BrowserTab) -> Plan? { Plan.from_text(try tab.stored(:local, "plan")) }
 
 test "the other boxes are offered by row, in the outline's order" {
   set_time_limit(120s)
@@ -134,9 +132,7 @@ test "whatever their marks, a refusal to empty e into t says only what's true of
   set_time_limit(120s)
   (marks, stack) = (each("#", "!", "#!"), each("t a b!", "t! b!", "a# b t", "a# t#", "a! t b#"))
   unit = unit_of("e{marks}, {stack}")
-  tab = open_blank_tab()
-  tab.store(:local, "plan", json.encode(Plan(unit).saved()))
-  tab.visit("/")
+  tab = open_plan(Plan(unit))
   empty(tab, "e", "Row 1", "t")
   (above, some(below)) = stack.cut('t') else panic("each stack has a t")
   reasons = if marks.has('#') and below.contains("b!") {
@@ -161,9 +157,7 @@ fn open_linens() -> BrowserTab {
   }
 
   plan = Plan(renamed(unit, ["Linens", "Linens", "Urns"]), jobs: Jobs().edited(:add("Gala")))
-  tab = open_blank_tab()
-  tab.store(:local, "plan", json.encode(plan.saved()))
-  tab.visit("/")
+  tab = open_plan(plan)
   tab.click(css("#lid-{box_of("a").id}"))
   tab
 }
@@ -260,7 +254,7 @@ test "nor if this tab hasn't yet heard of that" {
   set_time_limit(120s)
   tab = open_tab("/")
   ask_about_drapes(tab)
-  theirs = json.encode(sample.plan().saved()).replace(each("Tiebacks", "Napkin rings"), "Pins")
+  theirs = text_of(sample.plan()).replace(each("Tiebacks", "Napkin rings"), "Pins")
   tab.store(:local, "plan", theirs, is_heard: false)
   tab.click("Empty it")
   expect tab.stored(:local, "plan") == theirs
@@ -306,10 +300,8 @@ test "a form that's open in another tab doesn't save over what was emptied into 
 test "a phone fits the menu and the question, even for a long name" {
   set_time_limit(120s)
   long = "W".repeat(60)
-  tab = open_blank_tab()
-  tab.resize(360, 700)
-  tab.store(:local, "plan", json.encode(sample.plan().saved()).replace("Drapes", long))
-  tab.visit("/")
+  phone = Screen { width: 360, height: 700 }
+  tab = open_saved(text_of(sample.plan()).replace("Drapes", long), screen: phone)
   for label in ["Coupes", "Empty into…"] { tab.click(label) }
   expect tab.bounding_box("Edit box").y == tab.bounding_box("Remove box").y
   tab.click(role(:menuitem, "Right wall"))
@@ -330,10 +322,7 @@ test "the last of 200 boxes in one row can be picked, though they all share a na
 
   stacks = List.filled_by(50, n => Stack(stock.chunk(n, 4)))
   plan = Plan(Unit { rows: [Row { id: 0, name: "Row 1", stacks }] })
-  tab = open_blank_tab()
-  tab.resize(1280, 900)
-  tab.store(:local, "plan", json.encode(plan.saved()))
-  tab.visit("/")
+  tab = open_plan(plan, screen: Screen { width: 1280, height: 900 })
   expect tab.bounding_box(css("#count")).width > 0.0  // This size is too slow outside Chromium.
   expect job_counts(tab) == "Next job 171"
   tab.click(css("#lid-0"))

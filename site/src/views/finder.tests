@@ -1,5 +1,5 @@
 import test_tabs { css, open_tab }
-import ../reading { count }
+import ../testing/reading { count }
 
 with test_tabs
 

@@ -1,6 +1,6 @@
 // Every job's stars follow what's corrected, leave with what's removed, and skip what's added.
 import test_tabs { BrowserTab, css, open_tab }
-import ../reading { job_counts, starred_things }
+import ../testing/reading { job_counts, starred_things }
 
 with test_tabs
 

@@ -1,6 +1,6 @@
 // Adding, renaming, moving and removing jobs.
 import test_tabs { BrowserTab, css, open_tab }
-import ../reading { chosen_job, count, job_counts, refusals }
+import ../testing/reading { chosen_job, count, job_counts, refusals }
 
 with test_tabs
 

@@ -1,7 +1,7 @@
-import json
-import test_tabs { css, open_blank_tab, open_tab }
-import ../reading { chosen_job, count, job_counts, lit, starred_things }
+import test_tabs { css, open_tab }
 import ../rules/sample
+import ../testing/opening { Screen, blank_tab, store_plan }
+import ../testing/reading { chosen_job, count, job_counts, lit, starred_things }
 
 with test_tabs
 
@@ -68,11 +68,9 @@ test "on a phone, many jobs with long names leave the outline on the first scree
   set_time_limit(120s)
   var plan = sample.plan()
   for number in 1..=12 { plan.edit_jobs(:add("{number} {"W".repeat(60)}")) }
-  tab = open_blank_tab()
-  tab.add_touch_screen()
   width = each(320, 390)
-  tab.resize(width, 700)
-  tab.store(:local, "plan", json.encode(plan.saved()))
+  tab = blank_tab(Screen { width, height: 700, is_touch: true })
+  store_plan(tab, plan)
   tab.store(:local, "job", "14")
   tab.visit("/")
   expect tab.bounding_box(css(".jobs")).height < 70.0 and tab.bounding_box(css(".rows")).y < 400.0

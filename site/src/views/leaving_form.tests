@@ -1,11 +1,10 @@
 // What Escape and Cancel do to a box's form.
-import json
-import test_tabs { BrowserTab, css, open_blank_tab, open_tab }
-import ../reading { row }
-import ../rules/boxes { Box, Thing }
-import ../rules/edits { edited }
+import test_tabs { BrowserTab, css, open_tab }
+import ../rules/boxes { Thing }
 import ../rules/plans { Plan }
-import ../rules/sketches { box_of, unit_of }
+import ../rules/sketches { unit_of, with_things }
+import ../testing/opening { open_plan, store_plan }
+import ../testing/reading { row }
 
 with test_tabs
 
@@ -51,10 +50,7 @@ test "Escape doesn't ask about a change that was taken back, and Cancel never as
 // The form for a box that holds Ivy and Ferns, or for a new one.
 fn open_form(is_new: Bool = false) -> BrowserTab {
   things = ["Ivy", "Ferns"].map(name => Thing { name })
-  unit = edited(unit_of("x, y"), :update_box(Box { ..box_of("x"), things }))
-  tab = open_blank_tab()
-  tab.store(:local, "plan", json.encode(Plan(unit).saved()))
-  tab.visit("/")
+  tab = open_plan(Plan(with_things(unit_of("x, y"), things)))
   tab.click("x")
   tab.click(if is_new { "Add box to Row 1" } else { "Edit box" })
   tab
@@ -169,7 +165,7 @@ test "Escape puts back a thing that was clicked but not yet corrected" {
 
 test "what another tab does to the unit meanwhile isn't a change to the form" {
   tab = open_form(is_new: each(false, true))
-  tab.store(:local, "plan", json.encode(Plan(unit_of("x!, y, z")).saved()))
+  store_plan(tab, Plan(unit_of("x!, y, z")))
   tab.press("escape")
   expect is_closed(tab)
 }
@@ -191,7 +187,7 @@ test "the question goes with the form if another tab removes the box" {
   make(tab, :typed)
   tab.press("escape")
   expect is_asking(tab)
-  tab.store(:local, "plan", json.encode(Plan(unit_of("y")).saved()))
+  store_plan(tab, Plan(unit_of("y")))
   expect is_closed(tab)
   tab.click("Add box to Row 1")
   tab.press("escape")

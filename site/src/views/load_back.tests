@@ -1,12 +1,12 @@
-import json
-import test_tabs { BrowserTab, css, open_blank_tab, open_tab }
-import ../reading { job_counts, refusals, row }
+import test_tabs { BrowserTab, css, open_tab }
 import ../rules/boxes { Box }
 import ../rules/jobs { Jobs }
 import ../rules/plans { Plan }
 import ../rules/sketches { Layout, laid_out, renamed, stars_of, unit_of }
 import ../rules/stacks { Stack }
 import ../rules/units { Row, Unit }
+import ../testing/opening { open_plan }
+import ../testing/reading { job_counts, refusals, row }
 
 with test_tabs
 
@@ -15,10 +15,7 @@ const agree = "I've loaded it this way"
 // With `has_next`, the second job is Barn dance.
 fn open_with(unit: Unit, has_next: Bool = true) -> BrowserTab {
   listed = if has_next { Jobs().edited(:add("Barn dance")) } else { Jobs() }
-  tab = open_blank_tab()
-  tab.store(:local, "plan", json.encode(Plan(unit, jobs: listed).saved()))
-  tab.visit("/")
-  tab
+  open_plan(Plan(unit, jobs: listed))
 }
 
 fn open_sheet(sketch: Str, names: Str, has_next: Bool = true) -> BrowserTab {

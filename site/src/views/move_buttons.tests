@@ -1,5 +1,5 @@
 import test_tabs { css, open_tab, role }
-import ../reading { count, refusals, row }
+import ../testing/reading { count, refusals, row }
 
 with test_tabs
 

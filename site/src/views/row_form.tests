@@ -1,5 +1,5 @@
 import test_tabs { css, open_tab, role }
-import ../reading { count, row }
+import ../testing/reading { count, row }
 
 with test_tabs
 

@@ -1,9 +1,9 @@
 // How the tip, the listed moves and the menus speak of boxes that share a name.
-import json
-import test_tabs { BrowserTab, css, open_blank_tab, role }
-import ../reading { count }
+import test_tabs { BrowserTab, css, role }
 import ../rules/plans { Plan }
 import ../rules/sketches { box_of, renamed, unit_of }
+import ../testing/opening { open_plan }
+import ../testing/reading { count }
 
 with test_tabs
 
@@ -11,10 +11,7 @@ fn open_linens() -> BrowserTab {
   names: List<Text> = ["Linens", "Easels", "Linens", "Drapes", "Candles", "Linens"]
   var unit = renamed(unit_of("a b, c d, e f*"), names)
   unit.rows[0].name = "Left wall"
-  tab = open_blank_tab()
-  tab.store(:local, "plan", json.encode(Plan(unit).saved()))
-  tab.visit("/")
-  tab
+  open_plan(Plan(unit))
 }
 
 test "the tip and the listed moves give a shared name its place just before the move" {

@@ -1,11 +1,11 @@
-import json
-import test_tabs { BoundingBox, BrowserTab, css, open_blank_tab, open_tab, wait }
-import ../reading { count, refusals, row }
+import test_tabs { BoundingBox, BrowserTab, css, open_tab, wait }
 import ../rules/jobs { first_job }
 import ../rules/plans { Plan }
 import ../rules/sketches { box_of }
 import ../rules/stacks { Stack }
 import ../rules/units { Unit }
+import ../testing/opening { Screen, open_sample, store_plan }
+import ../testing/reading { count, refusals, row }
 
 with test_tabs
 
@@ -83,11 +83,7 @@ test "a box that's let go on the spot where it's drawn stays there, even if held
 }
 
 fn open_at_width(width: Int) -> BrowserTab {
-  tab = open_blank_tab()
-  tab.resize(width, 900)
-  tab.set_reduced_motion(true)
-  tab.visit("/")
-  tab
+  open_sample(Screen { width, height: 900, is_still: true })
 }
 
 // One row, each of whose stacks has a box for each of these signs from a sketch.
@@ -98,7 +94,7 @@ fn show_row(tab: BrowserTab, length: Size, signs: [Str]) {
   })))
 
   unit = Unit { rows: [Row { id: 0, name: "Long", stacks }] }
-  tab.store(:local, "plan", json.encode(Plan(unit).saved()))
+  store_plan(tab, Plan(unit))
 }
 
 test "at twelve stacks, each box shows both of its marks, with nothing on them" {

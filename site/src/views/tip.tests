@@ -1,5 +1,5 @@
 import test_tabs { css, open_tab }
-import ../reading { count }
+import ../testing/reading { count }
 
 test "each tip gives the count that it promises" with test_tabs {
   tab = open_tab("/")

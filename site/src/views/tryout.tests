@@ -1,8 +1,8 @@
-import json
 import test_tabs { BrowserTab, css, open_tab }
-import ../reading { count, lit, refusals, row }
 import ../rules/plans { Plan }
 import ../rules/sketches { sketch_of, spot, unit_of }
+import ../testing/opening { store_plan }
+import ../testing/reading { count, lit, refusals, row, saved_plan }
 
 with test_tabs
 
@@ -63,11 +63,9 @@ fn open_mid_try() -> BrowserTab {
   plan.make(:box(spot(1, 0, 2), :into(spot(1, 0, 0))))
   plan.make(:box(spot(0, 0, 0), :into(spot(1, 0, 0))))
   tab = open_tab("/")
-  tab.store(:local, "plan", json.encode(plan.saved()))
+  store_plan(tab, plan)
   tab
 }
-
-fn saved_plan(tab: BrowserTab) -> Plan? { Plan.from_text(try tab.stored(:local, "plan")) }
 
 test "an edit that doesn't fit the moves is made only if she keeps the layout, and can be undone" {
   set_time_limit(120s)

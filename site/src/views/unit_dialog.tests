@@ -1,5 +1,6 @@
-import test_tabs { BrowserTab, css, open_blank_tab, open_tab, wait }
-import ../reading { chosen_job, count, job_counts, row }
+import test_tabs { BrowserTab, css, open_tab, wait }
+import ../testing/opening { open_saved }
+import ../testing/reading { chosen_job, count, job_counts, row }
 
 with test_tabs
 
@@ -54,13 +55,6 @@ test "a wrong file, or a change of mind, leaves the unit alone" {
 const download = "Download the unreadable save"
 const cut_short = `{"start":{"rows":[{"name":"Left wa`
 
-fn open_with_saved(text: Str) -> BrowserTab {
-  tab = open_blank_tab()
-  tab.store(:local, "plan", text)
-  tab.visit("/")
-  tab
-}
-
 fn downloaded(tab: BrowserTab, button: Str = download) -> Text? {
   for label in ["My unit", button, "Done"] { tab.click(label) }
   tab.downloads().last()?.text()
@@ -69,7 +63,7 @@ fn downloaded(tab: BrowserTab, button: Str = download) -> Text? {
 test "an unreadable save is given as it was, before and after it's saved over" {
   set_time_limit(120s)
   text = each(cut_short, "", "\u{feff} “Décor” 🎀\r\n\n")
-  tab = open_with_saved(text)
+  tab = open_saved(text)
   expect count(tab) == "13" and tab.has_text(css(".alert"), "“My unit” and choose “{download}”")
   expect downloaded(tab) == text
   tab.click("Star Easels")
@@ -79,7 +73,7 @@ test "an unreadable save is given as it was, before and after it's saved over" {
 }
 
 test "so is one that a full browser had no room to set aside" {
-  tab = open_with_saved(cut_short)
+  tab = open_saved(cut_short)
   tab.set_storage_full(true)
   tab.click("Star Easels")
   expect downloaded(tab) == cut_short

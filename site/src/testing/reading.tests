@@ -1,5 +1,6 @@
 // How the page tests read the page back.
 import test_tabs { BrowserTab, css }
+import ../rules/plans { Plan }
 
 pub fn count(tab: BrowserTab) -> Text { tab.texts(css("#count")).join(" ") }
 
@@ -27,3 +28,5 @@ pub fn chosen_job(tab: BrowserTab) -> Text {
 }
 
 pub fn starred_things(tab: BrowserTab) -> List<Text> { tab.texts(css(".thing[aria-pressed=true]")) }
+
+pub fn saved_plan(tab: BrowserTab) -> Plan? { Plan.from_text(try tab.stored(:local, "plan")) }
