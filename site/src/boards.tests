@@ -1,25 +1,15 @@
-import test_tabs { BrowserTab, css, open_tab, wait }
-import ./testing/reading { count, job_counts, lit, refusals, row }
+import test_tabs { css, open_tab, wait }
+import ./testing/gestures { card, floor_by_door, heading, hold }
+import ./testing/opening { Screen, open_sample }
+import ./testing/reading { count, job_counts, lifted_count, lit, refusals, row }
 
 with test_tabs
 
-fn pick_up(tab: BrowserTab, selector: Str) {
-  tab.resize(1280, 1200)
-  tab.point_at(css(selector), 60.0, 12.0)
-  tab.pointer_down()
-  tab.point_at(css(selector), 70.0, 14.0)
-  wait(100ms)
-}
-
-fn hold_over(tab: BrowserTab, selector: Str) {
-  tab.point_at(css(selector), 70.0, 8.0)
-  wait(400ms)
-}
+const desk = Screen { width: 1280, height: 1200 }
 
 test "the count and the lights change while a box is still in the air" {
-  tab = open_tab("/")
-  pick_up(tab, "#box-8")
-  hold_over(tab, "#box-10")
+  tab = open_sample(desk)
+  hold(tab, card(8), card(10))
   expect count(tab) == "6" and not lit(tab, "in_the_way").has("Chair sashes")
   tab.pointer_up()
   expect count(tab) == "6" and row(tab, "Middle").starts_with("String lights, Send-off kit, ")
@@ -27,14 +17,12 @@ test "the count and the lights change while a box is still in the air" {
 }
 
 test "so does every job's count in the list" {
-  tab = open_tab("/")
-  pick_up(tab, "#box-8")
-  hold_over(tab, "#box-10")
+  tab = open_sample(desk)
+  hold(tab, card(8), card(10))
   expect job_counts(tab) == "Garden wedding 6, Barn dance 14"
   tab.press("escape")
   tab.pointer_up()
-  pick_up(tab, "#box-12")
-  hold_over(tab, "#box-10")
+  hold(tab, card(12), card(10))
   expect job_counts(tab) == "Garden wedding 13, Barn dance 12"
   tab.press("escape")
   tab.pointer_up()
@@ -42,27 +30,24 @@ test "so does every job's count in the list" {
 }
 
 test "Escape puts a dragged box back" {
-  tab = open_tab("/")
+  tab = open_sample(desk)
   before = row(tab, "Left wall")
-  pick_up(tab, "#box-8")
-  hold_over(tab, "#box-10")
+  hold(tab, card(8), card(10))
   tab.press("escape")
   tab.pointer_up()
   expect count(tab) == "13" and row(tab, "Left wall") == before
 }
 
 test "a box that's dropped on the floor starts a stack" {
-  tab = open_tab("/")
-  pick_up(tab, "#box-22")
-  hold_over(tab, "[aria-label='Middle, floor by the door']")
+  tab = open_sample(desk)
+  hold(tab, card(22), floor_by_door("Middle"))
   tab.pointer_up()
   expect count(tab) == "9" and row(tab, "Middle").starts_with("Garlands | Send-off kit, ")
 }
 
 test "a whole stack is dragged by its heading" {
-  tab = open_tab("/")
-  pick_up(tab, ".pile:has(#box-8)")
-  hold_over(tab, ".pile:has(#box-18)")
+  tab = open_sample(desk)
+  hold(tab, heading(8), heading(18))
   expect count(tab) == "8"
   tab.pointer_up()
   expect row(tab, "Right wall").starts_with("Brass lanterns, String lights, Arch bases | Coupes")
@@ -70,10 +55,9 @@ test "a whole stack is dragged by its heading" {
 }
 
 test "a drop that would crush something is warned of, and then refused" {
-  tab = open_tab("/")
+  tab = open_sample(desk)
   before = (row(tab, "Left wall"), row(tab, "Right wall"))
-  pick_up(tab, "#box-3")
-  hold_over(tab, "#box-18")
+  hold(tab, card(3), card(18))
   expect tab.texts(css(".box.refused .name")) == ["Tablecloths", "Coupes"]
   expect tab.is_visible(
     "Not there. “Tablecloths” is heavy, so it can't be above “Coupes”, which is fragile."
@@ -112,10 +96,9 @@ test "a stack is lifted by a click on its handle, and set down by a click on its
 }
 
 test "a box that another tab removes in mid drag stays removed" {
-  tab = open_tab("/")
+  tab = open_sample(desk)
   other = open_tab("/")
-  pick_up(tab, "#box-8")
-  hold_over(tab, "#box-10")
+  hold(tab, card(8), card(10))
   other.click("String lights")
   other.click("Remove box")
   other.click("Remove")
@@ -130,7 +113,7 @@ test "a slip of the mouse in a box's menu doesn't drag the box" {
   tab.point_at(css("[role=menu]"), 60.0, 12.0)
   tab.pointer_down()
   tab.point_at(css("#box-1"), 90.0, 200.0)
-  expect tab.count(css(".lifted")) == 0
+  expect lifted_count(tab) == 0
 }
 
 test "nor does one in a stack's menu drag the stack" {
@@ -139,7 +122,7 @@ test "nor does one in a stack's menu drag the stack" {
   tab.point_at(css("[role=menu]"), 60.0, 12.0)
   tab.pointer_down()
   tab.point_at(css("#box-1"), 90.0, 200.0)
-  expect tab.count(css(".lifted")) == 0
+  expect lifted_count(tab) == 0
   tab.pointer_up()
   expect tab.is_disabled("Undo")
 }

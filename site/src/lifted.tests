@@ -1,7 +1,8 @@
 // A drag that starts while a box or a stack is lifted, by a click on its handle or by the keys.
 import test_tabs { BrowserTab, css, wait }
+import ./testing/gestures { Point, above_first_stack, block, card, handle, heading, hold, let_go }
 import ./testing/opening { Screen, open_sample }
-import ./testing/reading { count, job_counts, refusals, row }
+import ./testing/reading { count, job_counts, lifted_count, listed_moves, refusals, row }
 
 with test_tabs
 
@@ -12,50 +13,6 @@ fn open_tall(by_finger: Bool = false) -> BrowserTab {
   (width, height) = if by_finger { (390, 3600) } else { (1280, 1400) }
   open_sample(Screen { width, height, is_touch: by_finger, is_still: true })
 }
-
-// A point in an element, from its top left corner.
-data Point { target: Text, x: F64, y: F64 }
-
-fn card(id: Int) -> Point { Point { target: css("#box-{id}"), x: 70.0, y: 8.0 } }
-
-fn handle(name: Str) -> Point { Point { target: "Move {name}", x: 10.0, y: 12.0 } }
-
-fn heading(id: Int) -> Point {
-  Point { target: css(".pile:has(#box-{id})"), x: 70.0, y: 8.0 }
-}
-
-fn block(name: Str) -> Point {
-  Point { target: css(".block:not(.away)[title='{name}']"), x: 20.0, y: 10.0 }
-}
-
-fn above_first_stack() -> Point { Point { target: css("#side-view-0"), x: 30.0, y: 10.0 } }
-
-// Drags, and doesn't let go.
-fn hold(tab: BrowserTab, from: Point, to: Point, by_finger: Bool = false) {
-  if by_finger {
-    tab.finger_down(from.target, from.x, from.y)
-    wait(600ms)
-    tab.finger_move(from.target, from.x + 8.0, from.y + 2.0)
-    tab.finger_move(to.target, to.x, to.y)
-  } else {
-    tab.point_at(from.target, from.x, from.y)
-    tab.pointer_down()
-    tab.point_at(from.target, from.x + 8.0, from.y + 2.0)
-    wait(100ms)
-    tab.point_at(to.target, to.x, to.y)
-  }
-
-  wait(400ms)
-}
-
-fn let_go(tab: BrowserTab, by_finger: Bool = false) {
-  if by_finger { tab.finger_up() } else { tab.pointer_up() }
-  wait(400ms)
-}
-
-fn lifted_count(tab: BrowserTab) -> Int { tab.count(css(".lifted")) }
-
-fn listed_moves(tab: BrowserTab) -> List<Text> { tab.texts(css(".tryout li")) }
 
 fn expect_lights_on_top(tab: BrowserTab) {
   expect count(tab) == "6" and listed_moves(tab) == [lights_on_top] and lifted_count(tab) == 0
@@ -102,7 +59,7 @@ test "the count follows a finger in a side view, after a tap on a handle" {
   set_time_limit(120s)
   tab = open_tall(by_finger: true)
   tab.tap(each("Move Chair sashes", "Move String lights"))
-  hold(tab, block("String lights"), above_first_stack(), by_finger: true)
+  hold(tab, block("String lights"), above_first_stack(0), by_finger: true)
   expect count(tab) == "6"
   let_go(tab, by_finger: true)
   expect_lights_on_top(tab)
@@ -158,7 +115,7 @@ fn expect_every_drag_to_move_what_she_holds(by_finger: Bool = false) {
     :box_by_card => (card(8), card(1), lights_on_top, "6")
     :box_by_handle => (handle("String lights"), card(1), lights_on_top, "6")
     :stack => (heading(7), heading(1), "Put the Brass lanterns stack by the door (Left wall).", "7")
-    :in_side_view => (block("String lights"), above_first_stack(), lights_on_top, "6")
+    :in_side_view => (block("String lights"), above_first_stack(0), lights_on_top, "6")
   }
 
   hold(tab, from, to, by_finger: by_finger)

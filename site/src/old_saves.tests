@@ -1,7 +1,7 @@
 // What the page saved before there were jobs.
 import test_tabs { BrowserTab, css, open_tab }
 import ./testing/opening { open_saved }
-import ./testing/reading { count, job_counts, starred_things }
+import ./testing/reading { count, job_counts, listed_moves, starred_things }
 
 with test_tabs
 
@@ -24,7 +24,7 @@ test "an old save or backup opens with one job, which has its stars, and with it
   expect tab.count(css(".alert")) == 0 and count(tab) == "6" and job_counts(tab) == "Next job 6"
   expect starred_things(tab)
     == ["Fairy lights", "Extension cords", "Table numbers", "Glass cake stand", "Eucalyptus"]
-  expect tab.texts(css(".tryout li")) == ["Put String lights on top of Chair sashes (Left wall)."]
+  expect listed_moves(tab) == ["Put String lights on top of Chair sashes (Left wall)."]
   tab.click("Add a job")
   tab.type("Job name", "Gala")
   for label in ["Save", "Star Easels"] { tab.click(label) }

@@ -16,6 +16,10 @@ pub fn row(tab: BrowserTab, name: Str) -> Text {
   stacks.filter(names => not names.is_empty()).map(names => names.join(", ")).join(" | ")
 }
 
+pub fn listed_moves(tab: BrowserTab) -> List<Text> { tab.texts(css(".tryout li")) }
+
+pub fn lifted_count(tab: BrowserTab) -> Int { tab.count(css(".lifted")) }
+
 pub fn refusals(tab: BrowserTab) -> Int { tab.count(css(".toast[data-kind=error]")) }
 
 // Each job with its count, as "Gala 2, Fair 0".

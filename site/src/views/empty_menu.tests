@@ -8,7 +8,7 @@ import ../rules/sketches { box_of, renamed, second_job, stars_of, unit_of }
 import ../rules/stacks { Stack }
 import ../rules/units { Unit }
 import ../testing/opening { Screen, open_plan, open_saved, text_of }
-import ../testing/reading { job_counts, lit, refusals, row, saved_plan, starred_things }
+import ../testing/reading { job_counts, listed_moves, lit, refusals, row, saved_plan, starred_things }
 
 with test_tabs
 
@@ -191,7 +191,7 @@ test "it's made beside the moves that she's trying, and outlasts putting them ba
   expect job_counts(tab) == "Garden wedding 6, Barn dance 14"
   empty(tab, "Drapes", "Middle", "Napkins")
   expect tab.count(css("dialog")) == 0 and job_counts(tab) == "Garden wedding 6, Barn dance 13"
-  expect tab.texts(css(".tryout li")) == ["Put String lights on top of Chair sashes (Left wall)."]
+  expect listed_moves(tab) == ["Put String lights on top of Chair sashes (Left wall)."]
   tab.click("Put it all back")
   expect job_counts(tab) == "Garden wedding 13, Barn dance 13"
   expect not row(tab, "Right wall").contains("Drapes")

@@ -3,7 +3,7 @@ import test_tabs { BrowserTab, css, role }
 import ../rules/plans { Plan }
 import ../rules/sketches { box_of, renamed, unit_of }
 import ../testing/opening { open_plan }
-import ../testing/reading { count }
+import ../testing/reading { count, listed_moves }
 
 with test_tabs
 
@@ -20,10 +20,10 @@ test "the tip and the listed moves give a shared name its place just before the 
   expect count(tab) == "5" and tab.is_visible("Get it down to 0")
   expect tab.texts(css(".tip p")) == [first]
   tab.click("Try it")
-  expect tab.texts(css(".tryout li")) == [first]
+  expect listed_moves(tab) == [first]
   tab.click(css("#stack-forward-{box_of("d").id}"))
   both: List<Text> = [first, "Put the Linens stack (Left wall, stack 2) by the door (Left wall)."]
-  expect count(tab) == "2" and tab.texts(css(".tryout li")) == both
+  expect count(tab) == "2" and listed_moves(tab) == both
   tab.click("Lifting order")
   expect tab.texts(css(".lift-list ol:not(.lifts) li")) == both
 }
@@ -44,7 +44,7 @@ test "a box's menu gives the places without the row" {
   ]
   expect tab.texts(css("[role=menu] .badge")) == [5, 5, 5, 5, 5, 4, 4].map(n => "{n} to haul")
   tab.click(css(".place", text: "under Linens (stack 3, box 2)"))
-  expect tab.texts(css(".tryout li")) == ["Put Candles under Linens (Left wall, stack 3, box 2)."]
+  expect listed_moves(tab) == ["Put Candles under Linens (Left wall, stack 3, box 2)."]
 }
 
 test "so does a stack's, which still counts the stack that's to be moved" {

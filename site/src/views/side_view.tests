@@ -4,36 +4,27 @@ import ../rules/plans { Plan }
 import ../rules/sketches { box_of }
 import ../rules/stacks { Stack }
 import ../rules/units { Unit }
+import ../testing/gestures { Point, above_first_stack, block, hold }
 import ../testing/opening { Screen, open_sample, store_plan }
 import ../testing/reading { count, refusals, row }
 
 with test_tabs
 
-fn block(name: Str) -> Text { css(".block[title='{name}']") }
-
-fn carry(tab: BrowserTab, name: Str, to: Str, x: F64, y: F64) {
-  tab.point_at(block(name), 20.0, 10.0)
-  tab.pointer_down()
-  tab.point_at(block(name), 30.0, 12.0)
-  tab.point_at(css(to), x, y)
-  wait(100ms)
-}
-
 test "the side view draws stacks from the door, and boxes from the floor" {
   tab = open_tab("/")
   [top, bottom, behind] = ["Cake table", "Gold chargers", "Sandbags"].map(
-    name => tab.bounding_box(block(name))
+    name => tab.bounding_box(block(name).target)
   ) else panic("three boxes")
   expect top.x == bottom.x and bottom.y - top.y == 56.0
   expect behind.y == bottom.y and behind.x > bottom.x + bottom.width
   expect [0, 1, 2].map(n => tab.count(css("#side-view-{n} [data-status=in_the_way]"))) == [7, 2, 4]
-  tab.click(block("Sandbags"))
+  tab.click(block("Sandbags").target)
   expect tab.is_visible("Star Tent weights")
 }
 
 test "a box is carried from one side view to another" {
   tab = open_tab("/")
-  carry(tab, "String lights", "#side-view-2", 30.0, 10.0)
+  hold(tab, block("String lights"), above_first_stack(2), rest: 100ms)
   expect count(tab) == "6" and tab.is_visible("💡 String lights")
   expect [0, 2].map(n => tab.count(css("#side-view-{n} .block:not(.away)"))) == [8, 9]
   tab.pointer_up()
@@ -44,7 +35,7 @@ test "a box is carried from one side view to another" {
 test "carrying a box along its own row doesn't open it" {
   tab = open_tab("/")
   tab.set_reduced_motion(true)
-  carry(tab, "String lights", "#side-view-0", 30.0, 10.0)
+  hold(tab, block("String lights"), above_first_stack(0), rest: 100ms)
   tab.pointer_up()
   expect count(tab) == "6" and tab.attribute(css("#lid-8"), "aria-expanded") == "false"
 }
@@ -52,10 +43,10 @@ test "carrying a box along its own row doesn't open it" {
 test "letting go outside, or over something fragile, moves nothing" {
   tab = open_tab("/")
   before = row(tab, "Left wall")
-  carry(tab, "Tablecloths", "#count", 10.0, 10.0)
+  hold(tab, block("Tablecloths"), Point { target: css("#count"), x: 10.0, y: 10.0 }, rest: 100ms)
   tab.pointer_up()
   expect row(tab, "Left wall") == before and refusals(tab) == 0
-  carry(tab, "Tablecloths", "#side-view-2", 30.0, 10.0)
+  hold(tab, block("Tablecloths"), above_first_stack(2), rest: 100ms)
   expect tab.count(css(".block.refused")) == 2
   tab.pointer_up()
   expect row(tab, "Left wall") == before and refusals(tab) == 1
@@ -64,7 +55,7 @@ test "letting go outside, or over something fragile, moves nothing" {
 test "a finger carries a box, and an interrupted touch puts it back" {
   tab = open_tab("/")
   before = row(tab, "Left wall")
-  tab.finger_down(block("String lights"), 20.0, 10.0)
+  tab.finger_down(block("String lights").target, 20.0, 10.0)
   wait(600ms)
   tab.finger_move(css("#side-view-1"), 30.0, 10.0)
   expect count(tab) == "6"
@@ -74,9 +65,9 @@ test "a finger carries a box, and an interrupted touch puts it back" {
 
 test "a box that's let go on the spot where it's drawn stays there, even if held by its edge" {
   tab = open_tab("/")
-  tab.point_at(block("Silk flowers"), 4.0, 8.0)
+  tab.point_at(block("Silk flowers").target, 4.0, 8.0)
   tab.pointer_down()
-  tab.point_at(block("Silk flowers"), 5.0, 16.0)
+  tab.point_at(block("Silk flowers").target, 5.0, 16.0)
   expect tab.is_visible("🌸 Silk flowers")
   tab.pointer_up()
   expect row(tab, "Left wall").contains("| Bud vases, Silk flowers, Pillar candles |")

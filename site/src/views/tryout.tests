@@ -2,7 +2,7 @@ import test_tabs { BrowserTab, css, open_tab }
 import ../rules/plans { Plan }
 import ../rules/sketches { sketch_of, spot, unit_of }
 import ../testing/opening { store_plan }
-import ../testing/reading { count, lit, refusals, row, saved_plan }
+import ../testing/reading { count, listed_moves, lit, refusals, row, saved_plan }
 
 with test_tabs
 
@@ -16,7 +16,7 @@ fn try_two_moves(tab: BrowserTab) {
 test "the moves are listed, and the count is compared with the real unit's" {
   tab = open_tab("/")
   try_two_moves(tab)
-  expect tab.texts(css(".tryout li")) == [
+  expect listed_moves(tab) == [
     "Put the Brass lanterns stack by the door (Left wall).",
     "Put Garlands on top of Neon sign (Right wall).",
   ]
