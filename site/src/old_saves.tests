@@ -1,5 +1,6 @@
 // What the page saved before there were jobs.
 import test_tabs { BrowserTab, css, open_tab }
+import ./testing/filling { add_job }
 import ./testing/opening { open_saved }
 import ./testing/reading { count, job_counts, listed_moves, starred_things }
 
@@ -25,9 +26,8 @@ test "an old save or backup opens with one job, which has its stars, and with it
   expect starred_things(tab)
     == ["Fairy lights", "Extension cords", "Table numbers", "Glass cake stand", "Eucalyptus"]
   expect listed_moves(tab) == ["Put String lights on top of Chair sashes (Left wall)."]
-  tab.click("Add a job")
-  tab.type("Job name", "Gala")
-  for label in ["Save", "Star Easels"] { tab.click(label) }
+  add_job(tab, "Gala")
+  tab.click("Star Easels")
   expect job_counts(tab) == "Next job 6, Gala 2"
   tab.click("Put it all back")
   expect job_counts(tab) == "Next job 13, Gala 2"

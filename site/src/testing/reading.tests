@@ -33,4 +33,18 @@ pub fn chosen_job(tab: BrowserTab) -> Text {
 
 pub fn starred_things(tab: BrowserTab) -> List<Text> { tab.texts(css(".thing[aria-pressed=true]")) }
 
+// The texts of these parts of the box that's open.
+pub fn opened(tab: BrowserTab, parts: Str) -> List<Text> {
+  tab.texts(css(".box:has(.lid[aria-expanded=true]) :is({parts})"))
+}
+
+pub fn things_inside(tab: BrowserTab) -> List<Text> { opened(tab, ".thing") }
+
+pub fn starred_inside(tab: BrowserTab) -> List<Text> { opened(tab, ".thing[aria-pressed=true]") }
+
+// The things that a box's form lists.
+pub fn form_things(tab: BrowserTab) -> List<Text> {
+  tab.texts(css(".chip")).map(chip => chip.replace("×", "").trim())
+}
+
 pub fn saved_plan(tab: BrowserTab) -> Plan? { Plan.from_text(try tab.stored(:local, "plan")) }

@@ -8,7 +8,10 @@ import ../rules/sketches { box_of, renamed, second_job, stars_of, unit_of }
 import ../rules/stacks { Stack }
 import ../rules/units { Unit }
 import ../testing/opening { Screen, open_plan, open_saved, text_of }
-import ../testing/reading { job_counts, listed_moves, lit, refusals, row, saved_plan, starred_things }
+import ../testing/reading {
+  job_counts, listed_moves, lit, opened, refusals, row, saved_plan, starred_inside, starred_things,
+  things_inside,
+}
 
 with test_tabs
 
@@ -25,10 +28,6 @@ fn pick(tab: BrowserTab, row_name: Str, into: Str) {
   tab.click("Empty into…")
   tab.click(role(:menuitem, row_name))
   tab.click(role(:menuitem, into))
-}
-
-fn opened(tab: BrowserTab, parts: Str) -> List<Text> {
-  tab.texts(css(".box:has(.lid[aria-expanded=true]) :is({parts})"))
 }
 
 fn empty(tab: BrowserTab, name: Str, row_name: Str, into: Str) {
@@ -79,8 +78,8 @@ test "a star on the box itself passes to the other box, and not to its things" {
   expect job_counts(tab) == "Garden wedding 12, Barn dance 13"
   expect opened(tab, ".emoji") == ["🎀"] and lit(tab, "in_the_way").has("Chair sashes")
   tab.click("Barn dance")
-  expect lit(tab, "wanted").has("Chair sashes") and opened(tab, ".thing").size == 4
-  expect opened(tab, ".thing[aria-pressed=true]").is_empty()
+  expect lit(tab, "wanted").has("Chair sashes") and things_inside(tab).size == 4
+  expect starred_inside(tab).is_empty()
 }
 
 test "each thing keeps every job's stars" {
@@ -88,9 +87,9 @@ test "each thing keeps every job's stars" {
   tab = open_tab("/")
   empty(tab, "String lights", "Middle", "Send-off kit")
   expect job_counts(tab) == "Garden wedding 5, Barn dance 13"
-  expect opened(tab, ".thing[aria-pressed=true]") == ["Fairy lights", "Extension cords"]
+  expect starred_inside(tab) == ["Fairy lights", "Extension cords"]
   tab.click("Barn dance")
-  expect opened(tab, ".thing[aria-pressed=true]") == ["Festoon bulbs"]
+  expect starred_inside(tab) == ["Festoon bulbs"]
 }
 
 test "the marks go with the contents" {
@@ -169,12 +168,12 @@ test "a shared name gives its place, and a thing that both boxes held has the st
   pick(tab, "Row 1", "Linens (stack 2, box 1)")
   tab.click("Empty it")
   expect row(tab, "Row 1") == "Linens | Urns"
-  expect opened(tab, ".thing") == ["Cloths", "Napkins", "Runners"]
+  expect things_inside(tab) == ["Cloths", "Napkins", "Runners"]
   expect starred_things(tab) == ["Napkins"] and job_counts(tab) == "Next job 0, Gala 0"
   tab.click("Gala")
   expect starred_things(tab) == ["Napkins"] and not tab.is_disabled("Empty into…")
   empty(tab, "Urns", "Row 1", "Linens")
-  expect opened(tab, ".thing") == ["Cloths", "Napkins", "Runners"]
+  expect things_inside(tab) == ["Cloths", "Napkins", "Runners"]
   expect row(tab, "Row 1") == "Linens" and tab.is_disabled("Empty into…")
 }
 
@@ -247,7 +246,7 @@ test "nothing changes if another tab alters or removes either box while she's be
   tab.click("Empty it")
   expect saved_plan(tab) == theirs and refusals(tab) == 1
   expect tab.has_text(css(".toast"), "Another tab has altered or removed “{name}”.")
-  if meddling == :add_pins { expect opened(other, ".thing").last() == "Pins" }
+  if meddling == :add_pins { expect things_inside(other).last() == "Pins" }
 }
 
 test "nor if this tab hasn't yet heard of that" {
@@ -281,7 +280,7 @@ test "it goes ahead if another tab only moves one of them, or alters a third box
   for label in ["Move the Neon sign stack back", "Star Coupes"] { other.click(label) }
   tab.click("Empty it")
   expect row(other, "Right wall").ends_with("Gilt mirror | Neon sign, Garlands")
-  expect opened(tab, ".thing").size == 4 and lit(tab, "wanted").has("Coupes")
+  expect things_inside(tab).size == 4 and lit(tab, "wanted").has("Coupes")
 }
 
 test "a form that's open in another tab doesn't save over what was emptied into its box" {
@@ -294,7 +293,7 @@ test "a form that's open in another tab doesn't save over what was emptied into 
   other.click("Save")
   expect opened(tab, ".mark, .thing")
     == ["Fragile", "Confetti cones", "Bubble wands", "Pins", "Glass cake stand", "Cake knife"]
-  expect opened(tab, ".thing[aria-pressed=true]") == ["Glass cake stand"]
+  expect starred_inside(tab) == ["Glass cake stand"]
 }
 
 test "a phone fits the menu and the question, even for a long name" {

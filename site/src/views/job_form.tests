@@ -1,16 +1,11 @@
 // Adding, renaming, moving and removing jobs.
 import test_tabs { BrowserTab, css, open_tab }
+import ../testing/filling { add_job }
 import ../testing/reading { chosen_job, count, job_counts, refusals }
 
 with test_tabs
 
 const both = "Garden wedding 13, Barn dance 14"
-
-fn add_job(tab: BrowserTab, name: Str) {
-  tab.click("Add a job")
-  tab.type("Job name", name)
-  tab.click("Save")
-}
 
 fn pick(tab: BrowserTab, job: Str, item: Str) {
   tab.click("Edit the job {job}")

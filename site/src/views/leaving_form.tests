@@ -3,6 +3,7 @@ import test_tabs { BrowserTab, css, open_tab }
 import ../rules/boxes { Thing }
 import ../rules/plans { Plan }
 import ../rules/sketches { unit_of, with_things }
+import ../testing/filling { click_thing, enter }
 import ../testing/opening { open_plan, store_plan }
 import ../testing/reading { row }
 
@@ -19,8 +20,7 @@ test "Escape drops a new box only once she has chosen Discard" {
   expect is_closed(tab)
   tab.click("Add box to Middle")
   tab.type("Name", "Urns")
-  tab.type("Things inside", "Stone urn")
-  tab.press("enter")
+  enter(tab, "Stone urn")
   tab.press("escape")
   expect is_asking(tab) and tab.is_focused("Keep editing")
   tab.click("Keep editing")
@@ -72,7 +72,7 @@ type Change =
   | erased
 
 fn make(tab: BrowserTab, change: Change) {
-  if change is :corrected | :half_corrected | :erased { tab.click(css("dialog *", text: "Ivy")) }
+  if change is :corrected | :half_corrected | :erased { click_thing(tab, "Ivy") }
   match change {
     :name => tab.type("Name", "Urns")
     :no_name => tab.type("Name", "")
@@ -144,10 +144,7 @@ test "typing that has come to nothing isn't asked about" {
       tab.press("enter")
       tab.click("Remove: Mo")
     }
-    else => {
-      tab.type("Things inside", "Ivy")
-      tab.press("enter")
-    }
+    else => { enter(tab, "Ivy") }
   }
 
   tab.press("escape")
@@ -156,7 +153,7 @@ test "typing that has come to nothing isn't asked about" {
 
 test "Escape puts back a thing that was clicked but not yet corrected" {
   tab = open_form()
-  tab.click(css("dialog *", text: "Ivy"))
+  click_thing(tab, "Ivy")
   tab.press("escape")
   expect not is_asking(tab) and tab.is_visible("Remove: Ivy")
   tab.press("escape")

@@ -5,6 +5,7 @@ import ../rules/plans { Plan }
 import ../rules/sketches { Layout, laid_out, renamed, stars_of, unit_of }
 import ../rules/stacks { Stack }
 import ../rules/units { Row, Unit }
+import ../testing/filling { add_job }
 import ../testing/opening { open_plan }
 import ../testing/reading { job_counts, refusals, row }
 
@@ -159,9 +160,8 @@ test "nor does the button, even before this tab has heard of the change" {
 test "the next job is the first of the others, wherever the chosen one is" {
   set_time_limit(120s)
   tab = open_tab("/")
-  tab.click("Add a job")
-  tab.type("Job name", "Gala")
-  for label in ["Save", "Barn dance", "Load back"] { tab.click(label) }
+  add_job(tab, "Gala")
+  for label in ["Barn dance", "Load back"] { tab.click(label) }
 
   // The wedding still hauls two to reach Cake table, which stays in, and Disco balls for Garlands.
   expect promises(tab) == ["When the van returns: 14 → 0", "Garden wedding: 13 → 3"]
