@@ -5,8 +5,9 @@ import ./rules/plans { Plan }
 import ./rules/sketches { Layout, laid_out, stars_of }
 import ./rules/stacks { Stack }
 import ./rules/units { Row, Unit }
+import ./testing/filling { open_form_of, paste_over }
 import ./testing/opening { Screen, open_plan, open_sample }
-import ./testing/reading { count, lit }
+import ./testing/reading { chosen_job, count, lit, opened }
 
 with test_tabs
 
@@ -97,4 +98,24 @@ test "a phone fits even long names, and keeps the count in sight" {
 test "clicking about at random breaks nothing" {
   set_time_limit(120s)
   open_tab("/").run_random_steps(120)
+}
+
+test "a box's name is cut at 60 letters and a row's at 40, but not a thing's or a job's" {
+  set_time_limit(120s)
+  long = "w".repeat(70)
+  tab = open_form_of("Sandbags")
+  paste_over(tab, "Name", long)
+  tab.paste("Things inside", long)
+  tab.click("Save")
+  expect opened(tab, ".name, .thing") == [long[..60], "Tent weights", long]
+  expect tab.count(css(".toast, .alert")) == 0
+  tab.click("Edit Middle")
+  paste_over(tab, "Row name", long)
+  tab.click("Rename")
+  expect tab.texts(css(".unit-row h2")) == ["Left wall", long[..40], "Right wall"]
+  expect tab.count(css(".toast, .alert")) == 0
+  tab.click("Add a job")
+  tab.paste("Job name", long)
+  tab.click("Save")
+  expect chosen_job(tab) == long and tab.count(css(".toast, .alert")) == 0
 }

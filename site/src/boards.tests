@@ -1,7 +1,7 @@
 import test_tabs { css, open_tab, wait }
 import ./testing/gestures { card, floor_by_door, heading, hold }
 import ./testing/opening { Screen, open_sample }
-import ./testing/reading { count, job_counts, lifted_count, lit, refusals, row }
+import ./testing/reading { count, job_counts, lifted_count, listed_moves, lit, refusals, row }
 
 with test_tabs
 
@@ -125,4 +125,22 @@ test "nor does one in a stack's menu drag the stack" {
   expect lifted_count(tab) == 0
   tab.pointer_up()
   expect tab.is_disabled("Undo")
+}
+
+test "the click that sets a lifted box down does nothing else, even on a star" {
+  tab = open_sample(desk)
+  for label in ["Move Garlands", "Star Easels"] { tab.click(label) }
+  wait(400ms)
+  expect not lit(tab, "wanted").has("Easels") and count(tab) == "9"
+  expect listed_moves(tab) == ["Put Garlands under Table signs (Middle)."]
+}
+
+test "a click away from the stacks leaves a lifted box where it was" {
+  tab = open_sample(desk)
+  tab.click("Move Garlands")
+  expect lifted_count(tab) == 1
+  tab.click(css("h1"))
+  wait(400ms)
+  expect lifted_count(tab) == 0 and listed_moves(tab).is_empty()
+  expect count(tab) == "13" and tab.is_disabled("Undo")
 }

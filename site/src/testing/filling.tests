@@ -13,6 +13,11 @@ pub fn enter(tab: BrowserTab, text: Str) {
   tab.press("enter")
 }
 
+pub fn paste_over(tab: BrowserTab, field: Str, text: Str) {
+  tab.press_in(field, "ctrl+a")
+  tab.paste(field, text)
+}
+
 // This puts its name in the field, to be corrected.
 pub fn click_thing(tab: BrowserTab, name: Str) { tab.click(css("dialog *", text: name)) }
 

@@ -90,6 +90,19 @@ test "the form closes for good if another tab removes its box" {
   expect tab.count(css("dialog")) == 0
 }
 
+test "so does a new box's form, with no message, if another tab removes its row" {
+  set_time_limit(120s)
+  tab = open_tab("/")
+  for label in ["Add a row", "Add box to Row 4"] { tab.click(label) }
+  tab.type("Name", "Urns")
+  other = open_tab("/")
+  for label in ["Edit Row 4", "Remove row"] { other.click(label) }
+  expect tab.count(css("dialog, .toast, .alert")) == 0
+  other.click("Undo")
+  expect tab.texts(css(".unit-row h2")).last() == "Row 4"
+  expect tab.count(css("dialog")) == 0 and tab.count(css(".box")) == 25
+}
+
 test "saving a form that wasn't touched changes nothing" {
   tab = open_form_of("Gilt mirror")
   tab.click("Save")

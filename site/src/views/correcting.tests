@@ -338,3 +338,25 @@ test "if another tab takes every thing out, Save keeps just those that she enter
   tab.click("Save")
   expect tab.texts(css("button.thing")) == expected and tab.count(css("dialog")) == 0
 }
+
+test "if two tabs correct one thing differently, both names stay, and the first saved has the star" {
+  set_time_limit(120s)
+  tabs = [open_form_of("Garlands"), open_form_of("Garlands")]
+  for at, name in ["Silver eucalyptus", "Gum"] { correct(tabs[at], "Eucalyptus", name) }
+  for tab in tabs { tab.click("Save") }
+  for tab in tabs {
+    expect things_inside(tab) == ["Gum", "Olive branches", "Ivy", "Silver eucalyptus"]
+    expect starred_inside(tab) == ["Silver eucalyptus"] and count(tab) == "13"
+  }
+}
+
+test "a thing that she clicks and enters unaltered is kept, though another tab has removed it" {
+  set_time_limit(120s)
+  (tab, other) = (open_form_of("Garlands"), open_form_of("Garlands"))
+  for label in ["Remove: Ivy", "Save"] { other.click(label) }
+  expect things_inside(other) == ["Eucalyptus", "Olive branches"]
+  click_thing(tab, "Ivy")
+  if each(true, false) { tab.press("enter") } else { tab.click("Name") }
+  tab.click("Save")
+  expect things_inside(tab) == ["Eucalyptus", "Olive branches", "Ivy"]
+}

@@ -157,6 +157,19 @@ test "nor does the button, even before this tab has heard of the change" {
   expect refusals(tab) == 1 and tab.stored(:local, "plan") == theirs
 }
 
+test "an open sheet follows another tab's change, and its button records what it then shows" {
+  set_time_limit(120s)
+  tab = open_tab("/")
+  tab.click("Load back")
+  expect lines(tab).size == 17
+  expect promises(tab) == ["When the van returns: 13 → 1", "Barn dance: 14 → 6"]
+  open_tab("/").click("Star Arch bases")
+  expect lines(tab).size == 18
+  expect promises(tab) == ["When the van returns: 13 → 1", "Barn dance: 14 → 7"]
+  tab.click(agree)
+  expect job_counts(tab) == "Garden wedding 1, Barn dance 7"
+}
+
 test "the next job is the first of the others, wherever the chosen one is" {
   set_time_limit(120s)
   tab = open_tab("/")
