@@ -28,6 +28,11 @@ pub fn box_of(word: Str) -> Box {
   }
 }
 
+// A box with a thing for each word.
+pub fn holding(names: Str) -> Box {
+  Box { id: 1, name: "Drapes", things: names.words().list().map(name => Thing { name }) }
+}
+
 pub fn unit_of(sketch: Str) -> Unit {
   var rows = List<Row>()
   for row in sketch.split('|') {

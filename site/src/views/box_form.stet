@@ -3,8 +3,10 @@ import browser
 import unicode
 import widgets/combobox { MultiSelect, Option }
 import widgets/dialog
-import ../rules/boxes { Box, Entry, Kind, names_in, relisted, with_correction }
+import ../rules/boxes { Box, Kind }
+import ../rules/listing { Entry, entries_of, names_in, relisted, with_correction }
 import ../rules/moves { Landing }
+import ../rules/revising { revised, things_for }
 import ../rules/units { Bay }
 import ../state
 
@@ -47,7 +49,7 @@ view BoxForm(box: Box, new_in: Size? = none) {
   var kind = box.kind
   var is_heavy = box.is_heavy
   var is_fragile = box.is_fragile
-  var contents = box.entries()
+  var contents = entries_of(box)
   var depth = if new_in is some(row) { max(0, state.unit.rows[row].stacks.size - 1) } else { 0 }
   var typing = Typing {}
   var entered: List<Text> = []
@@ -80,7 +82,7 @@ view BoxForm(box: Box, new_in: Size? = none) {
 
   fn save() {
     if not await confirm_same_box() { return }
-    things = box.things_for(@opened, @contents)
+    things = things_for(box, @opened, @contents)
     filled = Box {
       ..box,
       name: @clean_name,
@@ -94,7 +96,7 @@ view BoxForm(box: Box, new_in: Size? = none) {
       if new_in is some(row) {
         :add_box(filled, landing(row, @depth))
       } else {
-        :update_box(box.revised(@opened, filled, @entered))
+        :update_box(revised(box, @opened, filled, @entered))
       }
     )
     if was_made { close() }
