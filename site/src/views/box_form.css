@@ -1,4 +1,3 @@
-.contents { display: grid; gap: 0.35rem }
 .row { --gap: 1.5rem }
 .kinds { display: flex; flex-wrap: wrap; gap: 0.1rem }
 .kinds button { display: grid; place-items: center; width: 2.05rem; height: 2.05rem; border-radius: 10px; font-size: 1.25rem }

@@ -1,0 +1,1 @@
+.contents { display: grid; gap: 0.35rem }
