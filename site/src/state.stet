@@ -4,7 +4,7 @@ import extra/undo
 import widgets/dialog
 import widgets/toasts
 import ./rules/boxes { Box }
-import ./rules/edits { Edit, IdTaken }
+import ./rules/edits { Edit, EmptyingCrush, IdTaken }
 import ./rules/jobs { Job, JobEdit, JobRefusal }
 import ./rules/moves { Move, NoSuchPlace }
 import ./rules/plans { Plan, SavedPlan, UpsetsMoves }
@@ -68,7 +68,7 @@ pub fn show_box(id: Int) {
 pub fn make(move: Move) { attempt(now => now.make(move)) }
 
 // Returns false if the edit was refused.
-pub fn apply(change: Edit) -> ignorable Bool { attempt(now => now.apply(change), for_edit: change) }
+pub fn apply(change: Edit) -> ignorable Bool { attempt(now => now.apply(change)) }
 
 // The same for an edit that may upset the moves that are being tried. It can then be made only by
 // taking them as done, which is up to her.
@@ -158,16 +158,15 @@ pub fn replace_plan(other: Plan) {
 
 // Every change comes through here. One that's refused changes nothing, and says why.
 fn attempt(
-  change: fn(edit Plan) fails Crush | NoSuchPlace | IdTaken | UpsetsMoves | JobRefusal,
-  for_edit: read Edit? = none,
+  change: fn(edit Plan) fails Crush | EmptyingCrush | NoSuchPlace | IdTaken | UpsetsMoves | JobRefusal,
 ) -> ignorable Bool {
   refuse.stop()
   var changed = copy @plan
   if not check_is_latest(changed) { return false }
   change(edit changed) catch problem {
     refuse(match problem {
-      Crush(crush) if for_edit is some(refused) => wording.edit_refusal(@unit, refused, crush)
       Crush(crush) => wording.refusal(crush)
+      EmptyingCrush(refused) => wording.emptying_refusal(refused)
       NoSuchPlace(_) => "That's no longer in the unit."
       IdTaken(_) => "That box is in the unit already."
       UpsetsMoves(_) => "That doesn't fit the moves that you're trying."

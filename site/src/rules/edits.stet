@@ -1,7 +1,7 @@
 // The changes to a unit that aren't moves.
 import ./boxes { Box, is_same_but_for_stars }
 import ./moves { Landing, NoSuchPlace, fits, with_box, without_box }
-import ./stacks { Stack, would_crush }
+import ./stacks { Crush, Stack, would_crush }
 import ./units { Row, Spot, Unit, boxes_with_id, copies, has_unique_ids }
 
 pub type Edit =
@@ -17,7 +17,11 @@ pub type Edit =
 // A box can't be added with the id of one that's there already.
 pub data IdTaken {}
 
-// This fails with a Crush if a heavy box would be above a fragile one.
+// A stack crushes nothing as it stands, so emptying can be refused only for a mark that the box
+// with the id `into` would gain. `crush` has that box as it would then be.
+pub data EmptyingCrush { emptied: Box, into: Int, crush: Crush }
+
+// This fails with a Crush, or an EmptyingCrush, if a heavy box would be above a fragile one.
 pub fn edited(unit: Unit, change: Edit) -> Unit {
   // Nothing that's done to a row loses a box.
   claim if succeeds and change is :add_row | :rename_row(_, _) | :remove_empty_row(_) {
@@ -154,7 +158,10 @@ fn with_box_emptied(unit: Unit, from: Spot, into: Int) -> Unit {
   var rest = without_box(unit, from)
   to = spot_of(rest, into)
   filled = rest.box(to).with_contents_of(unit.box(from))
-  replace_box(edit rest, to, filled)
+  replace_box(edit rest, to, filled) catch crush {
+    fail EmptyingCrush { emptied: unit.box(from), into, crush }
+  }
+
   rest
 }
 

@@ -1,7 +1,6 @@
 import ./boxes { Thing }
 import ./jobs { first_job }
 import ./sketches { Layout, bay, box_of, laid_out, second_job, sketch_of, spot, stars_of, unit_of }
-import ./stacks { Crush }
 
 fn after(sketch: Str, change: Edit) -> Text { sketch_of(edited(unit_of(sketch), change)) }
 
@@ -53,8 +52,8 @@ test "an emptied box goes, with its stack if it stood alone, and leaves its mark
 }
 
 test "emptying is refused if it would crush something, once the emptied box has gone" {
-  expect after("a b!, c#", :empty_box('c', 'a')) fails Crush { .. }
-  expect after("a# b, c!", :empty_box('c', 'b')) fails Crush { .. }
+  expect after("a b!, c#", :empty_box('c', 'a')) fails EmptyingCrush { .. }
+  expect after("a# b, c!", :empty_box('c', 'b')) fails EmptyingCrush { .. }
   expect after("a! b#!", :empty_box('b', 'a')) == "a#!"
   expect after("a#! b#", :empty_box('a', 'b')) == "b#!"
 }
@@ -133,7 +132,7 @@ test "emptying a box gives what retyping it would" (
 
   change = Edit.empty_box(gone.id, kept.id)
   if rows.flatten().any(has_heavy_above_fragile) {
-    expect edited(unit, change) fails Crush { .. }
+    expect edited(unit, change) fails EmptyingCrush { .. }
   } else {
     emptied = edited(unit, change)
     expect emptied.rows.map(row => row.stacks.map(it => it.boxes.map(with_stars_sorted))) == rows

@@ -1,5 +1,6 @@
 import ./boxes { Thing }
 import ./choices
+import ./edits { EmptyingCrush }
 import ./jobs { first_job }
 import ./sketches { bay, box_of, sketch_of, spot, unit_of }
 import ./stacks { Crush }
@@ -125,7 +126,7 @@ test "among moves and edits, every plan reads back, and no star or label ends a 
     tried = plan.moves
     if edit_for(plan.unit, deed, which, place) is some(change) {
       if plan.is_upset_by(change) { plan.keep_moves() }
-      plan.apply(change) catch Crush(_) { continue }
+      plan.apply(change) catch Crush(_) | EmptyingCrush(_) { continue }
       if deed is :star | :clear_stars | :add_row | :rename_row { expect plan.moves == tried }
     } else {
       plan.make(move_for(plan.unit, which, place) else continue) catch Crush(_) { continue }

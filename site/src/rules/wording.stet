@@ -1,7 +1,7 @@
 // Moves and refusals in words. A place is named by its neighbors, since the stacks' numbers change.
 // Only a box that shares its name is given numbers, which are those from just before the move.
 import ./boxes { Box }
-import ./edits { Edit }
+import ./edits { EmptyingCrush }
 import ./jobs { JobRefusal }
 import ./loading { Placing }
 import ./moves { Move, without_box, without_stack }
@@ -14,11 +14,9 @@ pub fn refusal(crush: Crush) -> Text {
   "“{crush.heavy.name}” is heavy, so it can't be above “{crush.fragile.name}”, which is fragile."
 }
 
-// A stack crushes nothing as it stands, so if emptying a box into it is refused, that's for a mark
-// that the other box would gain.
-pub fn edit_refusal(unit: Unit, change: Edit, crush: Crush) -> Text {
-  :empty_box(id, into) = change else return refusal(crush)
-  emptied = unit.box(unit.find(id) else panic("a box that has gone crushes nothing"))
+// The box that would be filled hasn't got the mark yet, so this says what it would be.
+pub fn emptying_refusal(refused: EmptyingCrush) -> Text {
+  EmptyingCrush { emptied, into, crush } = refused
   (heavy, fragile) = ("“{crush.heavy.name}”", "“{crush.fragile.name}”")
   "With “{emptied.name}” in it, "
     + if crush.heavy.id == into {
