@@ -3,7 +3,9 @@ import widgets/shortcuts { Command }
 import widgets/toasts
 import widgets/tooltips
 import ./rules/plans
-import ./state
+import ./state/changes
+import ./state/chosen
+import ./state/current
 import ./views/box_form { BoxDialog }
 import ./views/job_list { JobList }
 import ./views/outline { Outline }
@@ -23,10 +25,13 @@ claim before plans.Plan.edit_jobs(_, change) {
   if change is :remove(_) { dialog.confirm returned true }
 }
 
-claim before state.replace_plan(_) { dialog.confirm returned true }
+claim before changes.replace_plan(_) { dialog.confirm returned true }
+
+// No view saves a plan for itself, and so none gets around the checks, or Undo.
+claim never uses current.save except [changes.attempt, changes.restore]
 
 // Nothing is saved but a Plan and the choice of job, and every Plan reads back.
-claim never uses Storage.set except [state.save, state.save_choice]
+claim never uses Storage.set except [current.save, chosen.save]
 
 type Shortcut = undo | redo
 
@@ -39,8 +44,8 @@ var listener = shortcuts.Listener()
 
 fn press(key: KeyEvent) {
   match @listener.press(key, commands) else return {
-    :undo => state.step_back()
-    :redo => state.step_forward()
+    :undo => changes.undo()
+    :redo => changes.redo()
   }
 }
 
@@ -56,7 +61,7 @@ view Page() {
     </header>
     <aside aria-label="What to lift"><Tally/><JobList/><Tip/><Tryout/></aside>
     <main>
-      if state.is_unreadable {
+      if current.is_unreadable {
         <div class="alert warning">
           <p>"Your saved unit couldn't be read, so this is the sample."</p>
           <p>"To get what was saved, open “My unit” and choose “Download the unreadable save”."</p>

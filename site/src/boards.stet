@@ -5,11 +5,12 @@ import ./rules/drops { Zone }
 import ./rules/moves { Move }
 import ./rules/units { Bay }
 import ./rules/wording
-import ./state
+import ./state/changes
+import ./state/current
 
-live zones = drops.zones(state.unit)
+live zones = drops.zones(current.unit)
 live box_lists = @zones.map(zone => boxes_in(zone))
-live stack_lists = state.unit.rows.map(row => row.stacks)
+live stack_lists = current.unit.rows.map(row => row.stacks)
 
 pub live boxes =
   sortable.board(@box_lists, box => box.id, box => box.name, on.move: drop_box(value))
@@ -18,7 +19,7 @@ pub live stacks = sortable.board(
   @stack_lists,
   stack => stack.bottom().id,
   stack => wording.stack_name(stack),
-  on.move: state.make(stack_move(value)),
+  on.move: changes.make(stack_move(value)),
 )
 
 // What letting go now would do.
@@ -31,13 +32,13 @@ pub live planned: Move? = if @boxes.planned is some(drop) {
 pub fn list_of(zone: Zone) -> Size? { Size.of(try @zones.find(zone)) }
 
 fn boxes_in(zone: Zone) -> List<Box> {
-  if zone is :stack(bay) { state.unit.stack(bay).boxes } else { [] }
+  if zone is :stack(bay) { current.unit.stack(bay).boxes } else { [] }
 }
 
-fn drop_box(drop: sortable.Move<Int>) { state.make(box_move(drop) else return) }
+fn drop_box(drop: sortable.Move<Int>) { changes.make(box_move(drop) else return) }
 
 fn box_move(drop: sortable.Move<Int>) -> Move? {
-  drops.box_move(state.unit, try state.unit.find(drop.id), @zones[drop.to.list], drop.to.index)
+  drops.box_move(current.unit, try current.unit.find(drop.id), @zones[drop.to.list], drop.to.index)
 }
 
 fn stack_move(drop: sortable.Move<Int>) -> Move { :stack(bay_of(drop.from), bay_of(drop.to)) }

@@ -4,7 +4,8 @@ import page
 import extra/sortable/dragging
 import ./rules/elevation
 import ./rules/moves { Move }
-import ./state
+import ./state/changes
+import ./state/current
 
 // A side view still takes a box that's this many pixels outside it.
 const slack = 26.0
@@ -28,12 +29,12 @@ pub live planned = plan()
 
 fn plan() -> Move? {
   at = try @aim
-  if at.row >= state.unit.rows.size { return none }
-  elevation.move_to(state.unit, try state.unit.find(try @held), at.row, at.across, at.up)
+  if at.row >= current.unit.rows.size { return none }
+  elevation.move_to(current.unit, try current.unit.find(try @held), at.row, at.across, at.up)
 }
 
 fn under_pointer() -> Aim? {
-  for row in 0..state.unit.rows.size {
+  for row in 0..current.unit.rows.size {
     area = page.rect("#side-view-{row}") else continue
     x = @drag.pointer.x - area.x
     up = area.y + area.height - @drag.pointer.y
@@ -55,7 +56,7 @@ fn lift(id: Int) {
 fn set_down() {
   move = plan()
   let_go()
-  state.make(move else return)
+  changes.make(move else return)
 }
 
 fn let_go() {

@@ -6,16 +6,17 @@ import ./rules/moves { Move, NoSuchPlace, moved }
 import ./rules/reach { Status }
 import ./rules/stacks { Crush }
 import ./rules/units { Spot, Unit }
-import ./state
+import ./state/chosen
+import ./state/current
 
 type Prospect = unchanged | allowed(Unit) | refused(Crush)
 
 live prospect = prospect_of(boards.planned else carrying.planned)
 
-pub live unit = if @prospect is :allowed(after) { after } else { state.unit }
+pub live unit = if @prospect is :allowed(after) { after } else { current.unit }
 pub live crush: Crush? = if @prospect is :refused(reason) { reason } else { none }
 
-live statuses = reach.statuses(@unit, state.job)
+live statuses = reach.statuses(@unit, chosen.job_id)
 live spots = Map.of(@unit.spots(), spot => (@unit.box(spot).id, spot))
 
 pub fn spot_of(box: Box) -> Spot? { @spots.get(box.id) }
@@ -29,7 +30,7 @@ pub fn is_in_crush(box: Box) -> Bool {
 
 fn prospect_of(planned: Move?) -> Prospect {
   move = planned else return :unchanged
-  after = moved(state.unit, move) catch problem {
+  after = moved(current.unit, move) catch problem {
     return match problem {
       Crush(reason) => :refused(reason)
       NoSuchPlace(_) => :unchanged

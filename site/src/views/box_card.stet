@@ -1,16 +1,19 @@
 // A box in the outline, which opens to show the things in it.
 import icons { Icon }
-import widgets/dialog
 import ../preview
 import ../rules/boxes { Box }
-import ../state
+import ../state/changes
+import ../state/chosen
+import ../state/current
+import ../state/open_box
+import ../state/questions
 import ./box_form
 import ./empty_menu { EmptyMenu }
 import ./move_buttons { BoxButtons }
 
 pub view BoxCard(box: Box) {
   live status = preview.status_of(box)
-  live is_open = state.open_box == box.id
+  live is_open = open_box.id == box.id
 
   <div
     class="box"
@@ -24,7 +27,7 @@ pub view BoxCard(box: Box) {
       aria-label={box.name}
       aria-describedby="notes-{box.id}"
       aria-expanded={@is_open}
-      on.click={state.toggle_open(box.id)}
+      on.click={open_box.toggle(box.id)}
     >
       <span class="emoji">{box.kind.emoji}</span>
       <span class="name">{box.name}<Icon name={icons.chevron_down}/></span>
@@ -36,13 +39,13 @@ pub view BoxCard(box: Box) {
     <button
       class="plain star"
       aria-label="Star {box.name}"
-      aria-pressed={box.is_wanted(state.job)}
-      on.click={state.apply(:update_box(box.with_star_toggled(state.job)))}
+      aria-pressed={box.is_wanted(chosen.job_id)}
+      on.click={changes.apply(:update_box(box.with_star_toggled(chosen.job_id)))}
     >
       <Icon name={icons.star}/>
     </button>
     <Things box={box} is_open={@is_open}/>
-    if @is_open and state.unit.find(box.id) is some(spot) {
+    if @is_open and current.unit.find(box.id) is some(spot) {
       <div class="tools">
         <BoxButtons spot={spot}/>
         <EmptyMenu box={box}/>
@@ -59,7 +62,7 @@ pub view BoxCard(box: Box) {
             class="small icon"
             aria-label="Remove box"
             data-tip="Remove"
-            on.click={remove(box)}
+            on.click={questions.remove_box(box)}
           >
             <Icon name={icons.trash_2}/>
           </button>
@@ -78,32 +81,18 @@ pub view Marks(box: Box) {
   }
 }
 
-action remove(box: Box) {
-  skip if running
-
-  detail = "What's listed in it goes too. Undo brings it back."
-  if await dialog.confirm(
-    "Remove {box.name}?",
-    detail: detail,
-    accept: "Remove",
-    is_destructive: true,
-  ) {
-    await state.remove(box)
-  }
-}
-
 // A closed box still shows its starred things, since they're why it's wanted.
 view Things(box: Box, is_open: Bool) {
-  if not is_open and not box.things.any(thing => thing.is_starred(state.job)) { return }
+  if not is_open and not box.things.any(thing => thing.is_starred(chosen.job_id)) { return }
   <ul class="things" aria-label="In {box.name}">
     for index, thing in box.things key index {
-      if not is_open and not thing.is_starred(state.job) { continue }
+      if not is_open and not thing.is_starred(chosen.job_id) { continue }
       <li>
         <button
           class="plain thing"
           aria-label="Star {thing.name}"
-          aria-pressed={thing.is_starred(state.job)}
-          on.click={state.apply(:update_box(box.with_thing_toggled(index, state.job)))}
+          aria-pressed={thing.is_starred(chosen.job_id)}
+          on.click={changes.apply(:update_box(box.with_thing_toggled(index, chosen.job_id)))}
         >
           <Icon name={icons.star}/>{thing.name}
         </button>

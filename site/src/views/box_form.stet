@@ -6,7 +6,8 @@ import ../rules/listing { Listing }
 import ../rules/moves { Landing }
 import ../rules/revising { revised, things_for }
 import ../rules/units { Bay }
-import ../state
+import ../state/current
+import ../state/questions
 import ./things_field { ThingsField }
 
 // These are ids, since another tab may rearrange the unit while the dialog is open.
@@ -21,8 +22,8 @@ fn close() { @subject = none }
 // Ids are used again, so the dialog mustn't wait for a box or a row that has gone.
 task close_if_gone {
   run while match @subject {
-    some(:box(id)) => state.unit.find(id) is none
-    some(:new_in_row(id)) => state.unit.find_row(id) is none
+    some(:box(id)) => current.unit.find(id) is none
+    some(:new_in_row(id)) => current.unit.find_row(id) is none
     none => false
   }
 
@@ -33,11 +34,11 @@ pub view BoxDialog() {
   what = @subject else return
 
   match what {
-    :box(id) => if state.unit.find(id) is some(spot) {
-      <BoxForm key={id} box={state.unit.box(spot)}/>
+    :box(id) => if current.unit.find(id) is some(spot) {
+      <BoxForm key={id} box={current.unit.box(spot)}/>
     }
-    :new_in_row(id) => if state.unit.find_row(id) is some(row) {
-      <BoxForm key={id} box={Box { id: state.unit.unused_box_id(), name: "" }} new_in={row}/>
+    :new_in_row(id) => if current.unit.find_row(id) is some(row) {
+      <BoxForm key={id} box={Box { id: current.unit.unused_box_id(), name: "" }} new_in={row}/>
     }
   }
 }
@@ -49,14 +50,14 @@ view BoxForm(box: Box, new_in: Size? = none) {
   var is_heavy = box.is_heavy
   var is_fragile = box.is_fragile
   var things = Listing(box)
-  var depth = if new_in is some(row) { max(0, state.unit.rows[row].stacks.size - 1) } else { 0 }
+  var depth = if new_in is some(row) { max(0, current.unit.rows[row].stacks.size - 1) } else { 0 }
   var is_asking = false
 
   live answers = (@name, @kind, @is_heavy, @is_fragile, @things.names(), @depth)
   var first_answers = @answers
 
   live title = if new_in is some(row) {
-    "Add a box to {state.unit.rows[row].name}"
+    "Add a box to {current.unit.rows[row].name}"
   } else {
     "Edit this box"
   }
@@ -88,7 +89,7 @@ view BoxForm(box: Box, new_in: Size? = none) {
       things: things_for(box, @opened, @things.entries),
     }
 
-    was_made = await state.apply_or_ask(
+    was_made = await questions.apply_or_ask(
       if new_in is some(row) {
         :add_box(filled, landing(row, @depth))
       } else {
@@ -167,7 +168,7 @@ view KindPicker(edit kind: Kind) {
 }
 
 view PlacePicker(row: Size, edit depth: Int) {
-  stacks = state.unit.rows[row].stacks
+  stacks = current.unit.rows[row].stacks
 
   <label>
     "Where"
@@ -182,6 +183,6 @@ view PlacePicker(row: Size, edit depth: Int) {
 
 // On top of the stack at this depth, or else on the floor at the back.
 fn landing(row: Size, depth: Int) -> Landing {
-  bay = Bay { row, depth: min(depth, state.unit.rows[row].stacks.size) }
-  if state.unit.has_stack(bay) { :into(bay.spot(0)) } else { :floor(bay) }
+  bay = Bay { row, depth: min(depth, current.unit.rows[row].stacks.size) }
+  if current.unit.has_stack(bay) { :into(bay.spot(0)) } else { :floor(bay) }
 }

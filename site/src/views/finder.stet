@@ -2,17 +2,19 @@
 import icons { Icon }
 import widgets/combobox { Combobox }
 import ../rules/search { Hit }
-import ../state
+import ../state/changes
+import ../state/chosen
+import ../state/current
 
 const most_hits = 50
 
 pub view Finder() {
   var query = ""
 
-  live hits = search.find(state.unit, state.job, @query)
+  live hits = search.find(current.unit, chosen.job_id, @query)
 
   fn pick(hit: Hit) {
-    state.apply(:update_box(hit.toggled(state.job)))
+    changes.apply(:update_box(hit.toggled(chosen.job_id)))
     @query = ""
   }
 

@@ -2,7 +2,7 @@
 import unicode
 import widgets/dialog
 import ../rules/jobs { Job }
-import ../state
+import ../state/changes
 
 pub view JobForm(job: Job? = none, on.close) {
   var name: Text = job?.name else ""
@@ -10,9 +10,9 @@ pub view JobForm(job: Job? = none, on.close) {
   fn save() {
     clean_name: Text = unicode.trim(@name)
     was_made = if job is some(renamed) {
-      state.edit_jobs(:rename(renamed, clean_name))
+      changes.edit_jobs(:rename(renamed, clean_name))
     } else {
-      state.add_job(clean_name)
+      changes.add_job(clean_name)
     }
 
     if was_made { on.close() }

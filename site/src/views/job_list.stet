@@ -4,7 +4,10 @@ import widgets/menus
 import ../preview
 import ../rules/jobs { Job }
 import ../rules/reach
-import ../state
+import ../state/changes
+import ../state/chosen
+import ../state/current
+import ../state/questions
 import ./job_form { JobForm }
 
 pub view JobList() {
@@ -19,7 +22,7 @@ pub view JobList() {
       </button>
     </header>
     <ol>
-      for job in state.plan.jobs.list { <JobItem job={job} on.rename={@renaming = job}/> }
+      for job in current.plan.jobs.list { <JobItem job={job} on.rename={@renaming = job}/> }
     </ol>
   </section>
   if @is_adding { <JobForm on.close={@is_adding = false}/> }
@@ -30,8 +33,8 @@ pub view JobList() {
 
 view JobItem(job: Job, on.rename) {
   live count = reach.in_the_way(preview.unit, job.id).size
-  live is_chosen = job.id == state.job
-  live list = state.plan.jobs.list
+  live is_chosen = job.id == chosen.job_id
+  live list = current.plan.jobs.list
 
   <li class.chosen={@is_chosen}>
     <button
@@ -39,7 +42,7 @@ view JobItem(job: Job, on.rename) {
       aria-label={job.name}
       aria-describedby="job-count-{job.id}"
       aria-pressed={@is_chosen}
-      on.click={state.choose(job.id)}
+      on.click={chosen.choose(job.id)}
     >
       <span class="job-name">{job.name}</span>
       <span class="job-count" class.is-clear={@count == 0} id="job-count-{job.id}">
@@ -55,14 +58,14 @@ view JobItem(job: Job, on.rename) {
       <menus.MenuItem on.click={on.rename()}>"Rename…"</menus.MenuItem>
       <menus.MenuItem
         disabled={@list.first() == job}
-        on.click={state.edit_jobs(:move_earlier(job))}
+        on.click={changes.edit_jobs(:move_earlier(job))}
       >
         "Move earlier"
       </menus.MenuItem>
-      <menus.MenuItem disabled={@list.last() == job} on.click={state.edit_jobs(:move_later(job))}>
+      <menus.MenuItem disabled={@list.last() == job} on.click={changes.edit_jobs(:move_later(job))}>
         "Move later"
       </menus.MenuItem>
-      <menus.MenuItem disabled={@list.size == 1} on.click={state.remove_job(job)}>
+      <menus.MenuItem disabled={@list.size == 1} on.click={questions.remove_job(job)}>
         "Remove…"
       </menus.MenuItem>
     </menus.Menu>

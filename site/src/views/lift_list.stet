@@ -4,13 +4,14 @@ import ../preview
 import ../rules/boxes { Box }
 import ../rules/reach
 import ../rules/units { Row }
-import ../state
+import ../state/chosen
+import ../state/current
 import ./box_card { Marks }
 import ./tryout { Steps }
 
 pub view LiftList(on.close) {
   <Sheet title="Lifting order" on.close={on.close()}>
-    for index, row in state.unit.rows { <Lifts row={row} index={index}/> }
+    for index, row in current.unit.rows { <Lifts row={row} index={index}/> }
   </Sheet>
 }
 
@@ -19,11 +20,11 @@ pub view Sheet(title: Str, children: view(), on.close) {
   <dialog.Dialog aria-label={title} on.close={on.close()}>
     <div class="lift-list">
       <header>
-        <hgroup><h2>{title}</h2><p>"For {state.chosen.name}"</p></hgroup>
+        <hgroup><h2>{title}</h2><p>"For {chosen.job.name}"</p></hgroup>
         <button on.click={Window.print()}>"Print"</button>
         <button class="primary" autofocus on.click={on.close()}>"Close"</button>
       </header>
-      if not state.plan.moves.is_empty() {
+      if not current.plan.moves.is_empty() {
         <section><h3>"Once these moves have been made"</h3><Steps/></section>
       }
       children()
@@ -32,12 +33,13 @@ pub view Sheet(title: Str, children: view(), on.close) {
 }
 
 view Lifts(row: Row, index: Size) {
-  lifted = reach.lifting_order(state.unit, state.job, index).map(spot => state.unit.box(spot))
+  lifted =
+    reach.lifting_order(current.unit, chosen.job_id, index).map(spot => current.unit.box(spot))
 
   if lifted.is_empty() { return }
   <RowList name={row.name}>
     for box in lifted {
-      needed = box.things.filter(thing => thing.is_starred(state.job)).map(thing => thing.name)
+      needed = box.things.filter(thing => thing.is_starred(chosen.job_id)).map(thing => thing.name)
       <Lift box={box}>
         <b>{box.name}</b>
         if not needed.is_empty() { " for {needed.join(", ")}" }
@@ -60,7 +62,7 @@ pub view Lift(box: Box, children: view()) {
       <span class="what">children()</span>
       <Marks box={box}/>
       <span class="where">
-        if box.is_wanted(state.job) { "Van" } else { "Corridor" }
+        if box.is_wanted(chosen.job_id) { "Van" } else { "Corridor" }
       </span>
     </div>
   </li>

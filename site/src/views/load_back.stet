@@ -3,28 +3,30 @@ import ../rules/loading
 import ../rules/reach
 import ../rules/units { Row, Unit }
 import ../rules/wording
-import ../state
+import ../state/chosen
+import ../state/current
+import ../state/questions
 import ./lift_list { Lift, RowList, Sheet }
 import ./side_view { StillView }
 
 pub view LoadBack(on.close) {
-  live after = state.plan.loaded(state.job)
+  live after = current.plan.loaded(chosen.job_id)
 
   <Sheet title="Load back" on.close={on.close()}>
     <div class="promises">
-      <Promise label="When the van returns" job={state.job} after={@after}/>
-      if state.plan.jobs.next_after(state.job) is some(next) {
+      <Promise label="When the van returns" job={chosen.job_id} after={@after}/>
+      if current.plan.jobs.next_after(chosen.job_id) is some(next) {
         <Promise label={next.name} job={next.id} after={@after}/>
       }
     </div>
     <small class="muted">
       "Carry them in this order. Stacks count from the door, and boxes from the top."
     </small>
-    for index, row in state.unit.rows { <Refill row={row} index={index} after={@after}/> }
-    if @after == state.unit {
+    for index, row in current.unit.rows { <Refill row={row} index={index} after={@after}/> }
+    if @after == current.unit {
       <p class="as-it-was">"Put everything back as it was."</p>
     } else {
-      <button class="primary" on.click={if await state.load_back() { await on.close() }}>
+      <button class="primary" on.click={if await questions.load_back() { await on.close() }}>
         "I've loaded it this way"
       </button>
     }
@@ -32,14 +34,14 @@ pub view LoadBack(on.close) {
 }
 
 view Promise(label: Str, job: Int, after: Unit) {
-  (now, then) = (reach.in_the_way(state.unit, job).size, reach.in_the_way(after, job).size)
+  (now, then) = (reach.in_the_way(current.unit, job).size, reach.in_the_way(after, job).size)
 
   <p>"{label}: {now} → {then}"</p>
 }
 
 view Refill(row: Row, index: Size, after: Unit) {
-  live placings = loading.placings(state.unit, after, state.job, index)
-  live names = wording.placed_names(state.unit, @placings)
+  live placings = loading.placings(current.unit, after, chosen.job_id, index)
+  live names = wording.placed_names(current.unit, @placings)
 
   if @placings.is_empty() { return }
   <div class="refill">

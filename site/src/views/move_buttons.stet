@@ -7,11 +7,13 @@ import ../rules/moves { Move }
 import ../rules/reach
 import ../rules/units { Bay, Spot }
 import ../rules/wording
-import ../state
+import ../state/changes
+import ../state/chosen
+import ../state/current
 
 pub view BoxButtons(spot: Spot) {
   <StepButton
-    move={choices.box_step(state.unit, spot, -1)}
+    move={choices.box_step(current.unit, spot, -1)}
     id="box-up"
     aria-label="Move up"
     data-tip="Up the stack"
@@ -19,7 +21,7 @@ pub view BoxButtons(spot: Spot) {
     <Icon name={icons.arrow_up}/>
   </StepButton>
   <StepButton
-    move={choices.box_step(state.unit, spot, 1)}
+    move={choices.box_step(current.unit, spot, 1)}
     id="box-down"
     aria-label="Move down"
     data-tip="Down the stack"
@@ -29,8 +31,8 @@ pub view BoxButtons(spot: Spot) {
   <Undraggable>
     <menus.Menu class="small">
       view label() { "Move to…" }
-      for index, row in state.unit.rows {
-        <Destinations name={row.name} moves={choices.box_moves(state.unit, spot, index)}/>
+      for index, row in current.unit.rows {
+        <Destinations name={row.name} moves={choices.box_moves(current.unit, spot, index)}/>
       }
     </menus.Menu>
   </Undraggable>
@@ -38,7 +40,7 @@ pub view BoxButtons(spot: Spot) {
 
 pub view StackButtons(bay: Bay, id: Int, name: Str) {
   <StepButton
-    move={choices.stack_step(state.unit, bay, -1)}
+    move={choices.stack_step(current.unit, bay, -1)}
     id="stack-forward-{id}"
     class="ghost"
     aria-label="Move {name} toward the door"
@@ -47,7 +49,7 @@ pub view StackButtons(bay: Bay, id: Int, name: Str) {
     <Icon name={icons.arrow_up}/>
   </StepButton>
   <StepButton
-    move={choices.stack_step(state.unit, bay, 1)}
+    move={choices.stack_step(current.unit, bay, 1)}
     id="stack-back-{id}"
     class="ghost"
     aria-label="Move {name} back"
@@ -63,8 +65,8 @@ pub view StackButtons(bay: Bay, id: Int, name: Str) {
       data-tip="Move the stack to…"
     >
       view label() { <Icon name={icons.arrow_left_right}/> }
-      for index, row in state.unit.rows {
-        <Destinations name={row.name} moves={choices.stack_moves(state.unit, bay, index)}/>
+      for index, row in current.unit.rows {
+        <Destinations name={row.name} moves={choices.stack_moves(current.unit, bay, index)}/>
       }
     </menus.Menu>
   </Undraggable>
@@ -81,7 +83,7 @@ pub view Undraggable(children: view()) {
 view StepButton(move: Move?, id: HtmlName, children: view(), ...button) {
   // A stack is drawn afresh when its bottom box changes, and this button with it.
   fn step() {
-    state.make(move else return)
+    changes.make(move else return)
     Window.focus(id)
   }
 
@@ -94,7 +96,7 @@ view Destinations(name: Str, moves: [Move]) {
   if moves.is_empty() { return }
   <menus.Submenu>
     view label() { {name} }
-    for index, place in wording.destinations(state.unit, moves) key index {
+    for index, place in wording.destinations(current.unit, moves) key index {
       <menus.MenuItem on.click={make_and_follow(moves[index])}>
         <span class="place">{place}</span>
         <Outcome move={moves[index]}/>
@@ -104,8 +106,8 @@ view Destinations(name: Str, moves: [Move]) {
 }
 
 view Outcome(move: Move) {
-  if advice.count_after(state.unit, state.job, move) is some(count) {
-    now = reach.in_the_way(state.unit, state.job).size
+  if advice.count_after(current.unit, chosen.job_id, move) is some(count) {
+    now = reach.in_the_way(current.unit, chosen.job_id).size
     <span class="badge" class.success={count < now} class.warning={count > now}>
       "{count} to haul"
     </span>
@@ -117,10 +119,10 @@ view Outcome(move: Move) {
 // What has moved is drawn afresh in its new place, so the focus has to be sent after it.
 fn make_and_follow(move: Move) {
   control = match move {
-    :box(from, _) => "lid-{state.unit.box(from).id}"
-    :stack(from, _) => "stack-menu-{state.unit.stack(from).bottom().id}"
+    :box(from, _) => "lid-{current.unit.box(from).id}"
+    :stack(from, _) => "stack-menu-{current.unit.stack(from).bottom().id}"
   }
 
-  state.make(move)
+  changes.make(move)
   Window.focus(control)
 }

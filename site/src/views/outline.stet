@@ -7,7 +7,7 @@ import ../rules/drops { Zone }
 import ../rules/stacks { Stack }
 import ../rules/units { Bay, Row }
 import ../rules/wording
-import ../state
+import ../state/current
 import ./box_card { BoxCard }
 import ./box_form
 import ./move_buttons { StackButtons }
@@ -18,13 +18,13 @@ const hue_count = 4
 
 pub view Outline() {
   <div class="rows">
-    for row in state.unit.rows { <RowPanel row={row}/> }
+    for row in current.unit.rows { <RowPanel row={row}/> }
     <AddRow/>
   </div>
 }
 
 view RowPanel(row: Row) {
-  index = state.unit.find_row(row.id) else return
+  index = current.unit.find_row(row.id) else return
 
   <section class="unit-row" data-hue={row.id.floor_mod(hue_count)} aria-label={row.name}>
     <header>
@@ -62,14 +62,14 @@ view RowPanel(row: Row) {
 }
 
 view StackPanel(stack: Stack) {
-  bay = (state.unit.find(stack.top().id) else return).bay()
+  bay = (current.unit.find(stack.top().id) else return).bay()
 
   <div class="pile">
     <header>
       <h3>"Stack {bay.depth + 1} " <small>"top to bottom"</small></h3>
       <StackButtons bay={bay} id={stack.bottom().id} name={wording.stack_name(stack)}/>
     </header>
-    <Boxes zone={:stack(bay)} label="{state.unit.rows[bay.row].name}, stack {bay.depth + 1}"/>
+    <Boxes zone={:stack(bay)} label="{current.unit.rows[bay.row].name}, stack {bay.depth + 1}"/>
   </div>
 }
 

@@ -3,10 +3,11 @@ import icons { Icon }
 import unicode
 import widgets/menus
 import ../rules/units { Row }
-import ../state
+import ../state/changes
+import ../state/questions
 
 pub view AddRow() {
-  <button class="ghost add-row" on.click={state.apply(:add_row)}>
+  <button class="ghost add-row" on.click={changes.apply(:add_row)}>
     <Icon name={icons.plus}/>"Add a row"
   </button>
 }
@@ -26,7 +27,7 @@ pub view RowEditor(row: Row) {
 action remove(id: Int) {
   skip if running
 
-  await state.apply_or_ask(:remove_empty_row(id))
+  await questions.apply_or_ask(:remove_empty_row(id))
 }
 
 view RowForm(row: Row) {
@@ -35,7 +36,7 @@ view RowForm(row: Row) {
   live clean_name: Text = unicode.trim(@name)
 
   fn rename() {
-    state.apply(:rename_row(row.id, @clean_name))
+    changes.apply(:rename_row(row.id, @clean_name))
     menus.close_popover()
   }
 

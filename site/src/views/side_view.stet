@@ -7,7 +7,9 @@ import ../rules/boxes { Box }
 import ../rules/elevation
 import ../rules/reach { Status }
 import ../rules/units { Row, Spot, Unit }
-import ../state
+import ../state/chosen
+import ../state/current
+import ../state/open_box
 
 pub view SideView(row: Row, index: Size) {
   // A box that's dragged away stays here unseen, since a finger's events go to what it first
@@ -15,7 +17,7 @@ pub view SideView(row: Row, index: Size) {
   live boxes = with_arrivals(row.boxes(), preview.unit.rows.get(index)?.boxes() else [])
 
   <Room
-    unit={state.unit}
+    unit={current.unit}
     id="side-view-{index}"
     aria-label="Side view of {row.name}"
     on.touchmove={if carrying.drag.is_lifted { event.prevent_default() }}
@@ -26,7 +28,7 @@ pub view SideView(row: Row, index: Size) {
 
 // A row of some other layout, which is only to look at.
 pub view StillView(unit: Unit, index: Size, label: Str) {
-  live statuses = reach.statuses(unit, state.job)
+  live statuses = reach.statuses(unit, chosen.job_id)
 
   <Room unit={unit} aria-label={label}>
     for spot in unit.spots().filter(spot => spot.row == index) key spot {
@@ -60,15 +62,15 @@ view MovableBlock(box: Box, row: Size) {
     box={box}
     spot={spot}
     height={preview.unit.height(spot.bay())}
-    columns={elevation.columns(state.unit, spot.row)}
+    columns={elevation.columns(current.unit, spot.row)}
     status={preview.status_of(box)}
     class="movable"
     class.away={spot.row != row}
     class.held={carrying.held == box.id}
     class.refused={preview.is_in_crush(box)}
-    class.open={state.open_box == box.id}
+    class.open={open_box.id == box.id}
     on.pointerdown={carrying.drag.begin(box.id, event.handle)}
-    on.click={state.show_box(box.id)}
+    on.click={open_box.show(box.id)}
   />
 }
 
@@ -87,7 +89,7 @@ view Block(box: Box, spot: Spot, height: Size, columns: Int, status: Status, ...
     style.height="{elevation.box_height - 1}px"
     ...
   >
-    if box.is_wanted(state.job) { <span class="star"><Icon name={icons.star}/></span> }
+    if box.is_wanted(chosen.job_id) { <span class="star"><Icon name={icons.star}/></span> }
     <span class="picture">{box.kind.emoji}</span>
     if box.is_heavy or box.is_fragile {
       <span class="marks">
@@ -100,7 +102,7 @@ view Block(box: Box, spot: Spot, height: Size, columns: Int, status: Status, ...
 
 // The name of the box that's being carried, beside the pointer.
 pub view CarriedTag() {
-  box = state.unit.box(state.unit.find(carrying.held else return) else return)
+  box = current.unit.box(current.unit.find(carrying.held else return) else return)
 
   <div
     class="tag"

@@ -2,7 +2,8 @@
 import ../preview
 import ../rules/reach
 import ../rules/wording
-import ../state
+import ../state/changes
+import ../state/chosen
 import ./lift_list { LiftList }
 import ./load_back { LoadBack }
 
@@ -12,8 +13,8 @@ pub view Tally() {
   var shows_list = false
   var shows_loading = false
 
-  live hauled = reach.in_the_way(preview.unit, state.job).map(spot => preview.unit.box(spot))
-  live wanted_count = reach.wanted(preview.unit, state.job).size
+  live hauled = reach.in_the_way(preview.unit, chosen.job_id).map(spot => preview.unit.box(spot))
+  live wanted_count = reach.wanted(preview.unit, chosen.job_id).size
 
   <section class="panel tally" class.is-clear={@hauled.is_empty()}>
     <p class="headline" role="status">
@@ -45,7 +46,7 @@ pub view Tally() {
       <button
         class="small"
         disabled={@wanted_count == 0}
-        on.click={state.apply(:clear_stars(state.job))}
+        on.click={changes.apply(:clear_stars(chosen.job_id))}
       >
         "Clear the stars"
       </button>

@@ -1,16 +1,18 @@
 import icons { Icon }
 import ../rules/advice
 import ../rules/wording
-import ../state
+import ../state/changes
+import ../state/chosen
+import ../state/current
 
 pub view Tip() {
-  live suggestion = advice.suggest(state.unit, state.job)
+  live suggestion = advice.suggest(current.unit, chosen.job_id)
 
   found = @suggestion else return
 
   <section class="panel tip">
     <h2><Icon name={icons.lightbulb}/>" Get it down to {found.count}"</h2>
-    <p>{wording.instruction(state.unit, found.move)}</p>
-    <button on.click={state.make(found.move)}>"Try it"</button>
+    <p>{wording.instruction(current.unit, found.move)}</p>
+    <button on.click={changes.make(found.move)}>"Try it"</button>
   </section>
 }

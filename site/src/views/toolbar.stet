@@ -1,5 +1,6 @@
 import icons { Icon }
-import ../state
+import ../state/changes
+import ../state/history
 import ./finder { Finder }
 import ./unit_dialog { UnitDialog }
 
@@ -12,8 +13,8 @@ pub view Toolbar() {
       class="icon"
       aria-label="Undo"
       data-tip="Undo"
-      disabled={not state.history.can_undo()}
-      on.click={state.step_back()}
+      disabled={not history.can_undo}
+      on.click={changes.undo()}
     >
       <Icon name={icons.undo_2}/>
     </button>
@@ -21,8 +22,8 @@ pub view Toolbar() {
       class="icon"
       aria-label="Redo"
       data-tip="Redo"
-      disabled={not state.history.can_redo()}
-      on.click={state.step_forward()}
+      disabled={not history.can_redo}
+      on.click={changes.redo()}
     >
       <Icon name={icons.redo_2}/>
     </button>

@@ -6,7 +6,9 @@ import uploads
 import widgets/dialog
 import ../rules/plans { Plan }
 import ../rules/sample
-import ../state
+import ../state/current
+import ../state/questions
+import ../state/unreadable
 
 pub view UnitDialog(on.close) {
   var is_bad_file = false
@@ -22,12 +24,7 @@ pub view UnitDialog(on.close) {
   action replace_with(plan: Plan, question: Text) {
     skip if running
 
-    detail = "It replaces the unit that's here. Undo brings that back, until you leave the page "
-      + "or change it in another tab."
-    if await dialog.confirm(question, detail: detail, accept: "Replace", is_destructive: true) {
-      state.replace_plan(plan)
-      await on.close()
-    }
+    if await questions.replace_plan(plan, question) { await on.close() }
   }
 
   <dialog.Dialog aria-label="My unit" on.close={on.close()}>
@@ -35,7 +32,7 @@ pub view UnitDialog(on.close) {
       <h2>"My unit"</h2>
       <p>"{contents()} It's saved only in this browser, so keep a backup."</p>
       <button
-        on.click={Files.download(File([json.encode(state.plan.saved())], "storage-unit.json"))}
+        on.click={Files.download(File([json.encode(current.plan.saved())], "storage-unit.json"))}
       >
         "Download a backup"
       </button>
@@ -60,9 +57,9 @@ pub view UnitDialog(on.close) {
 }
 
 view UnreadableSaves() {
-  var texts = state.unreadable_saves()
+  var texts = unreadable.saves()
 
-  live other_tabs = storage.watch("plan", on.outside_change: @texts = state.unreadable_saves())
+  live other_tabs = storage.watch("plan", on.outside_change: @texts = unreadable.saves())
 
   for age, text in @texts key age {
     <button class="unreadable" on.click={Files.download(File([text], "unreadable-save.txt"))}>
@@ -76,7 +73,7 @@ view UnreadableSaves() {
 }
 
 fn contents() -> Text {
-  boxes = state.unit.boxes()
+  boxes = current.unit.boxes()
   things: Int = boxes.sum(box => box.things.size)
   "It holds {things.with_noun("thing", "things")} in {boxes.size.with_noun("box", "boxes")}."
 }
