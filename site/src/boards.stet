@@ -22,8 +22,21 @@ pub live stacks = sortable.board(
   on.move: changes.make(stack_move(value)),
 )
 
+// What a board is doing with one of its rows. One that's `lifted`, by a click on its handle or by
+// Space, stays in the air with no pointer on it.
+pub type Hold = idle | lifted | dragged
+
+pub live box_hold = hold_of(@boxes.holding is not none, @boxes.is_pressed)
+pub live stack_hold = hold_of(@stacks.holding is not none, @stacks.is_pressed)
+
+table hold_of(is_holding: Bool, is_pressed: Bool) -> Hold {
+  false | _     => :idle
+  true  | false => :lifted
+  true  | true  => :dragged
+}
+
 // What letting go now would do.
-pub live planned: Move? = if @boxes.planned is some(drop) {
+pub live pending_move: Move? = if @boxes.planned is some(drop) {
   box_move(drop)
 } else {
   @stacks.planned.map(drop => stack_move(drop))

@@ -25,9 +25,9 @@ pub live drag = dragging.drag<Int>(
 )
 
 // What letting go now would do.
-pub live planned = plan()
+pub live pending_move = aimed_move()
 
-fn plan() -> Move? {
+fn aimed_move() -> Move? {
   at = try @aim
   if at.row >= current.unit.rows.size { return none }
   elevation.move_to(current.unit, try current.unit.find(try @held), at.row, at.across, at.up)
@@ -54,7 +54,7 @@ fn lift(id: Int) {
 }
 
 fn set_down() {
-  move = plan()
+  move = aimed_move()
   let_go()
   changes.make(move else return)
 }

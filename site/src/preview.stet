@@ -11,7 +11,7 @@ import ./state/current
 
 type Prospect = unchanged | allowed(Unit) | refused(Crush)
 
-live prospect = prospect_of(boards.planned else carrying.planned)
+live prospect = prospect_of(boards.pending_move else carrying.pending_move)
 
 pub live unit = if @prospect is :allowed(after) { after } else { current.unit }
 pub live crush: Crush? = if @prospect is :refused(reason) { reason } else { none }
@@ -28,8 +28,8 @@ pub fn is_in_crush(box: Box) -> Bool {
   @crush is some(crush) and (crush.heavy.id == box.id or crush.fragile.id == box.id)
 }
 
-fn prospect_of(planned: Move?) -> Prospect {
-  move = planned else return :unchanged
+fn prospect_of(pending: Move?) -> Prospect {
+  move = pending else return :unchanged
   after = moved(current.unit, move) catch problem {
     return match problem {
       Crush(reason) => :refused(reason)

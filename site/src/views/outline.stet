@@ -75,7 +75,7 @@ view StackPanel(stack: Stack) {
 
 // A box that's dropped here starts a new stack.
 view Floor(bay: Bay, row_name: Str, landmark: Str) {
-  live is_inviting = boards.boxes.holding is not none
+  live is_inviting = boards.box_hold != :idle
 
   <div class="floor" class.inviting={@is_inviting}>
     <span>
