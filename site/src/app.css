@@ -36,5 +36,5 @@ aside {
 
 /* The look only covers the page behind a printed dialog, which would still run to blank sheets. */
 @media print {
-  .page:has(:global(.lift-list)) :is(header, main, :global(.panel)) { display: none }
+  .page:has(:global(.sheet)) :is(header, main, :global(.panel)) { display: none }
 }

@@ -17,10 +17,6 @@
 .emoji { grid-row: span 2; font-size: 1.3rem }
 .name { font-weight: 700; line-height: 1.25; overflow-wrap: anywhere }
 .notes { display: flex; flex-wrap: wrap; align-items: center; gap: 0.1rem 0.3rem; color: var(--status-ink); font-size: 0.72rem }
-.mark { display: inline-flex; align-items: center; gap: 0.15rem; padding-inline: 0.3rem; border-radius: 1rem; font-size: 0.72rem; font-weight: 600 }
-.mark :global(svg) { width: 0.7rem; height: 0.7rem }
-.heavy { background: var(--ink); color: #fff; print-color-adjust: exact }
-.fragile { background: #fff; color: #b3164f; box-shadow: inset 0 0 0 1px #ee9cba }
 
 .name :global(svg) { width: 0.8rem; height: 0.8rem; margin-inline-start: 0.2rem; opacity: 0.55 }
 [aria-expanded="true"] .name :global(svg) { rotate: 180deg }

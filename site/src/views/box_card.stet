@@ -9,6 +9,7 @@ import ../state/open_box
 import ../state/questions
 import ./box_form
 import ./empty_menu { EmptyMenu }
+import ./marks { Marks }
 import ./move_buttons { BoxButtons }
 
 pub view BoxCard(box: Box) {
@@ -70,15 +71,6 @@ pub view BoxCard(box: Box) {
       </div>
     }
   </div>
-}
-
-pub view Marks(box: Box) {
-  if box.is_heavy {
-    <span class="mark heavy"><Icon name={icons.weight}/>"Heavy"</span>
-  }
-  if box.is_fragile {
-    <span class="mark fragile"><Icon name={icons.wine}/>"Fragile"</span>
-  }
 }
 
 // A closed box still shows its starred things, since they're why it's wanted.

@@ -6,7 +6,7 @@ import ../rules/wording
 import ../state/current
 import ../state/open_box
 import ../state/questions
-import ./move_buttons { Undraggable }
+import ./undraggable { Undraggable }
 
 pub view EmptyMenu(box: Box) {
   <Undraggable>

@@ -6,7 +6,7 @@ import ../rules/wording
 import ../state/chosen
 import ../state/current
 import ../state/questions
-import ./lift_list { Lift, RowList, Sheet }
+import ./sheet { Lift, RowList, Sheet }
 import ./side_view { StillView }
 
 pub view LoadBack(on.close) {

@@ -116,8 +116,7 @@ test "the sample's sheet starts from the layout that's shown, and lists the move
   expect lines(tab).size == 17 and tab.is_visible("For Garden wedding")
   expect promises(tab) == ["When the van returns: 13 → 1", "Barn dance: 14 → 6"]
   for label in ["Close", "Try it", "Load back"] { tab.click(label) }
-  expect tab.texts(css(".lift-list li"))[0]
-    == "Put String lights on top of Chair sashes (Left wall)."
+  expect tab.texts(css(".sheet li"))[0] == "Put String lights on top of Chair sashes (Left wall)."
   expect lines(tab).size == 10
   expect promises(tab) == ["When the van returns: 6 → 1", "Barn dance: 14 → 12"]
 }

@@ -10,6 +10,7 @@ import ../rules/wording
 import ../state/changes
 import ../state/chosen
 import ../state/current
+import ./undraggable { Undraggable }
 
 pub view BoxButtons(spot: Spot) {
   <StepButton
@@ -70,13 +71,6 @@ pub view StackButtons(bay: Bay, id: Int, name: Str) {
       }
     </menus.Menu>
   </Undraggable>
-}
-
-// A menu is inside the box or the stack that it's for, and a press in it mustn't start a drag.
-pub view Undraggable(children: view()) {
-  <div class="undraggable" role="presentation" on.pointerdown={event.stop_propagation()}>
-    children()
-  </div>
 }
 
 // At the end of its travel this is only marked as disabled, so that it keeps the focus.

@@ -25,7 +25,7 @@ test "the tip and the listed moves give a shared name its place just before the 
   both: List<Text> = [first, "Put the Linens stack (Left wall, stack 2) by the door (Left wall)."]
   expect count(tab) == "2" and listed_moves(tab) == both
   tab.click("Lifting order")
-  expect tab.texts(css(".lift-list ol:not(.lifts) li")) == both
+  expect tab.texts(css(".sheet ol:not(.lifts) li")) == both
 }
 
 test "a box's menu gives the places without the row" {

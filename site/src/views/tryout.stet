@@ -1,9 +1,9 @@
 // The moves that have been tried so far, as a list to carry out in the real unit.
 import ../rules/reach
-import ../rules/wording
 import ../state/changes
 import ../state/chosen
 import ../state/current
+import ./move_list { MoveList }
 
 pub view Tryout() {
   if current.plan.moves.is_empty() { return }
@@ -18,18 +18,10 @@ pub view Tryout() {
         "{before} → {now} to haul"
       </span>
     </header>
-    <Steps/>
+    <MoveList/>
     <footer>
       <button class="primary" on.click={changes.keep_moves()}>"Keep this layout"</button>
       <button on.click={changes.put_back()}>"Put it all back"</button>
     </footer>
   </section>
-}
-
-pub view Steps() {
-  <ol>
-    for index, instruction in wording.instructions(current.plan) key index {
-      <li>{instruction}</li>
-    }
-  </ol>
 }

@@ -1,4 +1,4 @@
-.lift-list { display: grid; grid-template-columns: minmax(0, 1fr); gap: 0.9rem }
+.sheet { display: grid; grid-template-columns: minmax(0, 1fr); gap: 0.9rem }
 header { display: flex; align-items: center; gap: 0.4rem }
 hgroup { flex: 1; min-width: 0; overflow-wrap: anywhere }
 hgroup > * { margin: 0 }

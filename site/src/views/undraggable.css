@@ -1,0 +1,1 @@
+.undraggable { display: contents }
