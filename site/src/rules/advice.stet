@@ -13,22 +13,20 @@ pub data Suggestion { move: Move, count: Size }
 
 pub fn suggest(unit: Unit, job: Int) -> Suggestion? {
   // The move is allowed, and gives the count that it promises, which is lower.
-  claim if result is some(found) {
-    reach.in_the_way(moved(unit, found.move), job).size == found.count
-  }
+  claim if result is some(found) { reach.count(moved(unit, found.move), job) == found.count }
 
-  claim if result is some(found) { found.count < reach.in_the_way(unit, job).size }
+  claim if result is some(found) { found.count < reach.count(unit, job) }
 
   best_of(unit, job, bold_moves(unit, job)) else best_of(unit, job, tidying_moves(unit, job))
 }
 
 // This is none if the move would be refused.
 pub fn count_after(unit: Unit, job: Int, move: Move) -> Size? {
-  reach.in_the_way(moved(unit, move) catch _ { return none }, job).size
+  reach.count(moved(unit, move) catch _ { return none }, job)
 }
 
 fn best_of(unit: Unit, job: Int, candidates: [Move]) -> Suggestion? {
-  now = reach.in_the_way(unit, job).size
+  now = reach.count(unit, job)
   var best: Suggestion? = none
   var lowest = now
   for move in candidates {

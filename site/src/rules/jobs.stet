@@ -1,7 +1,7 @@
 // The list of jobs. Their stars are kept on the boxes and things, and so go wherever those do.
 import unicode
+import ./ids { has_repeats, unused_id }
 import ./names { name_key }
-import ./units { has_repeats, unused_id }
 
 // The id of the job that a unit starts with.
 pub const first_job = 1

@@ -1,14 +1,14 @@
 // Loading back. The boxes that come out for a job refill the places that they left in their row.
 import ./boxes { Box }
 import ./edits { has_same_rows }
-import ./reach { in_the_way, lifting_order }
+import ./reach { lifting_order }
 import ./stacks { Stack }
 import ./swaps
 import ./units { Spot, Unit, copies, has_unique_ids }
 
 // The sum that loading back lowers. `next` is none if there's only one job.
 pub fn hauls(unit: Unit, job: Int, next: Int?) -> Int {
-  in_the_way(unit, job).size + if next is some(id) { in_the_way(unit, id).size } else { 0 }
+  reach.count(unit, job) + if next is some(id) { reach.count(unit, id) } else { 0 }
 }
 
 // A box, with the place that it came out of and the one that it goes back to.

@@ -30,6 +30,13 @@ pub fn in_the_way(unit: Unit, job: Int) -> List<Spot> {
   unit.spots().filter(spot => not goals.has(spot) and goals.any(goal => blocks(spot, goal)))
 }
 
+// The count, which is what the page is for: how many boxes she has to haul into the corridor.
+pub fn count(unit: Unit, job: Int) -> Size {
+  claim result == in_the_way(unit, job).size
+
+  in_the_way(unit, job).size
+}
+
 spec fn is_wanted_at(unit: Unit, job: Int, spot: Spot) -> Bool {
   unit.has_box(spot) and unit.box(spot).is_wanted(job)
 }

@@ -42,7 +42,7 @@ test "the count matches unloading a row box by box" (stars: List<(Bool, List<Boo
     if not left.remove(0) { corridor += 1 }
   }
 
-  expect in_the_way(Unit { rows: [Row { id: 0, name: "", stacks }] }, first_job).size == corridor
+  expect count(Unit { rows: [Row { id: 0, name: "", stacks }] }, first_job) == corridor
 }
 
 test "the lights and the lifting order agree with the count" {

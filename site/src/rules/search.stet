@@ -1,6 +1,7 @@
 // Finding a box or a thing by its name.
 import unicode
 import ./boxes { Box }
+import ./names { search_key }
 import ./units { Unit }
 
 // `thing` is its position in the box, or none for the box itself.
@@ -8,15 +9,10 @@ pub data Hit { box: Box, thing: Size?, name: Text, place: Text, is_starred: Bool
 
 // Whatever has every word of the query in its name, in the outline's order.
 pub fn find(unit: Unit, job: Int, query: Str) -> List<Hit> {
-  typed = folded(query)
+  typed = search_key(query)
   words = unicode.words(typed)
   if words.is_empty() { return [] }
-  everything(unit, job).filter(hit => words.all(word => folded(hit.name).contains(word)))
-}
-
-// A phone types curly quotes where a laptop types straight ones.
-fn folded(text: Str) -> Text {
-  unicode.name_key(text).replace("‘", "'").replace("’", "'").replace("“", `"`).replace("”", `"`)
+  everything(unit, job).filter(hit => words.all(word => search_key(hit.name).contains(word)))
 }
 
 fn everything(unit: Unit, job: Int) -> List<Hit> {

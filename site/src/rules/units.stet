@@ -1,6 +1,7 @@
 // The storage unit: rows hold stacks, and stacks hold boxes.
 import json { Json }
 import ./boxes { Box }
+import ./ids { has_repeats, unused_id }
 import ./stacks { Stack }
 
 part proofs/units
@@ -81,13 +82,6 @@ pub fn Unit.unused_row_id(self) -> Int {
   unused_id(@rows.map(row => row.id), 0)
 }
 
-// One more than the highest. If a backup has used the very last Int, this looks for a gap.
-pub fn unused_id(ids: [Int], first: Int) -> Int {
-  var id = ids.max()?.checked_add(1) else first
-  while ids.has(id) { id += 1 }
-  id
-}
-
 pub spec fn boxes_with_id(unit: Unit, id: Int) -> Int {
   unit.rows.sum(row => row.stacks.sum(stack => in_stack(stack, id)))
 }
@@ -105,12 +99,6 @@ pub fn Unit.repeats_an_id(self) -> Bool {
   boxes = @boxes()
   proof distinct_ids_count_once(boxes)
   has_repeats(@rows.map(row => row.id)) or has_repeats(boxes.map(box => box.id))
-}
-
-pub fn has_repeats(ids: [Int]) -> Bool {
-  claim result == not ids.all_distinct(id => id)
-
-  Set.of(ids).size < ids.size
 }
 
 // How many times the unit holds this very box, with this label and these contents.

@@ -32,7 +32,7 @@ pub view JobList() {
 }
 
 view JobItem(job: Job, on.rename) {
-  live count = reach.in_the_way(preview.unit, job.id).size
+  live count = reach.count(preview.unit, job.id)
   live is_chosen = job.id == chosen.job_id
   live list = current.plan.jobs.list
 

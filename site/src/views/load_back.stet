@@ -34,7 +34,7 @@ pub view LoadBack(on.close) {
 }
 
 view Promise(label: Str, job: Int, after: Unit) {
-  (now, then) = (reach.in_the_way(current.unit, job).size, reach.in_the_way(after, job).size)
+  (now, then) = (reach.count(current.unit, job), reach.count(after, job))
 
   <p>"{label}: {now} → {then}"</p>
 }

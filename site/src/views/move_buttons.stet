@@ -101,7 +101,7 @@ view Destinations(name: Str, moves: [Move]) {
 
 view Outcome(move: Move) {
   if advice.count_after(current.unit, chosen.job_id, move) is some(count) {
-    now = reach.in_the_way(current.unit, chosen.job_id).size
+    now = reach.count(current.unit, chosen.job_id)
     <span class="badge" class.success={count < now} class.warning={count > now}>
       "{count} to haul"
     </span>

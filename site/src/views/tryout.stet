@@ -8,8 +8,8 @@ import ./move_list { MoveList }
 pub view Tryout() {
   if current.plan.moves.is_empty() { return }
 
-  before = reach.in_the_way(current.plan.start, chosen.job_id).size
-  now = reach.in_the_way(current.plan.unit, chosen.job_id).size
+  before = reach.count(current.plan.start, chosen.job_id)
+  now = reach.count(current.plan.unit, chosen.job_id)
 
   <section class="panel tryout">
     <header>
