@@ -1,151 +1,161 @@
 # What's in the Way
 
-An outline of a storage unit that shows how many boxes you'll have to haul into the corridor to reach the ones that you need. Rows hold stacks in order from the door, stacks hold boxes from the top down, and boxes hold things. It's a web page with no server, written in Stet, whose pages are experimental. It has been tried only in Chromium.
+A wedding decorator half empties her storage unit every Friday to reach one crate. This page keeps the unit as an outline, in which rows hold stacks, stacks hold boxes, and boxes hold things. You star what a job needs, and it counts the boxes that you'll have to haul into the corridor. You can then try a better arrangement before you lift anything.
+
+## Running it
+
+It's a web page with no server, written in Stet, whose pages are experimental. It has been tried only in Chromium.
 
     stet run --watch    # serves the page, and prints its address (needs Node 22.15 or later)
     stet test           # runs the tests, some of them in Chromium
     stet prove          # proves the claims
     stet release        # writes the site to site/dist
 
-## Using it
+A first visit shows a sample unit, with the job Garden wedding chosen and a count of 13.
 
-- **Choose a job** in the list, which gives each one's count. Its pencil renames, moves or removes it.
-- **Star** a box, or click it and star a thing inside, or find a thing with the search field, which lists the first 50 matches. Wanted boxes turn green, and whatever is above them or in front of them turns orange.
-- **Drag** a box or a stack in the outline, or a box in a side view. The count changes before you let go, and Escape cancels. A finger rests on a box to lift it. Or click a handle to lift it, and the next click sets it down. With the keys, press Space on a handle, and then the arrows.
-- **Or use the buttons** on a stack or an open box. "Move to…" gives the count for each place that it lists, and a tip may suggest a move.
-- **"Empty into…"** on an open box tips it into another, so that there's one fewer to haul.
-- **Your moves are listed** until you keep the layout or put it all back. "Lifting order" is a list to print and take along.
-- **"Load back"** is a sheet that says where to put each box that came out, so that there's less to haul when the van returns, and for the next job.
-- **"My unit"** starts an empty unit in place of the sample, and has backups. The unit is saved only in this browser. Undo reaches back up to 200 changes, but not past a reload or a change in another tab.
+1. Click the star on Sandbags, at the back of Middle. That box turns green, and the three that it newly puts in the way turn orange.
+2. Read the count, which is now "16 boxes to haul into the corridor".
+3. Drag String lights on top of Chair sashes, in Left wall. The count falls to 9 before you let go. The page then lists "Put String lights on top of Chair sashes (Left wall).", under "16 → 9 to haul".
+4. Once you've made that move in the real unit, choose "Keep this layout". The list goes, and the count stays at 9.
 
-## Its rules
+To enter your own boxes, open "My unit" and choose "Start empty".
 
-### Proved
+## What is proved, and what is only tested
 
-These are proved of the functions in site/src/rules. No proof says that a call will finish, or covers what the page draws, the words that it uses, or what it takes a click, a drag or your typing to mean.
+These things are proved of the functions in site/src/rules. No proof says that a call will finish. What the page draws, the words that it uses, and what it takes a click, a drag or your typing to mean are all only tested.
 
-| The rule | Where the proof stops, and tests take over |
-|-|-|
-| **A move loses and duplicates nothing.** The unit has the same boxes afterward, each with the same contents. What's moved ends up where it was sent, and the rest keep their order. | Which move a drag or a button means |
-| **No move or edit puts a heavy box anywhere above a fragile one.** | A stack from a file, which is checked as it's read |
-| **A move is refused only if it would break that rule,** or names a place that doesn't exist. The two boxes that it's refused for really would be one above the other. An edit is refused only for the same reasons, for adding a box that's there already, for emptying a box into itself, or for not fitting the listed moves. A refusal changes nothing. | Which two boxes an edit's refusal names, and refusing a change because another tab has made one |
-| **The boxes in the way are exactly the unwanted ones above or in front of a wanted box, each listed once.** If a box comes out, then so do the one that rests on it and the stack that stands before it. Nothing past a row's last wanted box comes out. | Drawing the count, and following a drag with it |
-| **The lights and the lifting order agree with that count.** The order lists each of those boxes and each wanted one once, and none before a box that blocks it. | Drawing them |
-| **Giving or taking one job's star changes nothing else about a box, and no other job's stars.** Clearing a job's stars takes them all, and leaves each box in its place with its name, marks, things and other jobs' stars. | Which box and which job a click or a search means |
-| **Adding, renaming, moving or removing a job changes no other job's stars, and moves no box.** A new job goes last and has no stars, and the other jobs keep their names and order. The list refuses only a blank or shared name, removing the only job, or a job that has gone. There's always a job, and moves, edits, keeping and putting back leave the list alone. | Which names count as blank or shared, which job is chosen, and that adding or removing a job always fits the listed moves |
-| **Loading back moves only boxes that came out, within their own rows, and loses, duplicates and crushes nothing.** Every stack is as tall as before. The sum of this job's count and the next job's never rises, and nothing moves unless it falls. The sheet's button gives the layout that's worked out for the sheet, with the same jobs and stars and no moves listed. | That it finds a lower sum at all, that no swap would lower it further, and that each row whose own sum doesn't fall stays as it was. Also which job is next, and the sheet's lines, counts and side views |
-| **A box that's added or updated is there just as it was given, and one that's removed is gone.** No other box is lost, altered or put out of order, and nothing that's done to a row loses one. | Which empty row is removed |
-| **Emptying a box loses no thing, and alters no third box.** The emptied box is gone, and the other keeps its name, picture and place. It lists its own things and then the emptied one's, each name once, with just the stars that it had in either. It has the marks and the stars of both boxes, so a job wants it exactly if it wanted either. If it's refused, nothing changes. | Which boxes the menu lists and what it calls them, which two a pick means, that a box's form judges things the same way, and that the box that's left is open |
-| **Saving a box's form drops a mark or a thing only if you took it away,** whatever another tab has done meanwhile. It keeps a mark that you added, and each thing that you entered and that the form still lists. A thing that another tab removed stays removed unless you entered it. | Which names your typing or pasting has entered |
-| **In that form, a correction passes all that a thing stood for to its new name, and to no other.** Each thing that the form lists is given every job's stars from the things that it stands for, and no others. | Which thing you're correcting, and which names your typing or pasting comes to. Also what each thing stands for to begin with, and so that a new one has no stars |
-| **No two boxes share an id, no two rows, and no two jobs.** | The sample, which is checked as it's built |
-| **The listed moves always lead from the real layout to the one that's shown,** and both have the same boxes, stars and contents. An edit is made to both. It doesn't fit the moves, and is refused, if the real layout can't take it, or if the two then differ and the moves no longer lead from one to the other. | That each move's sentence describes it rightly. Asking "Keep this layout?" for an edit that doesn't fit, and that starring or renaming always fits. That two moves of one thing become one, and the buttons that keep or put back |
-| **What's saved reads back as it was,** with its jobs and listed moves, from the browser or from a backup. | That each change is saved, that a file is downloaded or opened, and reading what was saved before there were jobs |
-| **A suggested move is allowed, and gives the lower count that it promises.** | That one is found at all, and its limits on new and tall stacks. It may not be the best |
+- **The count is right.** It counts just the boxes in the way, each once, and the lights and the lifting order agree with it. That order never lists a box before one that blocks it.
+- **A move loses, duplicates and repacks nothing.** What's moved ends up where it was sent, and the rest keep their order. A suggested move is allowed, and gives the lower count that it promises. It's only tested that one is found, and that it keeps to its limits.
+- **No change puts a heavy box above a fragile one.** These functions refuse a move or an edit only for that, for naming a place that doesn't exist, for adding a box that's there already, for emptying a box into itself, or for not fitting the listed moves. A refusal changes nothing. The two boxes that a move is refused for really would be one above the other. For an edit, that's only tested.
+- **An edit changes just what it's about.** A box that's added or updated is there as it was given, and one that's removed is gone. No other box is lost, altered or put out of order, and nothing that's done to a row loses one. Which empty row is removed is only tested.
+- **Emptying a box loses no thing, star or mark, and alters no third box.** The box that's left has just the things, stars and marks of both, with its own name, picture and place. It's only tested that a box's form takes the same things to be alike.
+- **Saving a form drops a mark or a thing only if you took it away.** It keeps a mark that you added, and each thing that you entered and that it still lists. Any other thing that has been removed meanwhile stays removed. A correction passes a thing's stars to its new name, and to no other. It's only tested which names your typing comes to, which thing you're correcting, and that each thing begins with its own stars and a new one with none.
+- **Jobs leave each other alone.** Giving, taking or clearing one job's stars changes nothing else, and clearing takes them all. A change to the list of jobs moves no box and alters no other job. The list refuses only a blank or shared name, removing the only job, or a job that has gone. A new job goes last and has no stars, there's always a job, and no move or edit alters the list. It's only tested which names are blank or shared, and which job is chosen.
+- **The listed moves always lead from the real layout to the one that's shown.** Both have the same boxes, stars and contents, and an edit is made to both or refused. It's only tested that two moves of one thing become one, and that starring, renaming and changing the jobs always fit the moves.
+- **Loading back loses and duplicates nothing, and never raises the sum of the two counts.** It moves only boxes that came out, within their rows, and nothing moves unless the sum falls. Its button gives the layout that was worked out for the sheet. It's only tested that it finds a lower sum, that no swap would do better, that a row which gains nothing stays as it was, and which job is next.
+- **What's saved reads back as it was,** from the browser or from a backup. No two boxes share an id, and nor do two rows or two jobs. It's only tested that each change is saved, that files are downloaded and opened, and that saves from before there were jobs still open.
 
-Two more rules are proved of the whole page, by claims in site/src/app.stet, in Stet's experimental model of a page.
+Two more things are proved of the whole page, by the claims in site/src/app.stet, in Stet's experimental model of a page.
 
-- **Removing or emptying a box, removing a job, and replacing the unit each wait for a yes.** What the question asks isn't proved. Nor is it proved that there's no other way to lose a box or a job: Undo and Redo can take one away without asking.
-- **The page saves only the unit, with its jobs and moves, and which job is chosen.** It also sets aside a save that it can't read.
+- **Removing or emptying a box, removing a job, and replacing the unit each wait for a yes.** It isn't proved what the question asks, or that there's no other way to lose a box or a job. Undo and Redo can take one away without asking.
+- **The page saves only the unit, with its jobs and moves, and the choice of job.** It also sets aside a save that it can't read.
 
-### Checked as the page runs
+Some rules are checked as the page runs. A save or a backup is checked as it's read, and the sample is checked for crushed boxes and repeated ids as it's built. A change is checked against what other tabs have saved. Each swap for loading back is checked for crushing, and if a bug made one fail, there'd be no sheet.
 
-- A saved plan or a backup is refused as it's read if it has an empty stack, a heavy box above a fragile one, a repeated id, no job, or moves that don't lead to its layout. In place of such a saved plan the page shows the sample and says so, and it sets the text aside before it saves over it.
-- The sample is checked for crushed boxes and repeated ids each time that it's built.
-- Once you've agreed to remove or empty a box, the page checks that each box is still the one that you were asked about. For a job, or for "Keep this layout?", it checks that nothing has changed since it asked.
-- Each swap that's proposed for loading back is checked for crushing as it's made. One that failed would be a bug, and there'd be no sheet.
+Everything else is only tested, including search, Undo, dragging, Escape, the side views and unreadable saves. On generated units, the tests compare the count with unloading by hand, emptying with retyping, and loading back with a slow model that tries every swap. They also follow each move's words and each sheet's lines, and see where those lead. Corrections are tried with generated typing and pasting, and each kind of drag is tried by mouse and by finger after six ways of lifting something. Speed is measured by hand.
 
-### Only tested
+## The rules
 
-The table's second column, and also search, undo, what Escape does to a form, the side views, downloading an unreadable save, and two tabs at once. On generated units, the count, the lights and the lifting order that the page draws are compared with unloading each row by hand. On generated units whose boxes share names, no two moves read the same, and each one's words lead to just what's moved and to its new neighbor. Emptying a box is compared with retyping it, on generated units. Each kind of drag is tried by mouse and by finger after six ways of lifting something, and what's then drawn is compared with a reload. For generated typing and pasting, a correction's stars are checked against the things that the same strokes give in an empty box. Loading back is compared with a slow model that tries every swap, and on generated units, following the sheet's lines gives the layout and the counts that the page then has. The sheet's speed is measured by hand: with 200 boxes and 20 in each job, it opened in under a second.
+### Stars and the count
 
-## The owner's rules and limits
+- A box is wanted if the chosen job has starred it, or a thing inside it. Click a box to see its things. Wanted boxes are green, and those in the way are orange.
+- A box is in the way if it's above a wanted box, or anywhere in a stack in front of one, however short that stack is. Each row is reached from the door by itself, and nothing past its last wanted box comes out.
+- The count is of the boxes in the way, each once, and not of the things in them. A wanted box isn't counted even if it blocks another, since it goes to the van. The line under the count gives the total with those.
+- The count is for the layout that's shown, and leaves out the lifting that it takes to rearrange. The cheap time to make the moves is while you load back in.
+- "Lifting order" is a sheet to print, which lists each box that comes out in the order that you'll meet it. "Close" records nothing, on this sheet or on "Load back".
+- The search field finds a box or a thing to star. It lists the first 50 matches, and doesn't say if there are more. It takes curly quotes for straight ones, but tells single from double.
 
-- A heavy box above a fragile one is refused when you add or mark a box, just as in a move. If two really stand that way, restack them.
-- If an edit doesn't fit the listed moves, as when a box is added to a stack that one was taken from, it's made only if you agree to keep the layout that's shown.
-- Boxes may share a name. A name is shared if any other box in the unit has it, ignoring case, extra spaces and the kind of quote. In the tip and the listed moves, such a box gets its place as it stands just before that move, as in "Linens (Left wall, stack 3, box 2)", and a stack that's named after it reads "the Linens stack (Left wall, stack 2)". Stacks count from the door, and boxes from the top. "Move to…" does the same without the row.
-- Rows that share a name are yours to rename. Until you do, a move doesn't say which of them it means.
-- Escape never drops your changes to a box's form unless you choose Discard. If the form differs from how it opened, even by a thing or a correction that's typed but not yet entered, Escape asks. "Keep editing", or Escape again, returns to the form as you left it. An unchanged form closes at once, and Cancel never asks.
-- In the side view of a row of up to twelve stacks, on a desk or a phone, a box's picture, star and marks don't overlap. A box that's too narrow for them all loses its picture first, and then its star.
-- A wanted box isn't in the corridor count, even if it blocks another, since it goes to the van. The line under the count gives the total with those.
-- The count is for the layout that's shown, and leaves out the lifting that it takes to rearrange. The cheap time to make the moves is while loading back in.
-- There's no limit on a row's length or a stack's height, for now.
-- The page is meant for a unit of up to about 200 boxes, of which a job needs about 20. The tip is worked out at every change, which is quick enough for that.
+### Boxes, rows and names
+
+- A heavy box can never be anywhere above a fragile one, though one box can be both. A move, a new box or a mark that would break this is refused with the reason. If two boxes really stand that way, restack them.
+- A box is removed only after a question. A stack goes when its last box does, and a row can be removed only while it's empty.
 - A box's name can have up to 60 characters, and a row's 40. The field cuts a longer one, with no message. A thing's name and a job's have no limit.
-- Search lists the first 50 matches, and doesn't say if there are more.
-- An open sheet, and "Where" in a new box's form, follow another tab's changes with no notice. A form closes if its box goes, or the row that it's adding to, and what was typed in it is lost.
-- If a saved unit can't be read, "My unit" offers "Download the unreadable save", which gives its text exactly as it was, before and after the page saves over it.
-- A browser that's killed can lose its last minute of saves. A backup is the protection against that.
+- Two names are shared if they differ only in case, extra spaces or the kind of quote, whether single, double, straight or curly. Accents still tell names apart.
+- Boxes may share a name, anywhere in the unit. The tip and the listed moves then give such a box's place as it stands just before that move, as in "Linens (Left wall, stack 3, box 2)" or "the Linens stack (Left wall, stack 2)". The menus do the same without the row. Stacks count from the door, and boxes from the top.
+- Rows that share a name are yours to rename. Until you do, a move doesn't say which of them it means.
 
-### Dragging
+### Moving and dragging
 
-- A drag moves just what you took hold of, whatever you did before it. Once you let go, the layout and the counts that you see are the saved ones.
-- A click or a tap on a handle lifts its box or stack, and the next click sets it down there, even if it's on a star or a button. A click away from the stacks and the floor puts it back.
-- Starting any drag first puts back whatever is lifted, by click, tap or keys, and lists no move for it. A swipe that only scrolls leaves it lifted.
-- In the outline, letting go outside the rows drops where the count showed. Escape is the way to call a drag off.
+- A box moves with all that it holds. You can drag a box or a stack in the outline, or a box in a side view, and a finger lifts one by resting on it. Every job's count changes before you let go, and Escape cancels.
+- A drag moves just what you took hold of, whatever you did before it. Once you let go, the layout and the counts that you see are the saved ones. In the outline, letting go outside the rows drops where the count showed.
+- A click or a tap on a handle lifts its box or stack. The next click sets it down there, even if it's on a star or a button, but a click away from the stacks and the floor puts it back. With the keys, press Space on a handle, and then the arrows.
+- Starting any drag first puts back whatever is lifted, and lists no move for it. A swipe that only scrolls leaves it lifted.
+- A stack and an open box also have buttons that move them. "Move to…" gives the count for each place that it lists.
+- A tip may suggest a move that lowers the count, though not always the best. It never starts a new stack, or builds above four boxes unless a stack is that tall already.
 
-### The things in a box's form
+### Trying moves
 
-- A thing is ended by Enter, by leaving the field, or by a comma, a semicolon, a line break or a pasted tab. The spaces around it are dropped, and a blank one isn't listed.
-- After a straight double quote, a comma, a semicolon or a tab doesn't end a thing, until the next such quote. The quotes stay in the name. An inch mark counts as one, so `90" rounds, ivory` is one thing, and so is `90" rounds, 120" rounds`. Enter, leaving the field and a line break always end a thing.
-- A corrected thing's stars, for every job, end on what you corrected it to and on nothing else, whatever its characters, typed or pasted. If a correction comes to several things, the first is the corrected one and the rest are new.
-- Every thing that you entered or corrected, and that the form still shows, is in the box after Save, even if another tab has removed one of that name. One that you haven't touched stays removed.
-- If two tabs correct one thing differently, both names stay, and the first that's saved has the stars.
+- Your moves are listed until you choose "Keep this layout" or "Put it all back". Moving one thing twice running is listed as one move.
+- Stars, edits and jobs are true of the real unit too, so they outlast "Put it all back".
+- An edit doesn't fit the listed moves if the real layout can't take it, or if the moves would no longer lead from that to the one that's shown. That can happen when you add a box to a stack that one was taken from. Such an edit asks "Keep this layout?", and is made only on a yes.
 
 ### Jobs
 
-- Jobs are a list, in order. A new one goes last, and is chosen. A job is removed only after a question, and never if it's the only one. Removing the chosen job chooses the first.
-- A job's name can't be blank, or shared with another job, as that's judged for boxes.
-- Each job has its own stars, on boxes and on things, and nothing that's done to one job changes another's. The stars, search, lights, count, tip, "Lifting order" and "Clear the stars" are the chosen job's. There's one layout, and one list of tried moves, for all jobs.
-- The list shows every job's count, and all of them follow a drag. On a phone it doesn't bury the outline, however many jobs there are.
-- Every job's stars follow a box that's moved or renamed, and a thing that's corrected. What's removed leaves every job, and what's added is in none.
-- Jobs are saved, backed up, undone and safe in two tabs, and outlast "Put it all back". The choice of job outlasts a reload.
-- A save or a backup from before there were jobs opens with one, "Next job", which has its stars. An empty unit starts with that job too.
+- Jobs are a list, in order, which shows each one's count. A new job goes last, and is chosen. A job's pencil renames, moves or removes it.
+- A job's name can't be blank, or shared with another job's.
+- A job is removed only after a question, and never if it's the only one. Removing the chosen job chooses the first.
+- Each job has its own stars, and nothing that's done to one job changes another's. The stars, search, lights, count, tip, sheets and "Clear the stars" are the chosen job's. All jobs share one layout, and one list of moves.
+- Every job's stars follow a box that's moved or renamed. What's removed leaves every job, and what's added is in none.
 
-### Loading back
+### A box's form
 
-- "Load back" gives a place to each box that comes out for the chosen job, to the van or the corridor. Within each row, those boxes refill the places that they left. No other box moves, and nothing is lost, duplicated or crushed.
-- It lowers the sum of two counts: the chosen job's, for when the van returns, and the next job's, which is the first of the other jobs. The sum never rises. It may not be the lowest possible, but no allowed swap of two of those boxes within a row lowers it. A row whose sum doesn't fall goes back as it was. The same unit and jobs always give the same sheet.
-- Each row is listed in carrying order: the furthest stack first, from the bottom up. A box with a shared name also says where it came from.
-- "I've loaded it this way" makes that the real layout, with just the counts that the sheet gave and no moves listed, as one step of Undo. If nothing would change, the sheet says "Put everything back as it was." instead.
-- While moves are being tried, the sheet starts from the layout that's shown, and lists those moves first. Its button then asks "Keep this layout?".
-- "Close", here and on "Lifting order", records nothing.
-- With 200 boxes and 20 in each job, the sheet opens within about two seconds. Nothing of it is worked out while it's closed.
+- A thing is ended by Enter, by leaving the field, or by a comma, a semicolon, a line break or a pasted tab. The spaces around it are dropped, and a blank one isn't listed.
+- After a straight double quote, a comma, a semicolon or a tab doesn't end a thing until the next such quote. The quotes stay in the name. An inch mark counts as one, so `90" rounds, ivory` is one thing, and so is `90" rounds, 120" rounds`. Enter, leaving the field and a line break always end a thing.
+- A box lists each thing once. Two things are the same only if they're spelled exactly alike, so "Napkins" and "napkins" both stay. When two become one, it has the stars of both.
+- Click a thing to correct it. Its stars, for every job, end on what you corrected it to and on nothing else, whatever you type or paste. If a correction comes to several things, the first is the corrected one, and the rest are new and follow it. A comma with nothing before it doesn't end a correction.
+- A thing that's removed and typed again is a new one, with no stars, even within one form.
+- Escape never drops your changes unless you choose Discard. It asks if the form differs from how it opened, even by typing that you haven't yet entered. "Keep editing", or Escape again, returns to the form as you left it. An unchanged form closes at once, and Cancel never asks.
+- If you've clicked a thing but haven't altered it, Escape only puts it back in the list.
 
 ### Emptying a box
 
-- "Empty into…" lists the other boxes by row, in the outline's order. One with a shared name gives its place, as in "Move to…". It's disabled if there's no other box.
-- A box is emptied only after a question, and whole or not at all. It's then gone, and so is its stack if it stood alone. The other keeps its name, picture and place, and is open. No third box is altered.
-- The box that's left holds its own things and then the emptied one's, in order, each with every job's stars. A thing that both held is listed once, in the earlier place, with the stars of both.
-- A job that starred either box itself stars the one that's left. So a job that wanted either wants that one, and no other job does.
-- It's heavy if either box was, and fragile if either was. If that would put a heavy box above a fragile one, once the emptied box has gone, it's refused with the reason, which says that with the one in it, the other would be heavy or fragile.
-- It's one step of Undo. It's an edit, so it outlasts "Put it all back", and asks "Keep this layout?" if it doesn't fit the listed moves.
-- If another tab alters or removes either box while you're being asked, nothing changes and the page says so.
+- "Empty into…" tips an open box into another, so that there's one fewer to haul. It lists the other boxes by row, in the outline's order, even those that would be refused. It leaves out a row that has no other box, and is disabled if the unit has none.
+- A box is emptied only after a question, and whole or not at all. It's an edit, and one step of Undo. The emptied box is then gone, and no third box is altered.
+- The other box keeps its name, picture and place, and is open. It holds its own things and then the emptied one's, in order, each with every job's stars. A thing that both held keeps the earlier place.
+- That box also takes the stars and the marks of both. So a job wants it just if it wanted either, and it's heavy or fragile if either was.
+- If those marks would crush something, once the emptied box has gone, the refusal says that with the one in it, the other would be heavy or fragile.
 
-## Where the brief is silent
+### Loading back
 
-- The count is of boxes, and not of the things in them.
-- Each row is reached from the door by itself, and every box of a nearer stack comes out, however short that stack is.
-- A box can be both heavy and fragile. A thing that's typed twice in one box is listed once.
-- In a shared name, single and double quotes count as alike, as straight and curly ones do. Accents still tell two names apart.
-- A stack goes when its last box does. A tip never starts a new stack, or builds above four boxes unless a stack is that tall already.
-- Stars and edits outlast "Put it all back".
-- If another tab changes a box while its form is open, Save changes only what you changed, and asks first if the box now has another name, since it may be another box. If it does so while you're being asked to remove the box, nothing is removed and the page says so. A change is refused if another tab has saved one that this tab hasn't shown yet. But a browser has no lock on its storage, so of two changes made in the same instant, one may be lost.
-- If you've clicked a thing in a box's form to correct it, but haven't altered it, Escape only puts it back in the list.
-- If more than one save has been unreadable, "Download the unreadable save" gives the latest, and each earlier one has a button of its own. A text that comes a second time is set aside only once. The page never removes one.
-- Each tab has its own choice of job, and a new tab starts with the latest. Choosing isn't a step of Undo, but undoing a change to the list of jobs brings back the choice from before it. A backup, the sample and an empty unit open on their first job.
-- If another tab changes anything while you're being asked to remove a job, or renames or removes a job while you're renaming it, nothing is changed and the page says so.
-- A thing that's removed and typed again is a new one, with no stars, even within one form. One that's corrected to the name of another in its box is listed once, with the stars of both.
-- You've entered a thing even if the form listed it already, or if you clicked it and then pressed Enter or left the field without altering it. After Escape, you haven't.
-- The rest of a pasted correction is listed just after the thing that was corrected. A comma with nothing before it doesn't end a correction.
-- "Load back" leaves out a row from which nothing comes out. Where a box "came from" is its place in the layout that's shown, and its side views are colored for the chosen job. If nothing would change, there's no button even while moves are being tried, and "Keep this layout" still keeps those.
-- When a box is emptied, two things are the same only if they're spelled exactly alike, as in a box's form. So "Napkins" and "napkins" both stay.
-- "Empty into…" offers even a box that would be refused for crushing, and leaves out a row that has no other box. Another tab may move either box, or change a third, while you're being asked, and the emptying still goes ahead.
-- A version of the page from before there were jobs can't read what this one saves, and treats it as an unreadable save. So reload any tab that's still open on it.
+- "Load back" is a sheet that gives a place to each box that comes out for the chosen job, to the van or the corridor. Within each row, those boxes refill the places that they left. No other box moves, so every stack is as tall as before.
+- It lowers the sum of two counts. One is the chosen job's, for when the van returns, and the other is the next job's, which is the first of the other jobs. The sum never rises. It may not be the lowest possible, but no allowed swap of two of those boxes within a row lowers it. A row whose sum doesn't fall goes back as it was, and the same unit and jobs always give the same sheet.
+- Each row is listed in carrying order, with the furthest stack first, from the bottom up. A row from which nothing comes out is left out. A box with a shared name also says where it came from, in the layout that's shown. The side views are colored for the chosen job.
+- "I've loaded it this way" makes that the real layout, with just the counts that the sheet gave and no moves listed, as one step of Undo.
+- While moves are being tried, the sheet starts from the layout that's shown, and lists those moves first. Its button then asks "Keep this layout?".
+- If nothing would change, the sheet says "Put everything back as it was." and has no such button, even while moves are being tried. "Keep this layout" still keeps those.
+
+### Saving, backups and Undo
+
+- Each change is saved, but only in this browser, and the choice of job outlasts a reload too. A browser that's killed can lose its last minute of saves, and a backup is the protection against that.
+- "My unit" downloads a backup of the unit, with its jobs and moves. After a question, it also replaces the unit with a backup, the sample or an empty unit, each of which opens on its first job.
+- An empty unit has one job, "Next job". So does a save or a backup from before there were jobs, and that job has its stars.
+- A save or a backup can't be read if it has an empty stack, a heavy box above a fragile one, a repeated id, no job, or moves that don't lead to its layout. In place of such a save, the page shows the sample and says so.
+- "Download the unreadable save", in "My unit", gives that text exactly as it was, before and after the page saves over it. If there have been several, it gives the latest, and each earlier one has a button of its own. A text that comes twice is set aside once, and the page never removes one.
+- Undo reaches back up to 200 changes, including those to jobs, but not past a reload. Choosing a job isn't a step, but undoing a change to the list of jobs brings back the choice from before it.
+
+### Other tabs
+
+- Tabs share the unit, but each has its own choice of job, and a new tab starts with the latest. A change in another tab ends what this one can undo.
+- A change is refused if another tab has saved one that this tab hasn't shown yet. But a browser has no lock on its storage, so of two changes made in the same instant, one may be lost.
+- A yes is only for what you were asked about. If another tab has changed that, nothing happens, and the page says so. For removing or emptying a box, that means altering or removing a box that the question names, but not moving it or changing a third. For removing a job, or "Keep this layout?", it means any change. A job's new name is refused in the same way if another tab has renamed or removed that job.
+- An open sheet, and "Where" in a new box's form, follow another tab's changes with no notice. A form closes if its box goes, or the row that it's adding to, and what was typed in it is lost.
+- If another tab changes a box while its form is open, Save changes only what you changed. It asks first if the box now has another name, since it may be another box.
+- A thing that another tab has removed stays removed, unless you entered or corrected one of that name and the form still shows it. You've entered a thing even if it was listed already, or if you clicked it and then pressed Enter or left the field without altering it. After Escape, you haven't.
+- If two tabs correct one thing differently, both names stay, and the first that's saved has the stars.
+- A version of the page from before there were jobs treats what this one saves as unreadable, so reload any tab that's still open on it.
+
+### Size and looks
+
+- The page is meant for up to about 200 boxes, of which a job needs about 20. There's no limit on a row's length or a stack's height, for now.
+- At that size the tip, which is worked out at every change, is quick enough. "Load back" opens within about two seconds, and took under one when it was measured. Nothing of it is worked out while it's closed.
+- In the side view of a row of up to twelve stacks, on a desk or a phone, a box's picture, star and marks don't overlap. A box that's too narrow for them all loses its picture first, and then its star.
+- On a phone, the list of jobs doesn't bury the outline, however many there are.
 - The page is sunny in dark mode too.
 
 ## The code
 
-In site/src, rules/ has plain types and functions, with some lemmas in rules/proofs/. A `Plan` always keeps its rules, and a `SavedPlan` is what's stored, which may not. A star is a job's id, kept on the box or the thing. For loading back, swaps.stet searches, with no proof, and loading.stet makes the swaps. state.stet holds the plan and makes every change, boards.stet and carrying.stet follow drags, lifted.stet puts back what's lifted when one starts, preview.stet works out what a drop would do, and views/ draws.
+It's all in site/src, and each file's tests are beside it.
 
-It uses Stet's look, icons, extra/sortable, extra/undo and uploads, and the widgets dialog, toasts, menus, tooltips, shortcuts and combobox. It leaves extra/tree_view, whose movable tree tells of a move only at the drop, so the count couldn't follow a drag, and has no way to say that a row takes stacks but can't itself be moved. The outline is two nested sortable boards instead. A board can't be told to put a lifted row back, and starts no drag while it has one, so lifted.stet sends it a click and then repeats the press. Stet counts sending an event as using `Navigation`, though the page goes nowhere. MultiSelect doesn't tell of a thing that's listed already, so `names_in` has its own copy of the rule for what ends one. The list of jobs leaves widgets/tabs, since each job has a menu of its own, which a tab can't hold, and extra/sortable, since the list runs down on a desk and scrolls sideways on a phone, and a job moves just one place at a time.
+- **rules/** has plain types and functions, with their claims, and some lemmas in rules/proofs/. A `Plan` always keeps its rules, and a `SavedPlan` is what's stored, which may not. A star is a job's id, kept on the box or the thing, and `reach.count` is the count. listing.stet follows the things in a box's form, and revising.stet says what Save does. For loading back, swaps.stet searches, with no proof, and loading.stet makes the swaps.
+- **state/** has what the page knows. current.stet keeps the plan in the browser, changes.stet makes every change to it, and questions.stet asks before those that need a yes. The other files have the history for Undo, the chosen job, the open box and the unreadable saves.
+- **boards.stet and carrying.stet** follow drags, in the outline and in the side views, and preview.stet works out what a drop would do.
+- **views/** draws, and a view that several others share has a file of its own.
+- **testing/** has what the page tests share, to open a tab, drag, fill in a form and read the page back.
+
+These workarounds each have their full reason in a comment beside the code.
+
+- lifted.stet sends a click and repeats a press, because a sortable board can't be told to cancel a lift. Stet counts that as using `Navigation`, though the page goes nowhere.
+- views/things_field.stet hears the field before MultiSelect does, and `names_in` in rules/listing.stet copies its rule for what ends a thing, because MultiSelect doesn't tell of a thing that's listed already.
+- views/box_form.stet listens for Escape while it asks about discarding, because Chromium would send that key to the form as well.
+
+The page uses Stet's look, icons, extra/sortable, extra/undo and uploads, and the widgets dialog, toasts, menus, tooltips, shortcuts and combobox. It leaves extra/tree_view, whose movable tree tells of a move only at the drop, so the count couldn't follow a drag. Nor can that tree say that a row takes stacks but can't itself be moved, so the outline is two nested sortable boards. The list of jobs leaves widgets/tabs, since each job has a menu of its own, which a tab can't hold. It also leaves extra/sortable, since the list runs down on a desk and scrolls sideways on a phone, and a job moves just one place at a time.

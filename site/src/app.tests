@@ -6,8 +6,9 @@ import ./rules/sketches { Layout, laid_out, stars_of }
 import ./rules/stacks { Stack }
 import ./rules/units { Row, Unit }
 import ./testing/filling { open_form_of, paste_over }
+import ./testing/gestures { card, hold, let_go }
 import ./testing/opening { Screen, open_plan, open_sample }
-import ./testing/reading { chosen_job, count, lit, opened }
+import ./testing/reading { chosen_job, count, listed_moves, lit, opened }
 
 with test_tabs
 
@@ -23,6 +24,25 @@ test "the sample opens with what's in the way lit up and counted" {
     "Brass lanterns", "Send-off kit", "Easels", "Coupes", "Aisle runners", "Tool chest",
     "Neon sign",
   ]
+}
+
+test "the example in README.md runs as it's shown" {
+  set_time_limit(120s)
+  tab = open_sample(Screen { width: 1280, height: 1400 })
+  before = lit(tab, "in_the_way")
+  expect chosen_job(tab) == "Garden wedding" and count(tab) == "13"
+  tab.click("Star Sandbags")
+  expect lit(tab, "wanted").has("Sandbags")
+  expect lit(tab, "in_the_way").filter(name => not before.has(name))
+    == ["Napkins", "Gold chargers", "Winter wreaths"]
+  expect tab.texts(css(".headline")) == ["16 boxes to haul into the corridor"]
+  hold(tab, card(8), card(1))
+  expect count(tab) == "9"
+  let_go(tab)
+  expect listed_moves(tab) == ["Put String lights on top of Chair sashes (Left wall)."]
+  expect tab.is_visible("16 → 9 to haul")
+  tab.click("Keep this layout")
+  expect listed_moves(tab).is_empty() and count(tab) == "9"
 }
 
 // What comes out if she unloads each row from the door, until nothing in it has a star.
